@@ -1,0 +1,184 @@
+// A piece of a sheet, and the rules for tearing it in two.
+import ./grid { Cell, Coordinate, Corner, runs_between, turn_count }
+
+// Every stamp but the first touches one that comes before it, so they all hang together.
+pub spec fn is_connected(cells: [Cell]) -> Bool {
+  cells.size > 0 and every at in 1..cells.size {
+    any earlier in 0..at { cells[earlier].touches(cells[at]) }
+  }
+}
+
+pub type Piece { pub readonly cells: List<Cell> }
+  claim is_connected(@cells)
+
+// Why a path isn't a tear. An `unfinished` one is fine so far, but hasn't come out at an edge.
+pub type Fault =
+  | not_from_edge
+  | off_perforations
+  | past_edge
+  | crosses_itself
+  | too_many_turns
+  | unfinished
+  | not_in_two
+
+// A sheet that hasn't been torn.
+pub fn Piece.whole(columns: Coordinate, rows: Coordinate) -> Piece {
+  require columns > 0 and rows > 0
+  claim every cell: Cell {
+    result.cells.count_of(cell) == if cell.column < columns and cell.row < rows { 1 } else { 0 }
+  }
+
+  var cells = List<Cell>()
+  for row in 0..rows {
+    invariant holds_rows(cells, columns, row, 0)
+
+    for column in 0..columns {
+      invariant holds_rows(cells, columns, row, column)
+
+      // Each stamp hangs on to the one on its left, or at the start of a row, the one above it.
+      cell = Cell { column, row }
+      prove if column > 0 { cells.count_of(Cell { column: column - 1, row }) == 1 }
+      prove if column == 0 and row > 0 { cells.count_of(Cell { column, row: row - 1 }) == 1 }
+      proof stays_connected(cells, cell)
+      cells.push(cell)
+    }
+  }
+
+  Piece { cells }
+}
+
+// The cells are so many full rows, and then `extra` cells of the next, in reading order.
+spec fn holds_rows(cells: [Cell], columns: Int, rows: Int, extra: Int) -> Bool {
+  (if rows == 0 and extra == 0 { cells.size == 0 } else { is_connected(cells) })
+    and every cell: Cell {
+      is_held =
+        cell.column < columns and cell.row < rows or cell.row == rows and cell.column < extra
+      cells.count_of(cell) == if is_held { 1 } else { 0 }
+    }
+}
+
+proof fn stays_connected(cells: [Cell], added: Cell) {
+  require cells.size == 0 or is_connected(cells) and any cell in cells { cell.touches(added) }
+  claim is_connected(cells + [added])
+}
+
+pub fn Piece.size(self) -> Size { @cells.size }
+
+pub fn Piece.has(self, cell: Cell) -> Bool { @cells.has(cell) }
+
+// A corner is inside a piece if four of its stamps meet there, and on its edge if fewer do.
+pub fn Piece.surrounds(self, corner: Corner) -> Bool {
+  @cells.count(cell => cell.has_corner(corner)) >= 4
+}
+
+// Whether a line of perforations joins two of this piece's stamps between these corners.
+pub fn Piece.is_perforated(self, from: Corner, to: Corner) -> Bool {
+  @cells.count(cell => cell.has_side(from, to)) >= 2
+}
+
+// A tear goes along the perforations from one edge of the piece to another. It meets no edge on the
+// way, never meets itself, and takes no more turns than are allowed.
+pub spec fn is_tear(piece: Piece, path: [Corner], max_turns: Int) -> Bool {
+  path.size >= 2
+    and not piece.surrounds(path[0])
+    and not piece.surrounds(path[path.size - 1])
+    and (every at in 1..path.size { piece.is_perforated(path[at - 1], path[at]) })
+    and (every at in 1..path.size - 1 { piece.surrounds(path[at]) })
+    and (every at in 1..path.size { not path[..at].has(path[at]) })
+    and turn_count(path) <= max_turns
+}
+
+pub fn Piece.fault_in(self, path: [Corner], max_turns: Int) -> Fault? {
+  claim (result is none) == is_tear(self, path, max_turns)
+
+  start = path.first() else return :unfinished
+  if @surrounds(start) { return :not_from_edge }
+  for at in 1..path.size {
+    if at > 1 and not @surrounds(path[at - 1]) { return :past_edge }
+    if not @is_perforated(path[at - 1], path[at]) { return :off_perforations }
+    if path[..at].has(path[at]) { return :crosses_itself }
+  }
+
+  if turn_count(path) > max_turns { return :too_many_turns }
+  if path.size == 1 or @surrounds(path[path.size - 1]) { return :unfinished }
+  none
+}
+
+// Tears the piece along the path, or fails with a Fault. Both halves are Pieces, so each of them is
+// connected.
+pub fn Piece.tear(self, path: [Corner], max_turns: Int) -> (Piece, Piece) {
+  claim if succeeds { is_tear(self, path, max_turns) }
+
+  // Every stamp ends up in one half or the other.
+  claim if succeeds {
+    every cell: Cell {
+      result.0.cells.count_of(cell) + result.1.cells.count_of(cell) == @cells.count_of(cell)
+    }
+  }
+
+  // Stamps only come apart where the tear ran between them.
+  claim if succeeds {
+    every a in result.0.cells {
+      every b in result.1.cells {
+        if a.touches(b) { runs_between(path, a, b) }
+      }
+    }
+  }
+
+  if @fault_in(path, max_turns) is some(fault) { fail fault }
+  var loose = @cells
+  first = lift(edit loose, path)
+
+  // A tear from edge to edge leaves exactly two parts. That's a theorem about the plane which isn't
+  // proved here, so it's checked each time.
+  if loose.is_empty() { fail Fault.not_in_two }
+  second = lift(edit loose, path)
+  if not loose.is_empty() { fail Fault.not_in_two }
+  (first, second)
+}
+
+// Picks up the first of the loose stamps, along with all that still hang on to it after the tear.
+fn lift(edit loose: List<Cell>, path: [Corner]) -> Piece {
+  require not loose.is_empty()
+  claim every cell: Cell {
+    result.cells.count_of(cell) + loose.count_of(cell) == (old loose).count_of(cell)
+  }
+
+  claim every a in result.cells {
+    every b in loose { not are_joined(a, b, path) }
+  }
+
+  var cells: List<Cell> = [loose.remove(0)]
+  while loose.find_where(cell => cells.any(held => are_joined(held, cell, path))) is some(at) {
+    cells.push(loose.remove(at))
+  }
+
+  Piece { cells }
+}
+
+fn are_joined(a: Cell, b: Cell, path: [Corner]) -> Bool {
+  a.touches(b) and not runs_between(path, a, b)
+}
+
+// Returns every tear that can be made in the piece, once from each of its ends.
+pub fn Piece.tears(self, max_turns: Int) -> List<List<Corner>> {
+  var found = List<List<Corner>>(), begun = List<List<Corner>>()
+  for y in 0..=grid.max_side {
+    for x in 0..=grid.max_side { begun.push([Corner { x, y }]) }
+  }
+
+  while begun.pop() is some(path) {
+    match @fault_in(path, max_turns) {
+      none => found.push(path)
+      some(:unfinished) => begun.append(continuations(path))
+      else => continue
+    }
+  }
+
+  found
+}
+
+fn continuations(path: [Corner]) -> List<List<Corner>> {
+  tip = path.last() else return []
+  grid.Direction.all.filter_map(direction => path.list() + [try tip.step(direction)])
+}
