@@ -1,5 +1,6 @@
 import ./grid { Cell, Corner, Direction }
 import ./piece { Piece }
+import ./sheet { Sheet }
 
 // A path from a corner, with a letter for each step: U, R, D or L.
 pub fn path(x: Int, y: Int, steps: Str) -> List<Corner> {
@@ -32,3 +33,12 @@ pub fn drawn(piece: Piece, columns: Int, rows: Int) -> Text {
     })
     .join(" ")
 }
+
+// P E F I    This can be torn into PEAR, FIG and LEMON, or into REAP and so on.
+// A R G L
+// N O M E
+pub fn orchard() -> Sheet {
+  Sheet { columns: 4, rows: 3, letters: "PEFIARGLNOME".bytes, orders: [3, 4, 5], max_turns: 2 }
+}
+
+pub fn cell(column: Int, row: Int) -> Cell { Cell { column, row } }

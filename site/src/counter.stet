@@ -1,0 +1,144 @@
+// The clerk's counter: the pieces that lie on it, and those that have been sold.
+import ./grid { Cell, Corner }
+import ./piece { Fault, Piece }
+import ./sheet { Sheet }
+import ./words
+
+// A customer is known by their place in the sheet's orders.
+pub data Sale { customer: Int, piece: Piece, word: Text }
+
+pub type Refusal = no_such_piece | not_waiting | wrong_length | not_a_word
+
+// A sale names its piece by any stamp in it.
+pub type Move = tear(path: List<Corner>) | sell(customer: Int, stamp: Cell, word: Text)
+
+pub type Counter {
+  pub readonly sheet: Sheet,
+  pub readonly pieces: List<Piece>,
+  pub readonly sales: List<Sale>,
+}
+  // Each stamp of the sheet is in exactly one place, and there are no others.
+  claim every cell: Cell {
+    @pieces.sum(piece => piece.cells.count_of(cell))
+        + @sales.sum(sale => sale.piece.cells.count_of(cell))
+      == if @sheet.has(cell) { 1 } else { 0 }
+  }
+  // Every customer got what they asked for, and nobody was served twice.
+  claim every sale in @sales { fills_order(@sheet, sale.customer, sale.piece, sale.word) }
+  claim every later in 0..@sales.size {
+    every earlier in 0..later { @sales[earlier].customer != @sales[later].customer }
+  }
+
+// The piece's stamps rearrange into a listed word of the length that the customer wants.
+pub spec fn fills_order(sheet: Sheet, customer: Int, piece: Piece, word: Text) -> Bool {
+  sheet.orders.get(customer) == word.size
+    and words.listed.has(word)
+    and is_permutation(sheet.letters_at(piece.cells), word.bytes)
+}
+
+// Each of the later pieces lies within one of the earlier ones.
+spec fn nothing_is_rejoined(earlier: [Piece], later: [Piece]) -> Bool {
+  every part in later {
+    any whole in earlier {
+      every cell in part.cells { whole.cells.has(cell) }
+    }
+  }
+}
+
+pub fn Counter.new(take sheet: Sheet) -> Counter {
+  claim result.sheet == sheet and result.pieces.size == 1 and result.sales.is_empty()
+
+  Counter { pieces: [sheet.whole()], sheet, sales: [] }
+}
+
+pub fn Counter.sale_to(self, customer: Int) -> read Sale? {
+  @sales.first_where(sale => sale.customer == customer)
+}
+
+pub fn Counter.is_waiting(self, customer: Int) -> Bool {
+  0 <= customer < @sheet.orders.size and @sales.all(sale => sale.customer != customer)
+}
+
+pub fn Counter.waiting(self) -> List<Int> {
+  List.filled_by(@sheet.orders.size, customer => customer).filter(it => @is_waiting(it))
+}
+
+pub fn Counter.stamps_left(self) -> Int { @pieces.sum(piece => piece.size()) }
+
+// The day's goal.
+pub fn Counter.is_cleared(self) -> Bool {
+  claim result
+    == (@pieces.is_empty() and every customer in 0..@sheet.orders.size {
+      any sale in @sales { sale.customer == customer }
+    })
+
+  for customer in 0..@sheet.orders.size {
+    if @is_waiting(customer) { return false }
+  }
+
+  @pieces.is_empty()
+}
+
+// Returns the position of the piece that a path's first step goes into.
+pub fn Counter.piece_under(self, path: [Corner]) -> Int? {
+  [from, to, ..] = path else return none
+  @pieces.find_where(piece => piece.is_perforated(from, to))
+}
+
+pub fn Counter.tear(edit self, path: [Corner]) {
+  claim if fails { identical(self, old self) }
+  claim @sheet == old @sheet and @sales == old @sales
+  claim if succeeds { @pieces.size == old @pieces.size + 1 }
+  claim if succeeds {
+    any torn in old @pieces { piece.is_tear(torn, path, @sheet.max_turns) }
+  }
+
+  claim nothing_is_rejoined(old @pieces, @pieces)
+
+  at = @piece_under(path) else fail Fault.off_perforations
+  (first, second) = @pieces[at].tear(path, @sheet.max_turns)
+  @pieces[at] = first
+  @pieces.push(second)
+}
+
+// Sells the piece that has this stamp. Any listed word will do, if it's the right length.
+pub fn Counter.sell(edit self, customer: Int, stamp: Cell, word: Text) {
+  claim if fails { identical(self, old self) }
+  claim succeeds
+    == (old @is_waiting(customer) and any offered in old @pieces {
+      offered.has(stamp) and fills_order(@sheet, customer, offered, word)
+    })
+
+  claim if succeeds {
+    any sold in old @pieces {
+      sold.has(stamp) and @sales == old @sales + [Sale { customer, piece: sold, word }]
+    }
+  }
+
+  claim @sheet == old @sheet and nothing_is_rejoined(old @pieces, @pieces)
+
+  at = @pieces.find_where(piece => piece.has(stamp)) else fail Refusal.no_such_piece
+  if not @is_waiting(customer) { fail Refusal.not_waiting }
+  if word.size != @sheet.orders[customer] { fail Refusal.wrong_length }
+  if not words.spelled_by(@sheet.letters_at(@pieces[at].cells)).has(word) {
+    fail Refusal.not_a_word
+  }
+
+  @sales.push(Sale { customer, piece: @pieces.remove(at), word })
+}
+
+// Returns the counter after these moves on a new sheet, or none if any of them is against the
+// rules.
+pub fn replay(sheet: Sheet, moves: [Move]) -> Counter? {
+  claim if result is some(counter) { counter.sheet == sheet }
+
+  var counter = Counter(sheet)
+  for move in moves {
+    match move {
+      :tear(path) => counter.tear(path) catch _ { return none }
+      :sell(customer, stamp, word) => counter.sell(customer, stamp, word) catch _ { return none }
+    }
+  }
+
+  counter
+}
