@@ -1,0 +1,12 @@
+import ./words
+
+test "every word of an issue is one that customers accept, and comes once" {
+  issue_words = each(Issue.all).words()
+  expect issue_words.filter(word => not words.listed.has(word)) == []
+  expect Set.of(issue_words).size == issue_words.size
+}
+
+test "an issue has enough words of each length for a whole queue" {
+  length = each(3..=6)
+  expect each(Issue.all).words().count(word => word.size == length) >= 4
+}
