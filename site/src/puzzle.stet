@@ -1,0 +1,99 @@
+// Makes each day's sheets. Everyone gets the same ones on the same date.
+import random { Rng }
+import time { Date }
+import ./counter { Move, Sale, replay }
+import ./cutting { Cutting }
+import ./grid { Corner }
+import ./issues { Issue }
+import ./piece { Piece }
+import ./sheet { Sheet, Side }
+
+// A day has three sheets, each larger than the last.
+pub table Shift | title: Str | columns: Side | rows: Side | max_turns: Int {
+  morning       | "Morning"  | 4             | 3          | 2
+  noon          | "Noon"     | 5             | 4          | 2
+  evening       | "Evening"  | 6             | 5          | 3
+}
+
+// The queues that may come to each shift. Each of them wants as many stamps as the sheet has.
+fn Shift.queues(self) -> List<List<Int>> {
+  match self {
+    :morning => [[3, 4, 5]]
+    :noon => [[4, 5, 5, 6], [3, 5, 6, 6], [4, 4, 6, 6]]
+    :evening => [[3, 4, 5, 6, 6, 6], [4, 4, 5, 5, 6, 6], [3, 5, 5, 5, 6, 6]]
+  }
+}
+
+// `tears` and `answers` are what the sheet was made from. There's an answer for each customer.
+pub type Puzzle {
+  pub readonly issue: Issue,
+  pub readonly sheet: Sheet,
+  pub readonly tears: List<List<Corner>>,
+  pub readonly answers: List<Sale>,
+}
+  claim clears(@sheet, @tears, @answers)
+
+// Whether making these tears and then these sales is legal, and serves everyone with nothing left.
+fn clears(sheet: Sheet, tears: [List<Corner>], sales: [Sale]) -> Bool {
+  tearing = tears.map(path => Move.tear(path))
+  selling = sales.map(sale => Move.sell(sale.customer, sale.piece.cells[0], sale.word))
+  replay(sheet, tearing + selling) is some(counter) and counter.is_cleared()
+}
+
+pub fn Puzzle.daily(date: Date, shift: Shift) -> Puzzle {
+  number = Int(date.day_number()) * Shift.all.size + Int(shift)
+  var rng = random.new(number)
+  orders = rng.choice(shift.queues()) else panic("every shift has a queue")
+  make(issue_numbered(number), shift, orders, edit rng)
+}
+
+// The issues come round in a shuffled order, so that none is used twice before all have been.
+fn issue_numbered(number: Int) -> Issue {
+  var order = Issue.all.list()
+  var rng = random.new(number.floor_div(order.size))
+  rng.shuffle(edit order)
+  order[number.floor_mod(order.size)]
+}
+
+// The sheet is torn up while it's blank, and then a word is scattered over each piece.
+fn make(issue: Issue, shift: Shift, orders: [Int], edit rng: Rng) -> Puzzle {
+  blank = Piece.whole(shift.columns, shift.rows)
+  plan = cutting.cut(blank, orders, shift.max_turns, edit rng) else panic("the queue can't be cut")
+  answers = choose_words(issue, plan, edit rng)
+  letters = print_letters(shift, answers, edit rng)
+  sheet = Sheet {
+    columns: shift.columns,
+    rows: shift.rows,
+    letters,
+    orders,
+    max_turns: shift.max_turns,
+  }
+
+  if not clears(sheet, plan.tears, answers) { panic("the plan doesn't fill the orders") }
+  Puzzle { issue, sheet, tears: plan.tears, answers }
+}
+
+// Customers queue with the shortest order first, so the pieces are dealt out in that order.
+fn choose_words(issue: Issue, plan: Cutting, edit rng: Rng) -> List<Sale> {
+  var unused = issue.words(), answers = List<Sale>()
+  rng.shuffle(edit unused)
+  for customer, piece in plan.pieces.sorted_by(piece => piece.size()) {
+    at = unused.find_where(word => word.size == piece.size()) else panic("the issue is too short")
+    answers.push(Sale { customer, piece, word: unused.remove(at) })
+  }
+
+  answers
+}
+
+fn print_letters(shift: Shift, answers: [Sale], edit rng: Rng) -> List<u8> {
+  var letters = List.filled(shift.columns * shift.rows, u8(' '))
+  for answer in answers {
+    var scrambled = answer.word.bytes.list()
+    rng.shuffle(edit scrambled)
+    for at, cell in answer.piece.cells {
+      letters[cell.row * shift.columns + cell.column] = scrambled[at]
+    }
+  }
+
+  letters
+}
