@@ -36,7 +36,7 @@ fn word_line(issue: Issue) -> Str {
   match issue {
     :orchard => """
       fig nut pip sap bud jam pear plum lime tree leaf ripe peel seed
-      apple lemon peach mango olive cider grape melon
+      apple lemon peach mango olive cider grape guava
       cherry quince orange damson almond walnut basket branch
       """
     :birds => """
