@@ -1,0 +1,72 @@
+// The drawing of one stamp, with its top left at the origin.
+import icons { Icon }
+import ./design
+import ./grid { Direction }
+import ./issues { Issue }
+import ./layout { stamp_height, stamp_width }
+
+const hole_spacing = 20.0
+const hole_radius = 4.5
+
+// A torn side is drawn this much shorter, so that a tear shows even where the pieces interlock.
+const torn_loss = 3.0
+
+pub view Stamp(letter: u8, issue: Issue, torn_sides: [Direction]) {
+  <Paper torn_sides={torn_sides}/>
+  <Print issue={issue} is_vowel={"AEIOU".has(letter)}>
+    <text class="letter" x="50" y="71">"{Char(letter)}"</text>
+    <g class="emblem" transform="translate(42 89.5) scale(0.67)">
+      <Icon name={design.of(issue).emblem}/>
+    </g>
+    <path class="rule" d="M 20 96 H 37 M 63 96 H 80 M 25 99.5 H 37 M 63 99.5 H 75"/>
+  </Print>
+}
+
+view Paper(torn_sides: [Direction]) {
+  <path class="paper" d={outline(torn_sides)}/>
+}
+
+view Print(issue: Issue, is_vowel: Bool, children: view()) {
+  live inks = design.of(issue)
+
+  <g
+    class="print"
+    class.vowel={is_vowel}
+    style.--hue={if is_vowel { @inks.vowel_hue } else { @inks.hue }}
+  >
+    <rect class="panel" x="12" y="12" width="76" height="96"/>
+    <rect class="rule" x="15" y="15" width="70" height="90"/>
+    <path class="corners" d="M 15 15 h 11 l -11 11 Z M 85 15 h -11 l 11 11 Z"/>
+    <ellipse class="beads" cx="50" cy="54" rx="30.5" ry="33"/>
+    <ellipse class="oval" cx="50" cy="54" rx="27.5" ry="30"/>
+    children()
+  </g>
+}
+
+// Goes clockwise round the paper. Each side has half of every hole, and each corner a quarter.
+fn outline(torn_sides: [Direction]) -> Text {
+  (left, right) = (loss(torn_sides, :left), stamp_width - loss(torn_sides, :right))
+  (top, bottom) = (loss(torn_sides, :up), stamp_height - loss(torn_sides, :down))
+  r = hole_radius
+  var path = "M {left + r} {top}"
+  for x in holes(stamp_width) { path.add(" H {x - r}" + bite(2.0 * r, 0.0)) }
+  path.add(" H {right - r}" + bite(r, r))
+  for y in holes(stamp_height) { path.add(" V {y - r}" + bite(0.0, 2.0 * r)) }
+  path.add(" V {bottom - r}" + bite(-r, r))
+  for x in reverse holes(stamp_width) { path.add(" H {x + r}" + bite(-2.0 * r, 0.0)) }
+  path.add(" H {left + r}" + bite(-r, -r))
+  for y in reverse holes(stamp_height) { path.add(" V {y + r}" + bite(0.0, -2.0 * r)) }
+  path + " V {top + r}" + bite(r, -r) + " Z"
+}
+
+fn loss(torn_sides: [Direction], side: Direction) -> F64 {
+  if torn_sides.has(side) { torn_loss } else { 0.0 }
+}
+
+// The middles of the holes along a side, apart from those at its ends.
+fn holes(length: F64) -> List<F64> {
+  count = (length / hole_spacing).to_int_clamped(1, 99) - 1
+  List.filled_by(count, at => F64(at + 1) * hole_spacing)
+}
+
+fn bite(dx: F64, dy: F64) -> Text { " a {hole_radius} {hole_radius} 0 0 0 {dx} {dy}" }
