@@ -85,6 +85,11 @@ pub fn Counter.piece_under(self, path: [Corner]) -> Int? {
   @pieces.find_where(piece => piece.is_perforated(from, to))
 }
 
+pub fn Counter.fault_in(self, path: [Corner]) -> Fault? {
+  at = @piece_under(path) else return :off_perforations
+  @pieces[at].fault_in(path, @sheet.max_turns)
+}
+
 pub fn Counter.tear(edit self, path: [Corner]) {
   claim if fails { identical(self, old self) }
   claim @sheet == old @sheet and @sales == old @sales

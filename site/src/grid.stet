@@ -16,6 +16,15 @@ pub table Direction | dx: Int | dy: Int {
   left              | -1      | 0
 }
 
+pub fn all_corners() -> List<Corner> {
+  var corners = List<Corner>()
+  for y in 0..=max_side {
+    for x in 0..=max_side { corners.push(Corner { x, y }) }
+  }
+
+  corners
+}
+
 // Whether the two cells share a side.
 pub fn Cell.touches(self, other: Cell) -> Bool {
   (@column - other.column).abs() + (@row - other.row).abs() == 1

@@ -162,11 +162,8 @@ fn are_joined(a: Cell, b: Cell, path: [Corner]) -> Bool {
 
 // Returns every tear that can be made in the piece, once from each of its ends.
 pub fn Piece.tears(self, max_turns: Int) -> List<List<Corner>> {
-  var found = List<List<Corner>>(), begun = List<List<Corner>>()
-  for y in 0..=grid.max_side {
-    for x in 0..=grid.max_side { begun.push([Corner { x, y }]) }
-  }
-
+  var found = List<List<Corner>>()
+  var begun: List<List<Corner>> = grid.all_corners().map(corner => [corner])
   while begun.pop() is some(path) {
     match @fault_in(path, max_turns) {
       none => found.push(path)

@@ -1,0 +1,61 @@
+import ./helpers { orchard, path }
+
+// A point on an untorn sheet, in stamps from its top left.
+fn point(x: F64, y: F64) -> Point { Point { x: 44.0 + 100.0 * x, y: 44.0 + 120.0 * y } }
+
+fn dragged(points: [(F64, F64)]) -> (List<Corner>, Fault?) {
+  counter = Counter(orchard())
+  layout = Layout(counter)
+  var draft = Draft.near(point(points[0].0, points[0].1), counter, layout) else panic("no start")
+  var obstacle: Fault? = none
+  for (x, y) in points { obstacle = draft.follow(point(x, y), counter, layout) }
+  (draft.path, obstacle)
+}
+
+test "a tear starts where perforations meet the edge, and nowhere else" {
+  counter = Counter(orchard())
+  expect starts_of(counter.pieces[0]).size == 10
+  expect Draft.near(point(2.2, -0.2), counter, Layout(counter))?.path == path(2, 0, "")
+  nowhere = each(point(0.0, 0.0), point(2.0, 1.0), point(1.5, 0.0), point(5.0, 1.0))
+  expect Draft.near(nowhere, counter, Layout(counter)) is none
+}
+
+test "the tip follows an unsteady pointer without turning" {
+  expect dragged([(2.0, 0.0), (2.6, 1.0), (1.4, 2.0), (2.3, 2.6)]) == (path(2, 0, "DDD"), none)
+}
+
+test "a quick drag that skips ahead takes one turn, and not a staircase" {
+  expect dragged([(2.0, 0.0), (0.0, 2.0)]) == (path(2, 0, "DDLL"), none)
+}
+
+test "dragging back rubs the tear out" {
+  expect dragged([(2.0, 0.0), (2.0, 2.0), (0.0, 2.0), (2.0, 1.0)]).0 == path(2, 0, "D")
+  expect dragged([(2.0, 0.0), (2.0, 2.0), (2.0, -1.0)]).0 == path(2, 0, "")
+}
+
+test "the tip stops at the edge, and at a turn too many" {
+  expect dragged([(2.0, 0.0), (2.0, 5.0)]) == (path(2, 0, "DDD"), :past_edge)
+  zigzag = [(1.0, 0.0), (1.0, 1.0), (2.0, 1.0), (2.0, 2.0), (3.0, 2.0)]
+  expect dragged(zigzag) == (path(1, 0, "DRD"), :too_many_turns)
+}
+
+test "a tap takes the tip along a straight line, and never round a corner" {
+  counter = Counter(orchard())
+  layout = Layout(counter)
+  var draft = Draft { path: path(2, 0, "") }
+  expect not draft.jump(point(0.0, 2.0), counter, layout)
+  expect not draft.jump(point(2.5, 1.5), counter, layout)
+  expect draft.jump(point(2.0, 2.0), counter, layout) and not draft.is_complete(counter)
+  expect draft.jump(point(0.0, 2.0), counter, layout) and draft.is_complete(counter)
+  expect draft.path == path(2, 0, "DDLL")
+}
+
+test "wherever the pointer goes, the draft is the start of a legal tear" (moves: List<(u8, u8)>) {
+  var counter = Counter(orchard())
+  counter.tear(path(0, 1, "RU"))
+  var draft = Draft { path: path(1, 1, "") }
+  for (x, y) in moves {
+    _ = draft.follow(Point { x: F64(x) * 2.0, y: F64(y) * 2.0 }, counter, Layout(counter))
+    expect draft.path.size == 1 or counter.fault_in(draft.path) is none | some(:unfinished)
+  }
+}
