@@ -124,6 +124,51 @@ h1 em { color: var(--red); }
   text-transform: uppercase;
 }
 
+.turns {
+  display: flex;
+  flex: none;
+  align-items: center;
+  gap: 0.3rem;
+  margin: 0;
+  font-size: 0.9rem;
+}
+
+.turn {
+  display: grid;
+  place-items: center;
+  width: 1.6rem;
+  height: 1.6rem;
+  border-radius: 50%;
+  background: var(--gold);
+  color: var(--baize);
+  transition: opacity 0.15s, scale 0.15s;
+}
+
+.turn.used { opacity: 0.25; scale: 0.8; }
+
+/* The advice keeps room for its longest line, so that the sheet never moves under the pointer. */
+.blotter > footer {
+  display: flex;
+  align-items: center;
+  gap: 0.5rem;
+  height: 3.2rem;
+}
+
+.blotter [role="status"] {
+  flex: 1;
+  margin: 0;
+  font: 1.05rem/1.25 var(--font-heading);
+}
+
+.blotter > footer button {
+  flex: none;
+  border: 1px solid rgb(255 255 255 / 0.3);
+  background: rgb(0 0 0 / 0.15);
+  color: var(--cream);
+}
+
+.blotter > footer button:hover:enabled { background: rgb(255 255 255 / 0.12); }
+
 @media (max-width: 54rem) {
   .office { padding: 0 0.5rem 1rem; }
   h1 { font-size: 1.45rem; }
@@ -131,4 +176,6 @@ h1 em { color: var(--red); }
   .blotter { padding: 0.75rem 0; }
   .blotter > :not(svg) { padding-inline: 0.9rem; }
   .blotter h2 { font-size: 1.2rem; }
+  .blotter > footer { flex-wrap: wrap; justify-content: center; height: auto; }
+  .blotter [role="status"] { flex-basis: 100%; min-height: 2.5em; font-size: 0.95rem; text-align: center; }
 }

@@ -1,11 +1,16 @@
+import icons { Icon }
 import locale
+import widgets/dialog
 import widgets/tabs
+import ./advice
 import ./board { Board }
 import ./game
+import ./grid
+import ./hand
 import ./puzzle { Shift }
 
 view Page() {
-  <div class="office">
+  <div class="office" on.keydown.escape={hand.let_go()}>
     <header class="masthead">
       <h1>"Tear Along the " <em>"Perforations"</em></h1>
       <p class="date">{locale.date(game.date, style: :long)}</p>
@@ -24,6 +29,7 @@ view Page() {
         <Blotter/>
       </tabs.Panel>
     </main>
+    <dialog.ConfirmDialog/>
   </div>
 }
 
@@ -31,7 +37,45 @@ view Blotter() {
   <section class="blotter" aria-labelledby="issue">
     <header>
       <h2 id="issue"><small>"Special issue"</small> {game.puzzle.issue.title}</h2>
+      <TurnMeter/>
     </header>
     <Board/>
+    <footer>
+      <p role="status">{advice.now()}</p>
+      <button disabled={game.moves.is_empty()} on.click={await ask_for_fresh_sheet()}>
+        <Icon name={icons.rotate_ccw}/>"Fresh sheet"
+      </button>
+    </footer>
   </section>
+}
+
+view TurnMeter() {
+  live allowed = game.puzzle.sheet.max_turns
+  live used = grid.turn_count(hand.draft?.path else [])
+
+  <p class="turns">
+    <span>
+      if hand.draft is none {
+        "{@allowed} turns a tear"
+      } else {
+        "{(@allowed - @used).with_noun("turn", "turns")} left"
+      }
+    </span>
+    for turn in 0..@allowed {
+      <span class="turn" class.used={turn >= @allowed - @used}>
+        <Icon name={icons.corner_down_right}/>
+      </span>
+    }
+  </p>
+}
+
+// There's no need to ask if the sheet is already spoiled.
+fn ask_for_fresh_sheet() {
+  is_wanted = game.prospects.has(:useless)
+    or await dialog.confirm(
+      "Take a fresh sheet?",
+      detail: "You'll get an untorn copy of this one, and everyone will queue again.",
+      accept: "Take one",
+    )
+  if is_wanted { game.take_fresh_sheet() }
 }

@@ -3,9 +3,37 @@
   display: block;
   width: min(100%, max(21rem, 100dvh - 17.5rem) * var(--aspect));
   margin: auto;
+  touch-action: none;
   user-select: none;
   -webkit-user-select: none;
 }
 
 .stamps { filter: drop-shadow(0 2px 2.5px rgb(0 0 0 / 0.45)); }
 .stamp { transition: translate 0.45s cubic-bezier(0.2, 1.5, 0.4, 1); }
+.stamp.lifted { --stamp-paper: #ffe49a; }
+.stamp.useless { filter: grayscale(1) brightness(0.8); }
+
+/* The dots wait until the pieces have stopped sliding. */
+.starts { animation: appear 0.25s 0.3s backwards; }
+.starts.dimmed { opacity: 0.6; }
+
+.start {
+  fill: var(--gold);
+  stroke: var(--baize);
+  stroke-width: 2;
+  cursor: crosshair;
+  transition: r 0.12s;
+}
+
+.start:hover { r: 11px; }
+
+.trace { pointer-events: none; }
+.trace polyline { fill: none; stroke-linecap: round; stroke-linejoin: round; }
+.gap { stroke: #14302a; stroke-width: 11; }
+.thread { stroke: var(--gold); stroke-width: 3; }
+.tip { fill: var(--gold); stroke: #14302a; stroke-width: 3; }
+.complete .tip { fill: white; }
+
+@keyframes appear {
+  from { opacity: 0; }
+}

@@ -1,7 +1,19 @@
-// The blotter, with the pieces of the sheet on it.
+// The pieces of the sheet, and the tear that's being traced on them.
+import ./draft { Draft, starts_of }
 import ./game
 import ./grid { Cell, Direction }
+import ./hand
+import ./layout { Point }
+import ./piece { Piece }
 import ./stamp { Stamp }
+
+// While a finished draft waits to be let go, its smaller half is lifted.
+live lifted: List<Cell> = smaller_half()?.cells else []
+
+fn smaller_half() -> Piece? {
+  (first, second) = try game.counter.halves_after(try hand.draft?.path)
+  if first.size() <= second.size() { first } else { second }
+}
 
 pub view Board() {
   <svg
@@ -10,19 +22,81 @@ pub view Board() {
     style.--aspect={game.layout.width / game.layout.height}
     role="img"
     aria-label="The sheet"
+    on.pointerdown={hand.pointer_down(event)}
+    on.pointermove={hand.pointer_move(event)}
+    on.pointerup={hand.pointer_up(event)}
+    on.pointercancel={hand.pointer_cancel(event)}
   >
-    <g class="stamps">
+    <g class="stamps" key={(game.date, game.shift, game.progress.sheets_spoiled)}>
       for cell in game.counter.sheet.whole().cells key (cell.column, cell.row) {
         <PlacedStamp cell={cell}/>
       }
     </g>
+    <g class="starts" class.dimmed={hand.draft is not none} key={game.moves.size}>
+      for at, piece in game.counter.pieces key at {
+        if game.prospects[at] is not :sellable(_) { <Starts piece={piece}/> }
+      }
+    </g>
+    if hand.draft is some(draft) { <Trace draft={draft}/> }
   </svg>
 }
 
 view PlacedStamp(cell: Cell) {
   live place = game.layout.place_of(cell)
+  live at = game.counter.pieces.find_where(piece => piece.has(cell))
+  live prospect = @at.map(at => game.prospects[at])
 
-  <g class="stamp" style.translate="{@place.x}px {@place.y}px">
-    <Stamp letter={game.counter.sheet.letter_at(cell)} issue={game.puzzle.issue} torn_sides={[]}/>
+  <g
+    class="stamp"
+    class.lifted={@lifted.has(cell)}
+    class.useless={@prospect == :useless}
+    style.translate="{@place.x}px {@place.y}px"
+  >
+    <Stamp
+      letter={game.counter.sheet.letter_at(cell)}
+      issue={game.puzzle.issue}
+      torn_sides={torn_sides(cell)}
+    />
   </g>
 }
+
+fn torn_sides(cell: Cell) -> List<Direction> {
+  piece = game.counter.pieces.first_where(piece => piece.has(cell)) else return []
+  whole = game.counter.sheet.whole()
+  Direction.all.filter(side => whole.goes_on(cell, side) and not piece.goes_on(cell, side))
+}
+
+view Starts(piece: Piece) {
+  for at, start in starts_of(piece) key at {
+    place = game.layout.corner_on(piece, start.corner)
+    <circle class="start" cx={place.x} cy={place.y} r="7"/>
+  }
+}
+
+view Trace(draft: Draft) {
+  live places = draft.places(game.counter, game.layout)
+  live tip = @places[@places.size - 1]
+
+  <g class="trace" class.complete={draft.is_complete(game.counter)}>
+    <polyline class="gap" points={points(jagged(@places))}/>
+    <polyline class="thread" points={points(@places)}/>
+    <circle class="tip" cx={@tip.x} cy={@tip.y} r="11"/>
+  </g>
+}
+
+// Makes a line wobble from side to side, as torn paper does.
+fn jagged(places: [Point]) -> List<Point> {
+  var wobbling = List<Point>()
+  for at in 1..places.size {
+    along = places[at] - places[at - 1]
+    aside = Point { x: -along.y, y: along.x } * 0.02
+    for tenth in 0..=10 {
+      sway = if tenth % 2 == 0 { -0.5 } else { 1.0 }
+      wobbling.push(places[at - 1] + along * (F64(tenth) / 10.0) + aside * sway)
+    }
+  }
+
+  wobbling
+}
+
+fn points(places: [Point]) -> Text { places.map(place => "{place.x},{place.y}").join(" ") }

@@ -90,6 +90,11 @@ pub fn Counter.fault_in(self, path: [Corner]) -> Fault? {
   @pieces[at].fault_in(path, @sheet.max_turns)
 }
 
+// The two pieces that a tear would make, or none if it isn't legal.
+pub fn Counter.halves_after(self, path: [Corner]) -> (Piece, Piece)? {
+  @pieces[try @piece_under(path)].tear(path, @sheet.max_turns) catch _ { return none }
+}
+
 pub fn Counter.tear(edit self, path: [Corner]) {
   claim if fails { identical(self, old self) }
   claim @sheet == old @sheet and @sales == old @sales

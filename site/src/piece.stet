@@ -66,6 +66,11 @@ pub fn Piece.size(self) -> Size { @cells.size }
 
 pub fn Piece.has(self, cell: Cell) -> Bool { @cells.has(cell) }
 
+// Whether another of the piece's stamps is joined to this side of the cell.
+pub fn Piece.goes_on(self, cell: Cell, side: grid.Direction) -> Bool {
+  @cells.any(other => other.column == cell.column + side.dx and other.row == cell.row + side.dy)
+}
+
 // A corner is inside a piece if four of its stamps meet there, and on its edge if fewer do.
 pub fn Piece.surrounds(self, corner: Corner) -> Bool {
   @cells.count(cell => cell.has_corner(corner)) >= 4

@@ -1,0 +1,39 @@
+// The line under the sheet, which says what's happening and what to do next.
+import ./draft { Draft }
+import ./game
+import ./hand
+import ./piece { Piece }
+import ./prospects
+
+pub fn now() -> Text {
+  if hand.draft is some(draft) { return about_draft(draft) }
+  if game.prospects.has(:useless) {
+    return "Nobody can use the gray piece. Take a fresh sheet to serve everyone."
+  }
+
+  if game.moves.is_empty() {
+    return "Drag from a gold dot along the perforations, to another edge."
+  }
+
+  "{game.counter.stamps_left()} stamps to go. Keep tearing."
+}
+
+fn about_draft(draft: Draft) -> Text {
+  if game.counter.halves_after(draft.path) is some((first, second)) {
+    return "This makes {described(first)} and {described(second)}."
+  }
+
+  match hand.obstacle {
+    some(:too_many_turns) => "That's a turn too many. Go straight on, or back up."
+    some(:crosses_itself) => "A tear can't run into itself."
+    else => "Follow the perforations until you come out at an edge."
+  }
+}
+
+fn described(piece: Piece) -> Text {
+  match prospects.of(piece, game.counter, game.puzzle.issue) {
+    :sellable(word) => word
+    :divisible => "a piece of {piece.size()}"
+    :useless => "a useless piece of {piece.size()}"
+  }
+}

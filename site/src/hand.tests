@@ -1,0 +1,83 @@
+import test_tabs { css, open_blank_tab, open_tab }
+import ./player { advice, drag, letters, on_board, point_at, tap, tear }
+
+with test_tabs
+
+const untorn = "Drag from a gold dot along the perforations, to another edge."
+
+test "a drag shows what its tear would make, and only tears when it's let go" {
+  tab = open_tab("/")
+  drag(tab, [(1, 3), (1, 2), (4, 2)])
+  expect advice(tab) == "This makes a piece of 9 and JAM."
+  expect letters(tab, "lifted") == "JMA" and tab.is_visible("1 turn left")
+  expect tab.attribute(css(".thread"), "points") == "144,404 144,284 244,284 344,284 444,284"
+  expect tab.is_disabled("Fresh sheet")
+  tab.pointer_up()
+  expect tab.is_enabled("Fresh sheet") and tab.count(css(".thread")) == 0
+}
+
+test "a tear can be made by tapping its corners" {
+  tab = open_tab("/")
+  tap(tab, 1.0, 0.0)
+  tap(tab, 1.0, 1.0)
+  expect advice(tab) == "Follow the perforations until you come out at an edge."
+  tap(tab, 0.0, 1.0)
+  expect letters(tab, "useless") == "LENMARPOEJMA"
+}
+
+test "a drag can sweep in from off the sheet" {
+  tab = open_tab("/")
+  point_at(tab, 0.5, -0.3)
+  tab.pointer_down()
+  point_at(tab, 0.9, -0.1)
+  point_at(tab, 1.0, 3.2)
+  expect advice(tab) == "This makes ALE and a piece of 9."
+}
+
+test "a turn too many is refused" {
+  tab = open_tab("/")
+  tear(tab, [(1, 0), (1, 1), (2, 1), (2, 2), (4, 2)])
+  expect advice(tab) == "That's a turn too many. Go straight on, or back up."
+  expect tab.is_visible("0 turns left") and tab.is_disabled("Fresh sheet")
+}
+
+test "Escape, or another sheet, drops a drag without tearing" {
+  tab = open_tab("/")
+  drag(tab, [(1, 0), (1, 3)])
+  if each(true, false) { tab.press("escape") } else { tab.press_in("Morning", "right") }
+  tab.pointer_up()
+  expect advice(tab) == untorn and tab.is_disabled("Fresh sheet")
+  tab.click("Morning")
+  expect tab.is_disabled("Fresh sheet")
+}
+
+test "a tap in the middle of a stamp drops an unfinished tear" {
+  tab = open_tab("/")
+  tear(tab, [(1, 0), (1, 2)])
+  tap(tab, 0.5, 2.5)
+  expect advice(tab) == untorn and tab.is_disabled("Fresh sheet")
+}
+
+test "a second finger can't finish a tear, and an interrupted touch tears nothing" {
+  tab = open_blank_tab()
+  tab.add_touch_screen()
+  tab.visit("/")
+  (x, top) = on_board(1.0, 0.0)
+  (_, bottom) = on_board(1.0, 3.0)
+  tab.finger_down(css("#board"), x, top)
+  tab.finger_move(css("#board"), x, bottom)
+  tab.finger_down(css("#board"), x * 2.0, top, finger: 2)
+  tab.finger_up(finger: 2)
+  expect advice(tab) == "This makes ALE and a piece of 9."
+  tab.cancel_touch()
+  expect advice(tab) == untorn and tab.is_disabled("Fresh sheet")
+}
+
+test "a bad tear outlasts a reload, and a fresh sheet is the way out" {
+  tab = open_tab("/")
+  tear(tab, [(2, 0), (2, 3)])
+  tab.reload()
+  expect advice(tab) == "Nobody can use the gray piece. Take a fresh sheet to serve everyone."
+  tab.click("Fresh sheet")
+  expect advice(tab) == untorn and letters(tab, "useless") == ""
+}

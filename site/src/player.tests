@@ -1,0 +1,42 @@
+// Helpers for page tests. Places are in stamps from the sheet's top left.
+import test_tabs { BrowserTab, css }
+
+// A test's clock starts on March 1, 2027, when the morning's sheet has JAM, PEAR and LEMON:
+//
+//     L E N M
+//     A R P O
+//     E J M A
+
+// A place on an untorn sheet, in the board's own units.
+pub fn on_board(x: F64, y: F64) -> (F64, F64) { (44.0 + 100.0 * x, 44.0 + 120.0 * y) }
+
+pub fn point_at(tab: BrowserTab, x: F64, y: F64) {
+  (left, top) = on_board(x, y)
+  tab.point_at(css("#board"), left, top)
+}
+
+pub fn tap(tab: BrowserTab, x: F64, y: F64) {
+  point_at(tab, x, y)
+  tab.pointer_down()
+  tab.pointer_up()
+}
+
+// Drags through these corners, and doesn't let go.
+pub fn drag(tab: BrowserTab, corners: [(Int, Int)]) {
+  for at, (x, y) in corners {
+    point_at(tab, F64(x), F64(y))
+    if at == 0 { tab.pointer_down() }
+  }
+}
+
+pub fn tear(tab: BrowserTab, corners: [(Int, Int)]) {
+  drag(tab, corners)
+  tab.pointer_up()
+}
+
+pub fn advice(tab: BrowserTab) -> Text { tab.texts(css(".blotter [role=status]")).join("") }
+
+// The letters of the stamps that have this class, in reading order.
+pub fn letters(tab: BrowserTab, class: Str) -> Text {
+  tab.texts(css("#board .stamp.{class} .letter")).join("")
+}
