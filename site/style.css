@@ -16,6 +16,14 @@
   --gold: #f3c557;
 }
 
+/* Each place in the queue has its own color. */
+.seat-0 { --pencil: #2f6fc0; --pencil-light: #a9cdfb; }
+.seat-1 { --pencil: #c23b78; --pencil-light: #fbb4d2; }
+.seat-2 { --pencil: #3c8a35; --pencil-light: #b4e49c; }
+.seat-3 { --pencil: #c25a14; --pencil-light: #ffbe8c; }
+.seat-4 { --pencil: #7550c0; --pencil-light: #d0bafa; }
+.seat-5 { --pencil: #12838a; --pencil-light: #8fe5e0; }
+
 html,
 body {
   background: var(--wall);

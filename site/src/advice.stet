@@ -7,9 +7,12 @@ import ./prospects
 
 pub fn now() -> Text {
   if hand.draft is some(draft) { return about_draft(draft) }
+  if game.counter.is_cleared() { return "Everyone is served, and not a stamp is left." }
   if game.prospects.has(:useless) {
-    return "Nobody can use the gray piece. Take a fresh sheet to serve everyone."
+    return "Nobody can use the gray stamps. Take a fresh sheet to serve everyone."
   }
+
+  if game.offers.first() is some(offer) { return "A piece spells {offer.word}. Tap it to sell it." }
 
   if game.moves.is_empty() {
     return "Drag from a gold dot along the perforations, to another edge."

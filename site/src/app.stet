@@ -8,6 +8,7 @@ import ./game
 import ./grid
 import ./hand
 import ./puzzle { Shift }
+import ./queue { Queue }
 
 view Page() {
   <div class="office" on.keydown.escape={hand.let_go()}>
@@ -27,6 +28,7 @@ view Page() {
       </tabs.Tabs>
       <tabs.Panel id="shifts" class="desk">
         <Blotter/>
+        <aside><Queue/></aside>
       </tabs.Panel>
     </main>
     <dialog.ConfirmDialog/>

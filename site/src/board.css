@@ -11,6 +11,24 @@
 .stamps { filter: drop-shadow(0 2px 2.5px rgb(0 0 0 / 0.45)); }
 .stamp { transition: translate 0.45s cubic-bezier(0.2, 1.5, 0.4, 1); }
 .stamp.lifted { --stamp-paper: #ffe49a; }
+.stamp.sellable { --stamp-paper: #ffe49a; cursor: pointer; }
+
+/* A sold stamp flies off toward the queue. */
+.stamp.sold {
+  visibility: hidden;
+  opacity: 0;
+  transform: translate(260px, -20px) rotate(14deg) scale(0.5);
+  transition: transform 0.4s ease-in, opacity 0.4s ease-in, visibility 0s 0.4s;
+}
+
+.shadow { opacity: 0.2; }
+.shadow rect { fill: var(--pencil-light); shape-rendering: crispEdges; }
+.shadow text { fill: black; font: 700 42px var(--font-heading); text-anchor: middle; }
+
+.tag { cursor: pointer; animation: appear 0.25s 0.3s backwards; }
+.tag rect { fill: var(--gold); stroke: #5c4310; stroke-width: 1.5; }
+.tag text { fill: var(--writing); font: 700 16px var(--font-sans); text-anchor: middle; }
+
 .stamp.useless { filter: grayscale(1) brightness(0.8); }
 
 /* The dots wait until the pieces have stopped sliding. */

@@ -1,10 +1,12 @@
 // The pieces of the sheet, and the tear that's being traced on them.
+import ./counter { Sale }
 import ./draft { Draft, starts_of }
 import ./game
 import ./grid { Cell, Direction }
 import ./hand
 import ./layout { Point }
 import ./piece { Piece }
+import ./prospects { Offer }
 import ./stamp { Stamp }
 
 // While a finished draft waits to be let go, its smaller half is lifted.
@@ -27,6 +29,7 @@ pub view Board() {
     on.pointerup={hand.pointer_up(event)}
     on.pointercancel={hand.pointer_cancel(event)}
   >
+    for sale in game.counter.sales key sale.customer { <Shadow sale={sale}/> }
     <g class="stamps" key={(game.date, game.shift, game.progress.sheets_spoiled)}>
       for cell in game.counter.sheet.whole().cells key (cell.column, cell.row) {
         <PlacedStamp cell={cell}/>
@@ -37,6 +40,9 @@ pub view Board() {
         if game.prospects[at] is not :sellable(_) { <Starts piece={piece}/> }
       }
     </g>
+    for offer in game.offers key (offer.piece.cells[0].column, offer.piece.cells[0].row) {
+      <PriceTag offer={offer}/>
+    }
     if hand.draft is some(draft) { <Trace draft={draft}/> }
   </svg>
 }
@@ -49,6 +55,8 @@ view PlacedStamp(cell: Cell) {
   <g
     class="stamp"
     class.lifted={@lifted.has(cell)}
+    class.sold={@at is none}
+    class.sellable={@prospect is some(:sellable(_))}
     class.useless={@prospect == :useless}
     style.translate="{@place.x}px {@place.y}px"
   >
@@ -64,6 +72,35 @@ fn torn_sides(cell: Cell) -> List<Direction> {
   piece = game.counter.pieces.first_where(piece => piece.has(cell)) else return []
   whole = game.counter.sheet.whole()
   Direction.all.filter(side => whole.goes_on(cell, side) and not piece.goes_on(cell, side))
+}
+
+// A sold piece leaves its letters faintly on the blotter.
+view Shadow(sale: Sale) {
+  <g class="shadow seat-{sale.customer}" aria-hidden="true">
+    for cell in sale.piece.cells key (cell.column, cell.row) {
+      place = game.layout.place_of(cell)
+      <rect x={place.x} y={place.y} width={layout.stamp_width} height={layout.stamp_height}/>
+      <text x={place.x + 50.0} y={place.y + 74.0}>
+        "{Char(game.counter.sheet.letter_at(cell))}"
+      </text>
+    }
+  </g>
+}
+
+// The tag hangs below the letter of the stamp that's nearest the piece's middle.
+view PriceTag(offer: Offer) {
+  live place = game.layout.place_of(offer.piece.middle()) + Point { x: 50.0, y: 102.0 }
+  live half_width = 26.0 + 6.5 * F64(offer.word.size)
+
+  <g
+    class="tag"
+    transform="translate({@place.x} {@place.y}) rotate(-4)"
+    on.pointerdown={event.stop_propagation()}
+    on.click={game.sell(offer)}
+  >
+    <rect x={-@half_width} y="-15" width={2.0 * @half_width} height="30" rx="15"/>
+    <text y="6">"Sell {offer.word}"</text>
+  </g>
 }
 
 view Starts(piece: Piece) {

@@ -3,10 +3,10 @@ import locale
 import storage
 import time { Date }
 import ./counter { Move }
-import ./grid { Corner }
+import ./grid { Cell, Corner }
 import ./layout { Layout }
 import ./progress { Progress, counter_after }
-import ./prospects
+import ./prospects { Offer }
 import ./puzzle { Puzzle, Shift }
 
 pub var date = local_today()
@@ -22,10 +22,17 @@ pub live layout = Layout(@counter)
 
 // There's one for each of the counter's pieces.
 pub live prospects = @counter.pieces.map(piece => prospects.of(piece, @counter, @puzzle.issue))
+pub live offers = prospects.offers(@counter, @prospects)
 
 pub fn open_shift(shift: Shift) { @shift = shift }
 
+pub fn offer_of(stamp: Cell) -> Offer? { @offers.first_where(offer => offer.piece.has(stamp)) }
+
 pub fn tear(path: [Corner]) { _ = play(:tear(path)) }
+
+pub fn sell(offer: Offer) {
+  _ = play(:sell(offer.customer, offer.piece.cells[0], offer.word))
+}
 
 pub fn take_fresh_sheet() { @saved.change(it => it.take_fresh_sheet()) }
 

@@ -3,9 +3,14 @@ import ./draft { Draft }
 import ./game
 import ./layout { Point }
 import ./piece { Fault }
+import ./prospects { Offer }
+
+const dot_reach = 16.0
+
+type Purpose = tearing | selling(Offer)
 
 // `pointer` tells one finger from another.
-data Press { pointer: Int }
+data Press { pointer: Int, purpose: Purpose }
 
 var press: Press? = none
 pub var draft: Draft? = none
@@ -28,18 +33,35 @@ pub fn let_go() {
 
 pub fn pointer_down(event: PointerEvent) {
   if event.button != 0 or @press is some(press) and press.pointer != event.id { return }
-  point = point_of(event)
   @obstacle = none
-  @press = Press { pointer: event.id }
-  if edit @draft is some(draft) and draft.jump(point, game.counter, game.layout) { return }
+  @press = begin_at(point_of(event)).map(purpose => Press { pointer: event.id, purpose })
+}
+
+fn begin_at(point: Point) -> Purpose? {
+  if edit @draft is some(draft) and draft.jump(point, game.counter, game.layout) { return :tearing }
+  was_tracing = @draft is not none
   @draft = Draft.near(point, game.counter, game.layout)
-  if @draft is none and game.layout.stamp_at(point) is not none { @press = none }
+  stamp = game.layout.stamp_at(point) else return :tearing
+  offer = game.offer_of(stamp)
+
+  // On a piece that's for sale, only a press right on a dot starts a tear.
+  if offer is not none and not is_on_tip(point) { @draft = none }
+  if @draft is not none { return :tearing }
+
+  // A press that drops a draft does nothing else.
+  if was_tracing { return none }
+  :selling(try offer)
+}
+
+fn is_on_tip(point: Point) -> Bool {
+  @draft is some(draft) and game.layout.corner_between(draft.tip()).distance_to(point) <= dot_reach
 }
 
 pub fn pointer_move(event: PointerEvent) {
-  if @press?.pointer != event.id { return }
-  point = point_of(event)
+  if purpose_of(event) == :tearing { drag_tear(point_of(event)) }
+}
 
+fn drag_tear(point: Point) {
   if edit @draft is some(draft) {
     @obstacle = draft.follow(point, game.counter, game.layout)
     if draft.path.size > 1 { return }
@@ -51,13 +73,24 @@ pub fn pointer_move(event: PointerEvent) {
 
 // A draft that hasn't reached an edge stays, so that it can be finished by taps.
 pub fn pointer_up(event: PointerEvent) {
-  if @press?.pointer != event.id { return }
+  purpose = purpose_of(event) else return
   @press = none
-  finish_tear()
+  match purpose {
+    :tearing => finish_tear()
+    :selling(offer) => {
+      if game.layout.stamp_at(point_of(event)) is some(stamp) and offer.piece.has(stamp) {
+        game.sell(offer)
+      }
+    }
+  }
 }
 
 pub fn pointer_cancel(event: PointerEvent) {
-  if @press?.pointer == event.id { let_go() }
+  if purpose_of(event) is not none { let_go() }
+}
+
+fn purpose_of(event: PointerEvent) -> Purpose? {
+  if @press is some(press) and press.pointer == event.id { press.purpose } else { none }
 }
 
 fn finish_tear() {

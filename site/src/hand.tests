@@ -77,7 +77,7 @@ test "a bad tear outlasts a reload, and a fresh sheet is the way out" {
   tab = open_tab("/")
   tear(tab, [(2, 0), (2, 3)])
   tab.reload()
-  expect advice(tab) == "Nobody can use the gray piece. Take a fresh sheet to serve everyone."
+  expect advice(tab) == "Nobody can use the gray stamps. Take a fresh sheet to serve everyone."
   tab.click("Fresh sheet")
   expect advice(tab) == untorn and letters(tab, "useless") == ""
 }

@@ -66,6 +66,12 @@ pub fn Piece.size(self) -> Size { @cells.size }
 
 pub fn Piece.has(self, cell: Cell) -> Bool { @cells.has(cell) }
 
+// The stamp that's nearest to all the others.
+pub fn Piece.middle(self) -> Cell {
+  @cells.min_by(a => @cells.sum(b => (a.column - b.column).pow(2) + (a.row - b.row).pow(2)))
+    else panic("a piece has a stamp")
+}
+
 // Whether another of the piece's stamps is joined to this side of the cell.
 pub fn Piece.goes_on(self, cell: Cell, side: grid.Direction) -> Bool {
   @cells.any(other => other.column == cell.column + side.dx and other.row == cell.row + side.dy)

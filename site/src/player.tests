@@ -40,3 +40,10 @@ pub fn advice(tab: BrowserTab) -> Text { tab.texts(css(".blotter [role=status]")
 pub fn letters(tab: BrowserTab, class: Str) -> Text {
   tab.texts(css("#board .stamp.{class} .letter")).join("")
 }
+
+pub fn tear_off_jam(tab: BrowserTab) { tear(tab, [(1, 3), (1, 2), (4, 2)]) }
+
+// Once JAM is off, this parts LEMON from PEAR.
+pub fn tear_off_lemon(tab: BrowserTab) { tear(tab, [(0, 1), (3, 1), (3, 2)]) }
+
+pub fn remarks(tab: BrowserTab) -> List<Text> { tab.texts(css(".remark")) }

@@ -8,6 +8,9 @@ import ./words
 // A `divisible` piece is the size of several orders together, though it may not hold their words.
 pub type Prospect = sellable(word: Text) | divisible | useless
 
+// A sale that could be made now.
+pub data Offer { customer: Int, piece: Piece, word: Text }
+
 pub fn of(piece: Piece, counter: Counter, issue: Issue) -> Prospect {
   wanted = counter.waiting().map(customer => counter.sheet.orders[customer])
   if wanted.has(piece.size())
@@ -17,6 +20,21 @@ pub fn of(piece: Piece, counter: Counter, issue: Issue) -> Prospect {
 
   can_divide = cutting.divisions(wanted, piece.size()).any(((chosen, _)) => chosen.size > 1)
   if can_divide { :divisible } else { :useless }
+}
+
+// Pairs the sellable pieces with customers. `prospects` has an item for each piece. If there are
+// more words of some length than customers who want one, they're offered to the same customer.
+pub fn offers(counter: Counter, prospects: [Prospect]) -> List<Offer> {
+  var found = List<Offer>()
+  for at, piece in counter.pieces {
+    :sellable(word) = prospects[at] else continue
+    buyers = counter.waiting().filter(customer => counter.sheet.orders[customer] == word.size)
+    customer = buyers.min_by(buyer => found.count(offer => offer.customer == buyer))
+      else panic("a sellable piece has a buyer")
+    found.push(Offer { customer, piece, word })
+  }
+
+  found
 }
 
 // Returns a listed word that the letters spell. The issue's own words come first.

@@ -11,7 +11,7 @@
   --tint: oklch(0.965 0.02 var(--hue));
 }
 
-.print.vowel { --ink: oklch(0.56 0.145 var(--hue)); }
+.print.bright { --ink: oklch(0.56 0.145 var(--hue)); }
 
 .panel { fill: var(--ink); }
 .oval { fill: var(--tint); }
@@ -35,3 +35,6 @@
 /* The look sizes an icon by the text around it. */
 .emblem { color: var(--tint); }
 .emblem :global(svg) { width: 24px; height: 24px; }
+
+.small { display: block; width: 100%; }
+.small .letter { fill: var(--tint); font-size: 70px; }

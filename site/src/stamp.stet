@@ -9,11 +9,11 @@ const hole_spacing = 20.0
 const hole_radius = 4.5
 
 // A torn side is drawn this much shorter, so that a tear shows even where the pieces interlock.
-const torn_loss = 3.0
+const torn_loss = 4.0
 
 pub view Stamp(letter: u8, issue: Issue, torn_sides: [Direction]) {
   <Paper torn_sides={torn_sides}/>
-  <Print issue={issue} is_vowel={"AEIOU".has(letter)}>
+  <Print issue={issue} is_bright={is_vowel(letter)}>
     <text class="letter" x="50" y="71">"{Char(letter)}"</text>
     <g class="emblem" transform="translate(42 89.5) scale(0.67)">
       <Icon name={design.of(issue).emblem}/>
@@ -22,18 +22,29 @@ pub view Stamp(letter: u8, issue: Issue, torn_sides: [Direction]) {
   </Print>
 }
 
+// A stamp for a line of text, which leaves out the finer engraving.
+pub view SmallStamp(letter: u8, issue: Issue) {
+  <svg class="small" viewBox="0 0 {stamp_width} {stamp_height}">
+    <Paper torn_sides={[]}/>
+    <g class="print" class.bright={is_vowel(letter)} style.--hue={hue(issue, is_vowel(letter))}>
+      <rect class="panel" x="12" y="12" width="76" height="96"/>
+      <text class="letter" x="50" y="84">"{Char(letter)}"</text>
+    </g>
+  </svg>
+}
+
+fn is_vowel(letter: u8) -> Bool { "AEIOU".has(letter) }
+
+fn hue(issue: Issue, is_bright: Bool) -> Int {
+  if is_bright { design.of(issue).vowel_hue } else { design.of(issue).hue }
+}
+
 view Paper(torn_sides: [Direction]) {
   <path class="paper" d={outline(torn_sides)}/>
 }
 
-view Print(issue: Issue, is_vowel: Bool, children: view()) {
-  live inks = design.of(issue)
-
-  <g
-    class="print"
-    class.vowel={is_vowel}
-    style.--hue={if is_vowel { @inks.vowel_hue } else { @inks.hue }}
-  >
+view Print(issue: Issue, is_bright: Bool, children: view()) {
+  <g class="print" class.bright={is_bright} style.--hue={hue(issue, is_bright)}>
     <rect class="panel" x="12" y="12" width="76" height="96"/>
     <rect class="rule" x="15" y="15" width="70" height="90"/>
     <path class="corners" d="M 15 15 h 11 l -11 11 Z M 85 15 h -11 l 11 11 Z"/>

@@ -1,0 +1,66 @@
+// The line of customers, each with an envelope that needs stamps.
+import ./game
+import ./people { Person, Portrait }
+import ./stamp { SmallStamp }
+
+pub view Queue() {
+  live orders = game.puzzle.sheet.orders
+
+  <section class="queue" aria-labelledby="queue-title">
+    <header>
+      <h2 id="queue-title">"The queue"</h2>
+      <p>"{game.counter.sales.size} of {@orders.size} served"</p>
+    </header>
+    <ol key={(game.date, game.shift)} tabindex="-1">
+      for customer, length in @orders key customer {
+        <Customer customer={customer} length={length}/>
+      }
+    </ol>
+  </section>
+}
+
+view Customer(customer: Int, length: Int) {
+  live person = Person.in_queue(game.puzzle.issue, customer)
+  live sale = game.counter.sale_to(customer)
+
+  <li class="customer seat-{customer}" class.served={@sale is not none}>
+    <Portrait person={@person} is_happy={@sale is not none}/>
+    <h3>{@person.title}</h3>
+    if @sale is some(sale) {
+      <Stamped word={sale.word}/>
+    } else {
+      <Waiting customer={customer} length={length}/>
+    }
+  </li>
+}
+
+view Waiting(customer: Int, length: Int) {
+  <p class="remark">"A word of {length} letters, please."</p>
+  <div class="spaces">
+    for _ in 0..length { <span class="space"></span> }
+  </div>
+  if game.offers.first_where(offer => offer.customer == customer) is some(offer) {
+    <button class="sell" on.click={game.sell(offer)}>"Sell {offer.word}"</button>
+  }
+}
+
+view Stamped(word: Text) {
+  live is_special = game.puzzle.issue.words().has(word)
+
+  <p class="remark">
+    if @is_special { "Just the thing!" } else { "That will do nicely." }
+  </p>
+  <div class="spaces" role="img" aria-label={word}>
+    for at, letter in word.bytes key at {
+      <span class="stuck" style.--place={at}>
+        <SmallStamp letter={letter} issue={game.puzzle.issue}/>
+      </span>
+    }
+  </div>
+  <svg class="postmark" viewBox="0 0 110 60" aria-hidden="true">
+    <circle cx="80" cy="30" r="27"/>
+    <circle cx="80" cy="30" r="23"/>
+    for y in 20..=40 by 10 { <path d="M 2 {y} q 6 -5 12 0 t 12 0 t 12 0 t 12 0"/> }
+    <text x="80" y="35">"PAID"</text>
+  </svg>
+}

@@ -1,0 +1,82 @@
+import test_tabs { css, open_tab, wait }
+import ./player { advice, letters, point_at, remarks, tap, tear, tear_off_jam, tear_off_lemon }
+
+with test_tabs
+
+test "each customer says what they want, and has a space for each stamp" {
+  tab = open_tab("/")
+  expect tab.texts(css(".customer h3")) == ["Mrs. Pemberly", "Dr. Okafor", "Miss Tanaka"]
+  expect remarks(tab) == [3, 4, 5].map(length => "A word of {length} letters, please.")
+  expect [0, 1, 2].map(seat => tab.count(css(".seat-{seat} .space"))) == [3, 4, 5]
+  expect tab.is_visible("0 of 3 served")
+}
+
+test "a piece is sold by tapping it or by its customer's button, until the sheet is cleared" {
+  tab = open_tab("/")
+  tear_off_jam(tab)
+  expect advice(tab) == "A piece spells JAM. Tap it to sell it."
+    and letters(tab, "sellable") == "JMA"
+  tap(tab, 2.5, 2.5)
+  expect tab.is_visible("1 of 3 served") and advice(tab) == "9 stamps to go. Keep tearing."
+  expect tab.texts(css(".customer.seat-0 .letter")) == ["J", "A", "M"]
+  expect tab.texts(css(".shadow text")).sorted() == ["A", "J", "M"]
+
+  tear_off_lemon(tab)
+  expect tab.texts(css(".tag")) == ["Sell LEMON", "Sell PEAR"]
+  tab.click(css(".seat-2 .sell"))
+  tab.click(css(".seat-1 .sell"))
+  expect tab.texts(css(".customer .letter")).join("") == "JAMPEARLEMON"
+  expect advice(tab) == "Everyone is served, and not a stamp is left."
+}
+
+test "a listed word that isn't the issue's is accepted too" {
+  tab = open_tab("/")
+  tear(tab, [(1, 0), (1, 3)])
+  tab.click(css(".sell"))
+  expect tab.texts(css(".customer .letter")).join("") == "ALE"
+  expect remarks(tab)[0] == "That will do nicely."
+}
+
+test "a tap on a piece's tag or near its perforations sells it, and doesn't start a tear" {
+  tab = open_tab("/")
+  tear_off_jam(tab)
+  wait(1s)
+  if each(true, false) { tab.click(css(".tag")) } else { tap(tab, 3.2, 2.25) }
+  expect tab.is_visible("1 of 3 served")
+}
+
+test "a press that slides off a piece doesn't sell it, and a double tap sells it once" {
+  tab = open_tab("/")
+  tear_off_jam(tab)
+  point_at(tab, 2.5, 2.5)
+  tab.pointer_down()
+  point_at(tab, 2.5, 0.5)
+  tab.pointer_up()
+  expect tab.is_visible("0 of 3 served")
+  tap(tab, 2.5, 2.5)
+  tap(tab, 2.5, 2.5)
+  expect tab.is_visible("1 of 3 served")
+}
+
+test "a fresh sheet asks first if this one may still work, and then everyone queues again" {
+  tab = open_tab("/")
+  tear_off_jam(tab)
+  tab.click(css(".sell"))
+  tab.click("Fresh sheet")
+  tab.click("Cancel")
+  expect tab.is_visible("1 of 3 served")
+  tab.click("Fresh sheet")
+  tab.click("Take one")
+  expect tab.is_visible("0 of 3 served") and tab.count(css(".stamp.sold")) == 0
+}
+
+test "two tabs play the same sheet, and a sale in one ends a drag in the other" {
+  (one, other) = (open_tab("/"), open_tab("/"))
+  tear_off_jam(one)
+  player.drag(other, [(0, 1), (3, 1), (3, 2)])
+  one.click(css(".sell"))
+  other.pointer_up()
+  expect advice(other) == "9 stamps to go. Keep tearing."
+  tear_off_lemon(other)
+  expect one.texts(css(".tag")) == ["Sell LEMON", "Sell PEAR"]
+}
