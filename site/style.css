@@ -132,6 +132,15 @@ h1 em { color: var(--red); }
   text-transform: uppercase;
 }
 
+/* The empty third column keeps the sheet in the middle. */
+.workspace {
+  display: grid;
+  flex: 1;
+  grid-template-columns: 4.5rem minmax(0, 1fr) minmax(0, 4.5rem);
+}
+
+.workspace > svg { grid-area: 1 / 2; }
+
 .turns {
   display: flex;
   flex: none;
@@ -182,7 +191,8 @@ h1 em { color: var(--red); }
   h1 { font-size: 1.45rem; }
   .desk { grid-template-columns: minmax(0, 1fr); gap: 0.75rem; }
   .blotter { padding: 0.75rem 0; }
-  .blotter > :not(svg) { padding-inline: 0.9rem; }
+  .blotter > :is(header, footer) { padding-inline: 0.9rem; }
+  .workspace { display: block; }
   .blotter h2 { font-size: 1.2rem; }
   .blotter > footer { flex-wrap: wrap; justify-content: center; height: auto; }
   .blotter [role="status"] { flex-basis: 100%; min-height: 2.5em; font-size: 0.95rem; text-align: center; }

@@ -7,6 +7,10 @@ import ./prospects
 
 pub fn now() -> Text {
   if hand.draft is some(draft) { return about_draft(draft) }
+  if hand.notice_full_order.running {
+    return "That order is full. Pick another pencil, or tap a marked stamp to rub it out."
+  }
+
   if game.counter.is_cleared() { return "Everyone is served, and not a stamp is left." }
   if game.prospects.has(:useless) {
     return "Nobody can use the gray stamps. Take a fresh sheet to serve everyone."

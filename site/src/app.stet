@@ -9,6 +9,7 @@ import ./grid
 import ./hand
 import ./puzzle { Shift }
 import ./queue { Queue }
+import ./tray { Tray }
 
 view Page() {
   <div class="office" on.keydown.escape={hand.let_go()}>
@@ -41,7 +42,7 @@ view Blotter() {
       <h2 id="issue"><small>"Special issue"</small> {game.puzzle.issue.title}</h2>
       <TurnMeter/>
     </header>
-    <Board/>
+    <div class="workspace"><Board/><Tray/></div>
     <footer>
       <p role="status">{advice.now()}</p>
       <button disabled={game.moves.is_empty()} on.click={await ask_for_fresh_sheet()}>

@@ -10,6 +10,10 @@
 
 .stamps { filter: drop-shadow(0 2px 2.5px rgb(0 0 0 / 0.45)); }
 .stamp { transition: translate 0.45s cubic-bezier(0.2, 1.5, 0.4, 1); }
+.stamp.marked { --stamp-paper: var(--pencil-light); }
+.mark circle { fill: var(--pencil); stroke: white; stroke-width: 2; }
+.mark text { fill: white; font: 700 16px var(--font-sans); text-anchor: middle; }
+
 .stamp.lifted { --stamp-paper: #ffe49a; }
 .stamp.sellable { --stamp-paper: #ffe49a; cursor: pointer; }
 

@@ -5,6 +5,7 @@ import ./game
 import ./grid { Cell, Direction }
 import ./hand
 import ./layout { Point }
+import ./pencil
 import ./piece { Piece }
 import ./prospects { Offer }
 import ./stamp { Stamp }
@@ -50,10 +51,12 @@ pub view Board() {
 view PlacedStamp(cell: Cell) {
   live place = game.layout.place_of(cell)
   live at = game.counter.pieces.find_where(piece => piece.has(cell))
+  live marked_for = pencil.customer_of(game.marks, cell)
   live prospect = @at.map(at => game.prospects[at])
 
   <g
-    class="stamp"
+    class="stamp seat-{@marked_for else -1}"
+    class.marked={@marked_for is not none}
     class.lifted={@lifted.has(cell)}
     class.sold={@at is none}
     class.sellable={@prospect is some(:sellable(_))}
@@ -65,6 +68,12 @@ view PlacedStamp(cell: Cell) {
       issue={game.puzzle.issue}
       torn_sides={torn_sides(cell)}
     />
+    if @marked_for is some(customer) {
+      <g class="mark">
+        <circle cx="82" cy="19" r="12"/>
+        <text x="82" y="24.5">"{game.counter.sheet.orders[customer]}"</text>
+      </g>
+    }
   </g>
 }
 

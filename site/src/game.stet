@@ -5,12 +5,14 @@ import time { Date }
 import ./counter { Move }
 import ./grid { Cell, Corner }
 import ./layout { Layout }
+import ./pencil { Mark }
 import ./progress { Progress, counter_after }
 import ./prospects { Offer }
 import ./puzzle { Puzzle, Shift }
 
 pub var date = local_today()
 pub var shift = Shift.morning
+var picked_pencil = 0
 
 live saved = storage.slot("sheet/{@date}/{@shift.name}", Progress {})
 
@@ -22,9 +24,20 @@ pub live layout = Layout(@counter)
 
 // There's one for each of the counter's pieces.
 pub live prospects = @counter.pieces.map(piece => prospects.of(piece, @counter, @puzzle.issue))
-pub live offers = prospects.offers(@counter, @prospects)
+pub live marks = pencil.showing(@progress.marks, @counter)
+pub live offers = prospects.offers(@counter, @prospects, @marks)
 
-pub fn open_shift(shift: Shift) { @shift = shift }
+// The customer whom the pencil marks stamps for.
+pub live pencil_holder: Int? = if @counter.is_waiting(@picked_pencil) {
+  @picked_pencil
+} else {
+  @counter.waiting().first()
+}
+
+pub fn open_shift(shift: Shift) {
+  @shift = shift
+  @picked_pencil = 0
+}
 
 pub fn offer_of(stamp: Cell) -> Offer? { @offers.first_where(offer => offer.piece.has(stamp)) }
 
@@ -33,6 +46,17 @@ pub fn tear(path: [Corner]) { _ = play(:tear(path)) }
 pub fn sell(offer: Offer) {
   _ = play(:sell(offer.customer, offer.piece.cells[0], offer.word))
 }
+
+pub fn pick_pencil(customer: Int) { @picked_pencil = customer }
+
+// Returns false if the pencil's customer has enough stamps.
+pub fn mark(stamp: Cell) -> Bool {
+  added = Mark { customer: @pencil_holder else return false, stamp }
+  before = @counter
+  @saved.change(it => pencil.add(edit it.marks, added, before))
+}
+
+pub fn rub_out(stamp: Cell) { @saved.change(it => pencil.rub_out(edit it.marks, stamp)) }
 
 pub fn take_fresh_sheet() { @saved.change(it => it.take_fresh_sheet()) }
 

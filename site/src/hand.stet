@@ -1,13 +1,16 @@
 // What the player's hand is doing on the blotter. Nothing here changes a sheet until it's finished.
 import ./draft { Draft }
 import ./game
+import ./grid { Cell }
 import ./layout { Point }
+import ./pencil
 import ./piece { Fault }
 import ./prospects { Offer }
 
 const dot_reach = 16.0
+const pencil_reach = 48.0
 
-type Purpose = tearing | selling(Offer)
+type Purpose = tearing | selling(Offer) | marking | rubbing_out
 
 // `pointer` tells one finger from another.
 data Press { pointer: Int, purpose: Purpose }
@@ -29,11 +32,13 @@ pub fn let_go() {
   @press = none
   @draft = none
   @obstacle = none
+  notice_full_order.stop()
 }
 
 pub fn pointer_down(event: PointerEvent) {
   if event.button != 0 or @press is some(press) and press.pointer != event.id { return }
   @obstacle = none
+  notice_full_order.stop()
   @press = begin_at(point_of(event)).map(purpose => Press { pointer: event.id, purpose })
 }
 
@@ -50,7 +55,35 @@ fn begin_at(point: Point) -> Purpose? {
 
   // A press that drops a draft does nothing else.
   if was_tracing { return none }
-  :selling(try offer)
+  if offer is some(offered) { return :selling(offered) }
+  use_pencil(stamp)
+}
+
+// Marks a bare stamp. On one that's marked, it rubs the mark out and picks up the pencil that made
+// it.
+fn use_pencil(stamp: Cell) -> Purpose {
+  if pencil.customer_of(game.marks, stamp) is some(customer) {
+    game.pick_pencil(customer)
+    game.rub_out(stamp)
+    return :rubbing_out
+  }
+
+  mark(stamp)
+  :marking
+}
+
+fn mark(stamp: Cell) {
+  is_on_counter = game.counter.pieces.any(piece => piece.has(stamp))
+  if is_on_counter and pencil.customer_of(game.marks, stamp) is none and not game.mark(stamp) {
+    notice_full_order()
+  }
+}
+
+// The advice mentions it for as long as this runs.
+pub action notice_full_order() {
+  restart if running
+
+  await sleep(3s)
 }
 
 fn is_on_tip(point: Point) -> Bool {
@@ -58,7 +91,19 @@ fn is_on_tip(point: Point) -> Bool {
 }
 
 pub fn pointer_move(event: PointerEvent) {
-  if purpose_of(event) == :tearing { drag_tear(point_of(event)) }
+  point = point_of(event)
+  match purpose_of(event) {
+    some(:tearing) => drag_tear(point)
+    some(:marking) => if stamp_well_under(point) is some(stamp) { mark(stamp) }
+    some(:rubbing_out) => if stamp_well_under(point) is some(stamp) { game.rub_out(stamp) }
+    else => return
+  }
+}
+
+// A pencil stroke that only clips a stamp's corner leaves it alone.
+fn stamp_well_under(point: Point) -> Cell? {
+  stamp = try game.layout.stamp_at(point)
+  if game.layout.middle_of(stamp).distance_to(point) <= pencil_reach { stamp } else { none }
 }
 
 fn drag_tear(point: Point) {
@@ -76,6 +121,7 @@ pub fn pointer_up(event: PointerEvent) {
   purpose = purpose_of(event) else return
   @press = none
   match purpose {
+    :marking | :rubbing_out => return
     :tearing => finish_tear()
     :selling(offer) => {
       if game.layout.stamp_at(point_of(event)) is some(stamp) and offer.piece.has(stamp) {

@@ -43,6 +43,10 @@ pub fn Layout.place_of(self, cell: Cell) -> Point {
   untorn_place(cell.column, cell.row) + (@drifts.get(cell) else panic("it's off the sheet"))
 }
 
+pub fn Layout.middle_of(self, cell: Cell) -> Point {
+  @place_of(cell) + Point { x: stamp_width, y: stamp_height } / 2.0
+}
+
 pub fn Layout.stamp_at(self, point: Point) -> Cell? {
   @drifts.keys().first_where(cell => {
     offset = point - @place_of(cell)

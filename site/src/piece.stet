@@ -62,6 +62,12 @@ proof fn stays_connected(cells: [Cell], added: Cell) {
   claim is_connected(cells + [added])
 }
 
+// Whether these stamps could make one piece.
+pub fn hang_together(cells: [Cell]) -> Bool {
+  var loose = cells.list()
+  not loose.is_empty() and lift(edit loose, []).size() == cells.size
+}
+
 pub fn Piece.size(self) -> Size { @cells.size }
 
 pub fn Piece.has(self, cell: Cell) -> Bool { @cells.has(cell) }

@@ -2,9 +2,10 @@
 // rules, so nothing in a browser's storage can put it in a state that the rules don't allow.
 import json { Json }
 import ./counter { Counter, Move, replay }
+import ./pencil { Mark }
 import ./sheet { Sheet }
 
-pub data Progress { moves: List<Move> = [], sheets_spoiled: Size = 0 }
+pub data Progress { moves: List<Move> = [], marks: List<Mark> = [], sheets_spoiled: Size = 0 }
 pub Progress is Json
 
 // Moves that don't fit the sheet, which only damaged storage could hold, leave it untorn.

@@ -2,6 +2,7 @@
 import ./counter { Counter }
 import ./cutting
 import ./issues { Issue }
+import ./pencil { Mark }
 import ./piece { Piece }
 import ./words
 
@@ -22,16 +23,20 @@ pub fn of(piece: Piece, counter: Counter, issue: Issue) -> Prospect {
   if can_divide { :divisible } else { :useless }
 }
 
-// Pairs the sellable pieces with customers. `prospects` has an item for each piece. If there are
-// more words of some length than customers who want one, they're offered to the same customer.
-pub fn offers(counter: Counter, prospects: [Prospect]) -> List<Offer> {
+// Pairs the sellable pieces with customers. `prospects` has an item for each piece. A piece goes to
+// whoever has most of it marked, and otherwise to someone who hasn't been offered another.
+pub fn offers(counter: Counter, prospects: [Prospect], marks: [Mark]) -> List<Offer> {
   var found = List<Offer>()
   for at, piece in counter.pieces {
     :sellable(word) = prospects[at] else continue
     buyers = counter.waiting().filter(customer => counter.sheet.orders[customer] == word.size)
-    customer = buyers.min_by(buyer => found.count(offer => offer.customer == buyer))
-      else panic("a sellable piece has a buyer")
-    found.push(Offer { customer, piece, word })
+    keenest = buyers.min_by(buyer => {
+      marked = pencil.stamps_for(marks, buyer)
+      inside = marked.count(stamp => piece.has(stamp))
+      (-inside, found.count(offer => offer.customer == buyer), marked.size)
+    })
+
+    found.push(Offer { customer: keenest else panic("a sellable piece has a buyer"), piece, word })
   }
 
   found

@@ -1,4 +1,5 @@
 import ./helpers { cell, orchard, path }
+import ./sheet { Sheet }
 
 fn prospects(counter: Counter) -> List<Prospect> {
   counter.pieces.map(piece => of(piece, counter, :orchard))
@@ -34,4 +35,14 @@ test "a word is useless once its length is no longer wanted" {
   expect prospects(counter)[rag] == :sellable("RAG")
   counter.sell(0, cell(3, 0), "LIE")
   expect prospects(counter).all(prospect => prospect == :useless)
+}
+
+test "words of one length are shared out, and follow the pencil" {
+  var counter = Counter(Sheet { ..orchard(), orders: [4, 4, 4] })
+  counter.tear(path(2, 0, "DDLL"))
+  counter.tear(path(2, 2, "RR"))
+  expect prospects(counter).count(prospect => prospect is :sellable(_)) == 2
+  expect offers(counter, prospects(counter), []).map(offer => offer.customer) == [0, 1]
+  marks = [Mark { customer: 2, stamp: cell(1, 1) }, Mark { customer: 0, stamp: cell(3, 0) }]
+  expect offers(counter, prospects(counter), marks).map(offer => offer.customer) == [2, 1]
 }

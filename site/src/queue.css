@@ -30,11 +30,13 @@ ol {
   padding: 0.45rem 0.6rem 0.5rem;
   border-radius: 6px;
   background: var(--cream);
+  cursor: pointer;
   box-shadow: 0 1px 3px rgb(60 40 10 / 0.25);
 }
 
 .customer > :global(svg:first-child) { grid-area: face; }
-.customer.served { background: #e9d3a2; }
+.customer.picked { box-shadow: 0 0 0 2px var(--pencil), 0 1px 3px rgb(60 40 10 / 0.25); }
+.customer.served { background: #e9d3a2; cursor: auto; }
 
 h3 { grid-area: name; margin: 0; font: 700 1rem/1.2 var(--font-heading); }
 
@@ -56,6 +58,12 @@ h3 { grid-area: name; margin: 0; font: 700 1rem/1.2 var(--font-heading); }
 }
 
 .space { border: 1.5px dashed #c4b594; border-radius: 2px; }
+
+.penciled {
+  border-color: var(--pencil);
+  background: var(--pencil-light);
+  font: 700 1.25rem var(--font-heading);
+}
 
 .stuck {
   filter: drop-shadow(0 1px 1px rgb(0 0 0 / 0.3));

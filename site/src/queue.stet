@@ -1,6 +1,10 @@
 // The line of customers, each with an envelope that needs stamps.
 import ./game
+import ./grid { Cell }
+import ./pencil
 import ./people { Person, Portrait }
+import ./piece
+import ./prospects
 import ./stamp { SmallStamp }
 
 pub view Queue() {
@@ -23,7 +27,12 @@ view Customer(customer: Int, length: Int) {
   live person = Person.in_queue(game.puzzle.issue, customer)
   live sale = game.counter.sale_to(customer)
 
-  <li class="customer seat-{customer}" class.served={@sale is not none}>
+  <li
+    class="customer seat-{customer}"
+    class.served={@sale is not none}
+    class.picked={game.pencil_holder == customer}
+    on.click={if @sale is none { game.pick_pencil(customer) }}
+  >
     <Portrait person={@person} is_happy={@sale is not none}/>
     <h3>{@person.title}</h3>
     if @sale is some(sale) {
@@ -35,13 +44,28 @@ view Customer(customer: Int, length: Int) {
 }
 
 view Waiting(customer: Int, length: Int) {
-  <p class="remark">"A word of {length} letters, please."</p>
+  live marked = pencil.stamps_for(game.marks, customer)
+  live letters = game.puzzle.sheet.letters_at(@marked)
+
+  <p class="remark" aria-live="polite">{remark(length, @marked)}</p>
   <div class="spaces">
-    for _ in 0..length { <span class="space"></span> }
+    for at in 0..length {
+      <span class="space" class.penciled={at < @letters.size}>
+        if @letters.get(at) is some(letter) { "{Char(letter)}" }
+      </span>
+    }
   </div>
   if game.offers.first_where(offer => offer.customer == customer) is some(offer) {
     <button class="sell" on.click={game.sell(offer)}>"Sell {offer.word}"</button>
   }
+}
+
+// What a customer makes of the stamps that are marked for them.
+fn remark(length: Int, marked: [Cell]) -> Text {
+  if marked.size < length { return "A word of {length} letters, please." }
+  word = prospects.best_word(game.puzzle.sheet.letters_at(marked), game.puzzle.issue)
+    else return "That's no word I know."
+  if piece.hang_together(marked) { "{word} would do!" } else { "{word}, but not in one piece." }
 }
 
 view Stamped(word: Text) {

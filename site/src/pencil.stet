@@ -1,0 +1,35 @@
+// Pencil marks, with which the player sets stamps aside for a customer before tearing anything.
+import ./counter { Counter }
+import ./grid { Cell }
+
+pub data Mark { customer: Int, stamp: Cell }
+
+// Marks stay after a sale, out of sight, so that they're there again on a fresh sheet.
+pub fn showing(marks: [Mark], counter: Counter) -> List<Mark> {
+  marks.filter(
+    mark => counter.is_waiting(mark.customer) and counter.pieces.any(piece => piece.has(mark.stamp))
+  )
+}
+
+pub fn stamps_for(marks: [Mark], customer: Int) -> List<Cell> {
+  marks.filter(mark => mark.customer == customer).map(mark => mark.stamp)
+}
+
+pub fn customer_of(marks: [Mark], stamp: Cell) -> Int? {
+  marks.first_where(mark => mark.stamp == stamp)?.customer
+}
+
+pub fn rub_out(edit marks: List<Mark>, stamp: Cell) { marks.retain(mark => mark.stamp != stamp) }
+
+// Returns false, and changes nothing, if the customer has as many stamps as they want.
+pub fn add(edit marks: List<Mark>, added: Mark, counter: Counter) -> Bool {
+  in_sight = showing(marks, counter)
+  if stamps_for(in_sight, added.customer).size >= counter.sheet.orders[added.customer] {
+    return false
+  }
+
+  marks.retain(mark => mark.customer != added.customer or in_sight.has(mark))
+  rub_out(edit marks, added.stamp)
+  marks.push(added)
+  true
+}
