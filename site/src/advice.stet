@@ -1,4 +1,5 @@
 // The line under the sheet, which says what's happening and what to do next.
+import ./clues
 import ./draft { Draft }
 import ./game
 import ./hand
@@ -9,6 +10,13 @@ pub fn now() -> Text {
   if hand.draft is some(draft) { return about_draft(draft) }
   if hand.notice_full_order.running {
     return "That order is full. Pick another pencil, or tap a marked stamp to rub it out."
+  }
+
+  match clues.tear_hint {
+    some(:try_this(_)) => return "Try tearing along the red line."
+    some(:off_plan) =>
+      return "You've left the sheet's own words. Find others, or take a fresh sheet."
+    none => {}
   }
 
   if game.counter.is_cleared() { return "Everyone is served, and not a stamp is left." }

@@ -2,8 +2,10 @@ import icons { Icon }
 import locale
 import widgets/dialog
 import widgets/tabs
+import widgets/tooltips
 import ./advice
 import ./board { Board }
+import ./clues { TearHintButton }
 import ./game
 import ./grid
 import ./hand
@@ -33,6 +35,7 @@ view Page() {
       </tabs.Panel>
     </main>
     <dialog.ConfirmDialog/>
+    <tooltips.Tooltips/>
   </div>
 }
 
@@ -45,6 +48,7 @@ view Blotter() {
     <div class="workspace"><Board/><Tray/></div>
     <footer>
       <p role="status">{advice.now()}</p>
+      <TearHintButton/>
       <button disabled={game.moves.is_empty()} on.click={await ask_for_fresh_sheet()}>
         <Icon name={icons.rotate_ccw}/>"Fresh sheet"
       </button>

@@ -49,6 +49,16 @@
 
 .start:hover { r: 11px; }
 
+.suggestion {
+  fill: none;
+  stroke: #e0231a;
+  stroke-width: 8;
+  stroke-dasharray: 12 8;
+  stroke-linejoin: round;
+  pointer-events: none;
+  animation: march 0.8s linear infinite;
+}
+
 .trace { pointer-events: none; }
 .trace polyline { fill: none; stroke-linecap: round; stroke-linejoin: round; }
 .gap { stroke: #14302a; stroke-width: 11; }
@@ -58,4 +68,8 @@
 
 @keyframes appear {
   from { opacity: 0; }
+}
+
+@keyframes march {
+  to { stroke-dashoffset: -20; }
 }

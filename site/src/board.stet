@@ -1,4 +1,5 @@
 // The pieces of the sheet, and the tear that's being traced on them.
+import ./clues
 import ./counter { Sale }
 import ./draft { Draft, starts_of }
 import ./game
@@ -36,6 +37,9 @@ pub view Board() {
         <PlacedStamp cell={cell}/>
       }
     </g>
+    if clues.tear_hint is some(:try_this(path)) {
+      <polyline class="suggestion" points={points(game.layout.route(path, game.counter))}/>
+    }
     <g class="starts" class.dimmed={hand.draft is not none} key={game.moves.size}>
       for at, piece in game.counter.pieces key at {
         if game.prospects[at] is not :sellable(_) { <Starts piece={piece}/> }
@@ -120,7 +124,7 @@ view Starts(piece: Piece) {
 }
 
 view Trace(draft: Draft) {
-  live places = draft.places(game.counter, game.layout)
+  live places = game.layout.route(draft.path, game.counter)
   live tip = @places[@places.size - 1]
 
   <g class="trace" class.complete={draft.is_complete(game.counter)}>

@@ -93,22 +93,13 @@ pub fn Draft.jump(edit self, point: Point, counter: Counter, layout: Layout) -> 
   false
 }
 
-// Where each corner of the path is drawn.
-pub fn Draft.places(self, counter: Counter, layout: Layout) -> List<Point> {
-  claim result.size == @path.size
-
-  match counter.piece_under(@path) {
-    some(at) => @path.map(corner => layout.corner_on(counter.pieces[at], corner))
-    none => @path.map(corner => layout.corner_between(corner))
-  }
-}
-
 fn Draft.tip_place(self, counter: Counter, layout: Layout) -> Point {
-  @places(counter, layout)[@path.size - 1]
+  layout.route(@path, counter)[@path.size - 1]
 }
 
 fn Draft.back_up_to(edit self, point: Point, counter: Counter, layout: Layout) {
-  at = @places(counter, layout).find_where(place => place.distance_to(point) <= reach) else return
+  at = layout.route(@path, counter).find_where(place => place.distance_to(point) <= reach)
+    else return
   @path.truncate(at + 1)
 }
 

@@ -2,7 +2,7 @@
 import locale
 import storage
 import time { Date }
-import ./counter { Move }
+import ./counter { Move, Sale }
 import ./grid { Cell, Corner }
 import ./layout { Layout }
 import ./pencil { Mark }
@@ -57,6 +57,10 @@ pub fn mark(stamp: Cell) -> Bool {
 }
 
 pub fn rub_out(stamp: Cell) { @saved.change(it => pencil.rub_out(edit it.marks, stamp)) }
+
+pub fn ask(customer: Int, wish: Sale) { @saved.change(it => it.ask(customer, wish)) }
+
+pub fn count_shown_tear() { @saved.change(it => it.tears_shown += 1) }
 
 pub fn take_fresh_sheet() { @saved.change(it => it.take_fresh_sheet()) }
 

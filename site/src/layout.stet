@@ -71,6 +71,14 @@ pub fn Layout.corner_between(self, corner: Corner) -> Point {
   untorn_place(corner.x, corner.y) + total / F64(max(count, 1))
 }
 
+// Where each corner of a path is, on the piece that it goes into.
+pub fn Layout.route(self, path: [Corner], counter: Counter) -> List<Point> {
+  match counter.piece_under(path) {
+    some(at) => path.map(corner => @corner_on(counter.pieces[at], corner))
+    none => path.map(corner => @corner_between(corner))
+  }
+}
+
 fn untorn_place(x: Int, y: Int) -> Point {
   Point { x: margin + F64(x) * stamp_width, y: margin + F64(y) * stamp_height }
 }

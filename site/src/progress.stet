@@ -1,11 +1,20 @@
 // What's saved for one sheet. Only the moves are kept, and the counter is rebuilt from them by the
 // rules, so nothing in a browser's storage can put it in a state that the rules don't allow.
 import json { Json }
-import ./counter { Counter, Move, replay }
+import ./counter { Counter, Move, Sale, replay }
+import ./hints { last_clue }
 import ./pencil { Mark }
 import ./sheet { Sheet }
 
-pub data Progress { moves: List<Move> = [], marks: List<Mark> = [], sheets_spoiled: Size = 0 }
+// `clues` has an answer's number for each time that the player asked about it.
+pub data Progress {
+  moves: List<Move> = [],
+  marks: List<Mark> = [],
+  clues: List<Int> = [],
+  tears_shown: Size = 0,
+  sheets_spoiled: Size = 0,
+}
+
 pub Progress is Json
 
 // Moves that don't fit the sheet, which only damaged storage could hold, leave it untorn.
@@ -26,4 +35,15 @@ pub fn Progress.take_fresh_sheet(edit self) {
   if @moves.is_empty() { return }
   @moves.clear()
   @sheets_spoiled += 1
+}
+
+pub fn Progress.clues_about(self, answer: Sale) -> Int { @clues.count(it => it == answer.customer) }
+
+// Takes the next clue to the answer that a customer hopes for. The last one can be had again for
+// nothing, in case its marks have been rubbed out.
+pub fn Progress.ask(edit self, customer: Int, wish: Sale) {
+  if @clues_about(wish) < last_clue { @clues.push(wish.customer) }
+  if @clues_about(wish) < last_clue { return }
+  @marks.retain(mark => mark.customer != customer and not wish.piece.has(mark.stamp))
+  @marks.append(wish.piece.cells.map(stamp => Mark { customer, stamp }))
 }

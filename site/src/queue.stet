@@ -1,4 +1,5 @@
 // The line of customers, each with an envelope that needs stamps.
+import ./clues { WordClue }
 import ./game
 import ./grid { Cell }
 import ./pencil
@@ -38,12 +39,12 @@ view Customer(customer: Int, length: Int) {
     if @sale is some(sale) {
       <Stamped word={sale.word}/>
     } else {
-      <Waiting customer={customer} length={length}/>
+      <Waiting customer={customer} length={length} name={@person.title}/>
     }
   </li>
 }
 
-view Waiting(customer: Int, length: Int) {
+view Waiting(customer: Int, length: Int, name: Str) {
   live marked = pencil.stamps_for(game.marks, customer)
   live letters = game.puzzle.sheet.letters_at(@marked)
 
@@ -57,6 +58,8 @@ view Waiting(customer: Int, length: Int) {
   </div>
   if game.offers.first_where(offer => offer.customer == customer) is some(offer) {
     <button class="sell" on.click={game.sell(offer)}>"Sell {offer.word}"</button>
+  } else {
+    <WordClue customer={customer} name={name}/>
   }
 }
 

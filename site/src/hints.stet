@@ -1,0 +1,46 @@
+// Hints, which come from the words and pieces that a sheet was made from.
+import ./counter { Counter, Sale }
+import ./grid { Corner, runs_between }
+import ./piece { Piece }
+import ./puzzle { Puzzle }
+
+// A customer gives their word's first letter, then the word, and then its stamps.
+pub const last_clue = 3
+
+// The answer that a waiting customer hopes for. If someone else has bought theirs, they hope for
+// the one that was meant for that buyer.
+pub fn wish_of(customer: Int, puzzle: Puzzle, counter: Counter) -> Sale {
+  var wish = puzzle.answers[customer]
+  for _ in counter.sales {
+    sale = counter.sales.first_where(it => it.word == wish.word) else break
+    wish = puzzle.answers[sale.customer]
+  }
+
+  wish
+}
+
+// A legal tear that keeps every answer whole. There's none if an answer has been broken up already,
+// or if each is a piece by itself.
+pub fn next_tear(puzzle: Puzzle, counter: Counter) -> List<Corner>? {
+  if not keeps_to_plan(puzzle, counter) { return none }
+  for piece in counter.pieces {
+    tears = piece.tears(puzzle.sheet.max_turns).sorted_by(path => path.size)
+    harmless = tears.first_where(path => puzzle.answers.all(it => not cuts(path, it.piece)))
+    if harmless is some(path) { return path }
+  }
+
+  none
+}
+
+pub fn keeps_to_plan(puzzle: Puzzle, counter: Counter) -> Bool {
+  puzzle.answers.all(answer => {
+    counter.pieces.any(piece => holds(piece, answer.piece))
+      or counter.sales.any(sale => holds(sale.piece, answer.piece))
+  })
+}
+
+fn holds(whole: Piece, part: Piece) -> Bool { part.cells.all(cell => whole.has(cell)) }
+
+fn cuts(path: [Corner], piece: Piece) -> Bool {
+  piece.cells.any(a => piece.cells.any(b => a.touches(b) and runs_between(path, a, b)))
+}
