@@ -150,6 +150,9 @@ h1 em { color: var(--red); }
   font-size: 0.9rem;
 }
 
+/* Its words change during a drag, and mustn't make the heading wrap and move the sheet. */
+.turns > :first-child { width: 6.5rem; text-align: right; }
+
 .turn {
   display: grid;
   place-items: center;
@@ -193,6 +196,8 @@ h1 em { color: var(--red); }
   .blotter { padding: 0.75rem 0; }
   .blotter > :is(header, footer) { padding-inline: 0.9rem; }
   .workspace { display: block; }
+  .turns { flex-wrap: wrap; justify-content: end; gap: 0.1rem 0.3rem; width: 6.5rem; font-size: 0.8rem; }
+  .turn { width: 1.35rem; height: 1.35rem; }
   .blotter h2 { font-size: 1.2rem; }
   .blotter > footer { flex-wrap: wrap; justify-content: center; height: auto; }
   .blotter [role="status"] { flex-basis: 100%; min-height: 2.5em; font-size: 0.95rem; text-align: center; }

@@ -3,34 +3,47 @@ import ./clues
 import ./draft { Draft }
 import ./game
 import ./hand
+import ./pencil
+import ./people { Person }
 import ./piece { Piece }
 import ./prospects
 
 pub fn now() -> Text {
   if hand.draft is some(draft) { return about_draft(draft) }
+  if game.counter.is_cleared() { return "Everyone is served, and not a stamp is left." }
   if hand.notice_full_order.running {
     return "That order is full. Pick another pencil, or tap a marked stamp to rub it out."
   }
 
-  match clues.tear_hint {
-    some(:try_this(_)) => return "Try tearing along the red line."
-    some(:off_plan) =>
-      return "You've left the sheet's own words. Find others, or take a fresh sheet."
-    none => {}
-  }
-
-  if game.counter.is_cleared() { return "Everyone is served, and not a stamp is left." }
+  if clues.tear_hint is some(hint) { return about_hint(hint) }
   if game.prospects.has(:useless) {
     return "Nobody can use the gray stamps. Take a fresh sheet to serve everyone."
   }
 
   if game.offers.first() is some(offer) { return "A piece spells {offer.word}. Tap it to sell it." }
+  if game.pencil_holder is some(customer) and verdict_of(customer) is some(verdict) {
+    return "{Person.in_queue(game.puzzle.issue, customer).title}: “{verdict}”"
+  }
 
   if game.moves.is_empty() {
     return "Drag from a gold dot along the perforations, to another edge."
   }
 
   "{game.counter.stamps_left()} stamps to go. Keep tearing."
+}
+
+// What a customer makes of the stamps that are marked for them, once there are enough.
+pub fn verdict_of(customer: Int) -> Text? {
+  marked = pencil.stamps_for(game.marks, customer)
+  if marked.size < game.puzzle.sheet.orders[customer] { return none }
+  word = prospects.best_word(game.puzzle.sheet.letters_at(marked), game.puzzle.issue)
+    else return "That's no word I know."
+  if piece.hang_together(marked) { "{word} would do!" } else { "{word}, but not in one piece." }
+}
+
+table about_hint(hint: clues.TearHint) -> Str {
+  :try_this(_) => "Try tearing along the red line."
+  :off_plan    => "You've left the sheet's own words. Find others, or take a fresh sheet."
 }
 
 fn about_draft(draft: Draft) -> Text {

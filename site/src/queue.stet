@@ -1,11 +1,9 @@
 // The line of customers, each with an envelope that needs stamps.
+import ./advice
 import ./clues { WordClue }
 import ./game
-import ./grid { Cell }
 import ./pencil
 import ./people { Person, Portrait }
-import ./piece
-import ./prospects
 import ./stamp { SmallStamp }
 
 pub view Queue() {
@@ -45,10 +43,9 @@ view Customer(customer: Int, length: Int) {
 }
 
 view Waiting(customer: Int, length: Int, name: Str) {
-  live marked = pencil.stamps_for(game.marks, customer)
-  live letters = game.puzzle.sheet.letters_at(@marked)
+  live letters = game.puzzle.sheet.letters_at(pencil.stamps_for(game.marks, customer))
 
-  <p class="remark" aria-live="polite">{remark(length, @marked)}</p>
+  <p class="remark">{advice.verdict_of(customer) else "A word of {length} letters, please."}</p>
   <div class="spaces">
     for at in 0..length {
       <span class="space" class.penciled={at < @letters.size}>
@@ -61,14 +58,6 @@ view Waiting(customer: Int, length: Int, name: Str) {
   } else {
     <WordClue customer={customer} name={name}/>
   }
-}
-
-// What a customer makes of the stamps that are marked for them.
-fn remark(length: Int, marked: [Cell]) -> Text {
-  if marked.size < length { return "A word of {length} letters, please." }
-  word = prospects.best_word(game.puzzle.sheet.letters_at(marked), game.puzzle.issue)
-    else return "That's no word I know."
-  if piece.hang_together(marked) { "{word} would do!" } else { "{word}, but not in one piece." }
 }
 
 view Stamped(word: Text) {

@@ -9,13 +9,13 @@ button {
   width: 4.2rem;
   padding: 0.35rem 0;
   background: none;
-  opacity: 0.6;
   translate: -0.6rem 0;
   transition: translate 0.15s, opacity 0.15s;
 }
 
-button:hover { opacity: 0.85; }
-button[aria-pressed="true"] { opacity: 1; translate: 0.3rem 0; }
+button:hover { translate: -0.3rem 0; }
+button[aria-pressed="true"] { translate: 0.5rem 0; }
+button[aria-pressed="true"] svg { filter: drop-shadow(0 0 1px white) drop-shadow(0 0 5px white); }
 button:disabled { opacity: 0.12; }
 
 svg { display: block; width: 100%; height: auto; filter: drop-shadow(0 2px 2px rgb(0 0 0 / 0.4)); }
@@ -27,5 +27,6 @@ text { fill: var(--writing); font: 700 19px var(--font-sans); text-anchor: middl
 @media (max-width: 54rem) {
   .tray { flex-direction: row; }
   button { width: 3.2rem; padding: 0.65rem 0; translate: 0; }
-  button[aria-pressed="true"] { translate: 0 -0.25rem; }
+  button:hover { translate: 0; }
+  button[aria-pressed="true"] { translate: 0 -0.3rem; }
 }

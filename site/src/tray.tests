@@ -15,6 +15,7 @@ test "marked stamps fill a customer's spaces, and the customer says whether they
   expect remarks(tab)[1] == "That's no word I know."
   mark(tab, [(0, 0), (0, 2)])
   expect remarks(tab)[1] == "PEAR would do!" and letters(tab, "seat-1") == "ARPE"
+  expect advice(tab) == "Dr. Okafor: “PEAR would do!”"
   mark(tab, [(0, 1), (3, 2)])
   expect remarks(tab)[1] == "PEAR, but not in one piece."
   expect tab.is_disabled("Fresh sheet")
