@@ -8,6 +8,9 @@
   -webkit-user-select: none;
 }
 
+#board:focus { outline: none; }
+#board:focus-visible { outline: 2px solid var(--gold); border-radius: 8px; }
+
 .stamps { filter: drop-shadow(0 2px 2.5px rgb(0 0 0 / 0.45)); }
 .stamp { transition: translate 0.45s cubic-bezier(0.2, 1.5, 0.4, 1); }
 .stamp.marked { --stamp-paper: var(--pencil-light); }
@@ -58,6 +61,9 @@
   pointer-events: none;
   animation: march 0.8s linear infinite;
 }
+
+.cursor { fill: none; stroke: #e0231a; stroke-width: 5; }
+.cursor rect { stroke-width: 2; stroke-dasharray: 5 4; }
 
 .trace { pointer-events: none; }
 .trace polyline { fill: none; stroke-linecap: round; stroke-linejoin: round; }

@@ -3,8 +3,9 @@ import ./clues
 import ./counter { Sale }
 import ./draft { Draft, starts_of }
 import ./game
-import ./grid { Cell, Direction }
+import ./grid { Cell, Corner, Direction }
 import ./hand
+import ./keys
 import ./layout { Point }
 import ./pencil
 import ./piece { Piece }
@@ -24,9 +25,15 @@ pub view Board() {
     id="board"
     viewBox="0 0 {game.layout.width} {game.layout.height}"
     style.--aspect={game.layout.width / game.layout.height}
-    role="img"
-    aria-label="The sheet"
-    on.pointerdown={hand.pointer_down(event)}
+    role="application"
+    aria-label="The sheet: {rows_of_letters()}. Arrow keys move, and Enter starts and ends a tear."
+    tabindex="0"
+    on.keydown={keys.press(event)}
+    on.blur={keys.put_away()}
+    on.pointerdown={
+      keys.put_away()
+      hand.pointer_down(event)
+    }
     on.pointermove={hand.pointer_move(event)}
     on.pointerup={hand.pointer_up(event)}
     on.pointercancel={hand.pointer_cancel(event)}
@@ -49,7 +56,15 @@ pub view Board() {
       <PriceTag offer={offer}/>
     }
     if hand.draft is some(draft) { <Trace draft={draft}/> }
+    if keys.cursor is some(corner) { <Cursor corner={corner}/> }
   </svg>
+  <p id="whereabouts" class="sr-only" aria-live="polite">{keys.whereabouts()}</p>
+}
+
+fn rows_of_letters() -> Text {
+  sheet = game.puzzle.sheet
+  rows = sheet.letters.chunks(sheet.columns).list()
+  rows.map(row => row.map(letter => "{Char(letter)}").join(" ")).join(", ")
 }
 
 view PlacedStamp(cell: Cell) {
@@ -121,6 +136,18 @@ view Starts(piece: Piece) {
     place = game.layout.corner_on(piece, start.corner)
     <circle class="start" cx={place.x} cy={place.y} r="7"/>
   }
+}
+
+view Cursor(corner: Corner) {
+  live place = game.layout.corner_between(corner)
+
+  <g class="cursor">
+    if hand.draft is none and keys.stamp_at_cursor is some(stamp) {
+      middle = game.layout.middle_of(stamp)
+      <rect x={middle.x - 42.0} y={middle.y - 52.0} width="84" height="104"/>
+    }
+    <circle cx={@place.x} cy={@place.y} r="17"/>
+  </g>
 }
 
 view Trace(draft: Draft) {

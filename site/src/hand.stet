@@ -1,7 +1,7 @@
 // What the player's hand is doing on the blotter. Nothing here changes a sheet until it's finished.
 import ./draft { Draft }
 import ./game
-import ./grid { Cell }
+import ./grid { Cell, Corner, Direction }
 import ./layout { Point }
 import ./pencil
 import ./piece { Fault }
@@ -10,7 +10,7 @@ import ./prospects { Offer }
 const dot_reach = 16.0
 const pencil_reach = 48.0
 
-type Purpose = tearing | selling(Offer) | marking | rubbing_out
+pub type Purpose = tearing | selling(Offer) | marking | rubbing_out
 
 // `pointer` tells one finger from another.
 data Press { pointer: Int, purpose: Purpose }
@@ -61,7 +61,7 @@ fn begin_at(point: Point) -> Purpose? {
 
 // Marks a bare stamp. On one that's marked, it rubs the mark out and picks up the pencil that made
 // it.
-fn use_pencil(stamp: Cell) -> Purpose {
+pub fn use_pencil(stamp: Cell) -> Purpose {
   if pencil.customer_of(game.marks, stamp) is some(customer) {
     game.pick_pencil(customer)
     game.rub_out(stamp)
@@ -139,7 +139,13 @@ fn purpose_of(event: PointerEvent) -> Purpose? {
   if @press is some(press) and press.pointer == event.id { press.purpose } else { none }
 }
 
-fn finish_tear() {
+pub fn start_tear(corner: Corner) { @draft = Draft.at(corner, game.counter) }
+
+pub fn step(direction: Direction) {
+  if edit @draft is some(draft) { @obstacle = draft.step(direction, game.counter) }
+}
+
+pub fn finish_tear() {
   if @draft is some(draft) and draft.is_complete(game.counter) {
     game.tear(draft.path)
     let_go()
