@@ -1,4 +1,5 @@
 import test_tabs { css, open_tab }
+import ./player { tear, tear_off_jam }
 
 with test_tabs
 
@@ -11,4 +12,30 @@ test "the page opens on today's first sheet, and has a tab for each of the other
   expect tab.count(css("#board .letter")) == 20
   tab.click("Evening")
   expect tab.count(css("#board .letter")) == 30
+}
+
+test "each sheet keeps its own tears" {
+  tab = open_tab("/")
+  tear_off_jam(tab)
+  tab.click("Noon")
+  expect tab.is_disabled("Fresh sheet")
+  tear(tab, [(2, 0), (2, 4)])
+  tab.reload()
+  expect tab.texts(css(".tag")) == ["Sell JAM"]
+  tab.click("Noon")
+  expect tab.is_enabled("Fresh sheet")
+}
+
+test "a sheet can still be played if storage is full, or holds nonsense" {
+  tab = open_tab("/")
+  illegal = `{"sheets":[{"name":"2027-03-01 morning","progress":{"moves":[{"tear":[]}]}}]}`
+  if each(true, false) {
+    tab.set_storage_full(true)
+  } else {
+    tab.store(:local, "sheets", each("[[", illegal))
+  }
+
+  tear_off_jam(tab)
+  tab.click(css(".sell"))
+  expect tab.is_visible("1 of 3 served")
 }

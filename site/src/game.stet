@@ -6,7 +6,7 @@ import ./counter { Move, Sale }
 import ./grid { Cell, Corner }
 import ./layout { Layout }
 import ./pencil { Mark }
-import ./progress { Progress, counter_after }
+import ./progress { Drawer, Progress, counter_after }
 import ./prospects { Offer }
 import ./puzzle { Puzzle, Shift }
 
@@ -14,10 +14,11 @@ pub var date = local_today()
 pub var shift = Shift.morning
 var picked_pencil = 0
 
-live saved = storage.slot("sheet/{@date}/{@shift.name}", Progress {})
+live drawer = storage.slot("sheets", Drawer {})
+live sheet_name = "{@date} {@shift.name}"
 
 pub live puzzle = Puzzle.daily(@date, @shift)
-pub live progress = @saved.value
+pub live progress = @drawer.value.find(@sheet_name)
 pub live moves = @progress.moves
 pub live counter = counter_after(@moves, @puzzle.sheet)
 pub live layout = Layout(@counter)
@@ -53,20 +54,25 @@ pub fn pick_pencil(customer: Int) { @picked_pencil = customer }
 pub fn mark(stamp: Cell) -> Bool {
   added = Mark { customer: @pencil_holder else return false, stamp }
   before = @counter
-  @saved.change(it => pencil.add(edit it.marks, added, before))
+  change_progress(it => pencil.add(edit it.marks, added, before))
 }
 
-pub fn rub_out(stamp: Cell) { @saved.change(it => pencil.rub_out(edit it.marks, stamp)) }
+pub fn rub_out(stamp: Cell) { change_progress(it => pencil.rub_out(edit it.marks, stamp)) }
 
-pub fn ask(customer: Int, wish: Sale) { @saved.change(it => it.ask(customer, wish)) }
+pub fn ask(customer: Int, wish: Sale) { change_progress(it => it.ask(customer, wish)) }
 
-pub fn count_shown_tear() { @saved.change(it => it.tears_shown += 1) }
+pub fn count_shown_tear() { change_progress(it => it.tears_shown += 1) }
 
-pub fn take_fresh_sheet() { @saved.change(it => it.take_fresh_sheet()) }
+pub fn take_fresh_sheet() { change_progress(it => it.take_fresh_sheet()) }
 
 fn play(move: Move) -> Bool {
   sheet = @puzzle.sheet
-  @saved.change(it => it.play(move, sheet))
+  change_progress(it => it.play(move, sheet))
+}
+
+fn change_progress<R: Owned>(make_change: pure fn(edit Progress) -> R) -> R {
+  name = @sheet_name
+  @drawer.change(it => make_change(edit it.open(name)))
 }
 
 fn local_today() -> Date {

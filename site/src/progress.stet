@@ -15,7 +15,26 @@ pub data Progress {
   sheets_spoiled: Size = 0,
 }
 
-pub Progress is Json
+// A browser's storage is small, so only the sheets that were played most lately are kept.
+const kept_sheets = 60
+
+pub data Filed { name: Text, progress: Progress }
+
+pub data Drawer { sheets: List<Filed> = [] }
+pub Drawer is Json
+
+pub fn Drawer.find(self, name: Str) -> Progress {
+  @sheets.first_where(it => it.name == name)?.progress else Progress {}
+}
+
+// Moves a sheet to the front of the drawer, to be changed.
+pub fn Drawer.open(edit self, name: Str) -> edit Progress {
+  filed = Filed { name, progress: @find(name) }
+  @sheets.retain(it => it.name != name)
+  @sheets.insert(0, filed)
+  @sheets.truncate(kept_sheets)
+  @sheets[0].progress
+}
 
 // Moves that don't fit the sheet, which only damaged storage could hold, leave it untorn.
 pub fn counter_after(moves: [Move], sheet: Sheet) -> Counter {
