@@ -119,12 +119,12 @@ h1 em { color: var(--red); }
   gap: 1rem;
 }
 
-.blotter h2 {
+#issue {
   margin: 0;
   font: italic 700 1.45rem/1.2 var(--font-heading);
 }
 
-.blotter h2 small {
+#issue small {
   display: block;
   color: var(--gold);
   font: 600 0.68rem/1.4 var(--font-sans);
@@ -140,6 +140,7 @@ h1 em { color: var(--red); }
 }
 
 .workspace > svg { grid-area: 1 / 2; }
+.workspace > [role="group"] { grid-area: 1 / 1; }
 
 .turns {
   display: flex;
@@ -195,10 +196,12 @@ h1 em { color: var(--red); }
   .desk { grid-template-columns: minmax(0, 1fr); gap: 0.75rem; }
   .blotter { padding: 0.75rem 0; }
   .blotter > :is(header, footer) { padding-inline: 0.9rem; }
-  .workspace { display: block; }
+  .workspace { grid-template-columns: minmax(0, 1fr); }
+  .workspace > svg { grid-area: 1 / 1; }
+  .workspace > [role="group"] { grid-area: 2 / 1; }
   .turns { flex-wrap: wrap; justify-content: end; gap: 0.1rem 0.3rem; width: 6.5rem; font-size: 0.8rem; }
   .turn { width: 1.35rem; height: 1.35rem; }
-  .blotter h2 { font-size: 1.2rem; }
+  #issue { font-size: 1.2rem; }
   .blotter > footer { flex-wrap: wrap; justify-content: center; height: auto; }
   .blotter [role="status"] { flex-basis: 100%; min-height: 2.5em; font-size: 0.95rem; text-align: center; }
 }

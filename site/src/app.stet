@@ -2,6 +2,7 @@ import icons { Icon }
 import locale
 import widgets/dialog
 import widgets/tabs
+import widgets/toasts
 import widgets/tooltips
 import ./advice
 import ./board { Board }
@@ -11,6 +12,7 @@ import ./grid
 import ./hand
 import ./puzzle { Shift }
 import ./queue { Queue }
+import ./receipt { Receipt }
 import ./tray { Tray }
 
 view Page() {
@@ -27,7 +29,12 @@ view Page() {
         selected={game.shift}
         on.select={game.open_shift(value)}
       >
-        view label(shift) { {shift.title} }
+        view label(shift) {
+          {shift.title}
+          if game.album.has(game.date, shift) {
+            <Icon name={icons.circle_check} aria-label="cleared"/>
+          }
+        }
       </tabs.Tabs>
       <tabs.Panel id="shifts" class="desk">
         <Blotter/>
@@ -35,6 +42,7 @@ view Page() {
       </tabs.Panel>
     </main>
     <dialog.ConfirmDialog/>
+    <toasts.ToastList/>
     <tooltips.Tooltips/>
   </div>
 }
@@ -45,11 +53,18 @@ view Blotter() {
       <h2 id="issue"><small>"Special issue"</small> {game.puzzle.issue.title}</h2>
       <TurnMeter/>
     </header>
-    <div class="workspace"><Board/><Tray/></div>
+    <div class="workspace">
+      <Board/>
+      <Tray/>
+      if game.counter.is_cleared() { <Receipt key={(game.date, game.shift)}/> }
+    </div>
     <footer>
       <p role="status">{advice.now()}</p>
       <TearHintButton/>
-      <button disabled={game.moves.is_empty()} on.click={await ask_for_fresh_sheet()}>
+      <button
+        disabled={game.moves.is_empty() or game.counter.is_cleared()}
+        on.click={await ask_for_fresh_sheet()}
+      >
         <Icon name={icons.rotate_ccw}/>"Fresh sheet"
       </button>
     </footer>

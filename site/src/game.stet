@@ -2,6 +2,7 @@
 import locale
 import storage
 import time { Date }
+import ./album { Album, Entry }
 import ./counter { Move, Sale }
 import ./grid { Cell, Corner }
 import ./layout { Layout }
@@ -10,8 +11,11 @@ import ./progress { Drawer, Progress, counter_after }
 import ./prospects { Offer }
 import ./puzzle { Puzzle, Shift }
 
+live saved_album = storage.slot("album", Album {})
+pub live album = @saved_album.value
+
 pub var date = local_today()
-pub var shift = Shift.morning
+pub var shift: Shift = @album.next_shift(@date) else :morning
 var picked_pencil = 0
 
 live drawer = storage.slot("sheets", Drawer {})
@@ -45,7 +49,10 @@ pub fn offer_of(stamp: Cell) -> Offer? { @offers.first_where(offer => offer.piec
 pub fn tear(path: [Corner]) { _ = play(:tear(path)) }
 
 pub fn sell(offer: Offer) {
-  _ = play(:sell(offer.customer, offer.piece.cells[0], offer.word))
+  if not play(:sell(offer.customer, offer.piece.cells[0], offer.word)) { return }
+  if not @counter.is_cleared() { return }
+  entry = Entry { date: @date, shift: @shift, issue: @puzzle.issue }
+  @saved_album.change(it => it.add(entry))
 }
 
 pub fn pick_pencil(customer: Int) { @picked_pencil = customer }

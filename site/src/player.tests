@@ -47,3 +47,26 @@ pub fn tear_off_jam(tab: BrowserTab) { tear(tab, [(1, 3), (1, 2), (4, 2)]) }
 pub fn tear_off_lemon(tab: BrowserTab) { tear(tab, [(0, 1), (3, 1), (3, 2)]) }
 
 pub fn remarks(tab: BrowserTab) -> List<Text> { tab.texts(css(".remark")) }
+
+pub fn clear_morning(tab: BrowserTab) {
+  tear_off_jam(tab)
+  tear_off_lemon(tab)
+  for seat in 0..3 { tab.click(css(".seat-{seat} .sell")) }
+}
+
+// Clears any untorn sheet, by following the hints.
+pub fn clear_by_hints(tab: BrowserTab) {
+  while tab.is_enabled("Show a tear") {
+    tab.click("Show a tear")
+    route = tab.attribute(css(".suggestion"), "points") else panic("no tear was shown")
+    for at, point in route.words().list() {
+      [x, y] = point.split(',').list().filter_map(it => it.to_float()) else panic("a bad point")
+      tab.point_at(css("#board"), x, y)
+      if at == 0 { tab.pointer_down() }
+    }
+
+    tab.pointer_up()
+  }
+
+  for seat in 0..tab.count(css(".customer")) { tab.click(css(".seat-{seat} .sell")) }
+}

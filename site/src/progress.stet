@@ -56,6 +56,8 @@ pub fn Progress.take_fresh_sheet(edit self) {
   @sheets_spoiled += 1
 }
 
+pub fn Progress.hint_count(self) -> Int { @clues.size + @tears_shown }
+
 pub fn Progress.clues_about(self, answer: Sale) -> Int { @clues.count(it => it == answer.customer) }
 
 // Takes the next clue to the answer that a customer hopes for. The last one can be had again for

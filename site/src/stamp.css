@@ -38,3 +38,13 @@
 
 .small { display: block; width: 100%; }
 .small .letter { fill: var(--tint); font-size: 70px; }
+
+.prize { display: block; width: 100%; filter: drop-shadow(0 1px 2px rgb(0 0 0 / 0.45)); }
+.prize .emblem { color: var(--ink); }
+
+.caption {
+  fill: var(--tint);
+  font: 700 9px var(--font-heading);
+  letter-spacing: 0.14em;
+  text-anchor: middle;
+}

@@ -33,6 +33,19 @@ pub view SmallStamp(letter: u8, issue: Issue) {
   </svg>
 }
 
+// The stamp that's won by clearing a sheet, which has the issue's emblem in place of a letter.
+pub view IssueStamp(issue: Issue) {
+  <svg class="prize" viewBox="0 0 {stamp_width} {stamp_height}" aria-hidden="true">
+    <Paper torn_sides={[]}/>
+    <Print issue={issue} is_bright={Int(issue) % 2 == 0}>
+      <g class="emblem" transform="translate(32 36) scale(1.5)">
+        <Icon name={design.of(issue).emblem}/>
+      </g>
+      <text class="caption" x="50" y="100">"POSTAGE"</text>
+    </Print>
+  </svg>
+}
+
 fn is_vowel(letter: u8) -> Bool { "AEIOU".has(letter) }
 
 fn hue(issue: Issue, is_bright: Bool) -> Int {

@@ -1,0 +1,46 @@
+import test_tabs { css, open_tab }
+import ./player { clear_by_hints, clear_morning, tear }
+
+with test_tabs
+
+test "the receipt counts spoiled sheets and hints, and can be copied" {
+  tab = open_tab("/")
+  for _ in 0..2 {
+    tear(tab, [(2, 0), (2, 3)])
+    tab.click("Fresh sheet")
+  }
+
+  // Asking for the stamps a second time is free, so these come to four hints.
+  for _ in 0..4 { tab.click(css(".seat-0 .clue button")) }
+  tab.click("Show a tear")
+  expect not tab.is_visible("Everyone is served!")
+  clear_morning(tab)
+  expect tab.is_visible("Everyone is served!") and tab.is_disabled("Fresh sheet")
+  expect tab.texts(css(".receipt li")) == ["3 sheets", "4 hints", "3 of 3 words on theme"]
+  tab.click("Copy result")
+  expect tab.copied() == """
+    Tear Along the Perforations, 2027-03-01
+    Morning: In the Orchard
+    ✉️✉️✉️ Everyone served, with 3 sheets and 4 hints.
+    """
+}
+
+test "a return visit opens the first sheet that's still to be cleared" {
+  tab = open_tab("/")
+  clear_morning(tab)
+  tab.reload()
+  expect tab.texts(css("[role=tab][aria-selected=true]")) == ["Noon"]
+  expect tab.count(css("[role=tab] svg")) == 1
+}
+
+test "each receipt leads to the next sheet, until the day's work is done" {
+  set_time_limit(2m)
+  tab = open_tab("/")
+  clear_morning(tab)
+  tab.click("Noon sheet")
+  clear_by_hints(tab)
+  tab.click("Evening sheet")
+  clear_by_hints(tab)
+  expect tab.is_visible("The day's work is done!")
+  expect tab.texts(css(".receipt li")) == ["1 sheet", "5 hints", "6 of 6 words on theme"]
+}
