@@ -50,23 +50,6 @@ body::before {
   padding: 0 1.25rem 1rem;
 }
 
-.masthead {
-  display: flex;
-  flex-wrap: wrap;
-  align-items: center;
-  justify-content: space-between;
-  gap: 0.25rem 1rem;
-  padding: 0.75rem 0;
-}
-
-h1 {
-  margin: 0;
-  font: 700 1.9rem/1.15 var(--font-heading);
-  letter-spacing: -0.01em;
-}
-
-h1 em { color: var(--red); }
-
 /* The day's sheets are tabs along the top of the blotter. */
 [role="tablist"] {
   gap: 0.25rem;
@@ -192,7 +175,6 @@ h1 em { color: var(--red); }
 
 @media (max-width: 54rem) {
   .office { padding: 0 0.5rem 1rem; }
-  h1 { font-size: 1.45rem; }
   .desk { grid-template-columns: minmax(0, 1fr); gap: 0.75rem; }
   .blotter { padding: 0.75rem 0; }
   .blotter > :is(header, footer) { padding-inline: 0.9rem; }

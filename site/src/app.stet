@@ -1,5 +1,4 @@
 import icons { Icon }
-import locale
 import widgets/dialog
 import widgets/tabs
 import widgets/toasts
@@ -10,6 +9,7 @@ import ./clues { TearHintButton }
 import ./game
 import ./grid
 import ./hand
+import ./masthead { Masthead }
 import ./puzzle { Shift }
 import ./queue { Queue }
 import ./receipt { Receipt }
@@ -17,10 +17,7 @@ import ./tray { Tray }
 
 view Page() {
   <div class="office" on.keydown.escape={hand.let_go()}>
-    <header class="masthead">
-      <h1>"Tear Along the " <em>"Perforations"</em></h1>
-      <p class="date">{locale.date(game.date, style: :long)}</p>
-    </header>
+    <Masthead/>
     <main>
       <tabs.Tabs
         id="shifts"

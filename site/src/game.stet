@@ -14,7 +14,8 @@ import ./puzzle { Puzzle, Shift }
 live saved_album = storage.slot("album", Album {})
 pub live album = @saved_album.value
 
-pub var date = local_today()
+pub var today = local_today()
+pub var date = @today
 pub var shift: Shift = @album.next_shift(@date) else :morning
 var picked_pencil = 0
 
@@ -37,6 +38,19 @@ pub live pencil_holder: Int? = if @counter.is_waiting(@picked_pencil) {
   @picked_pencil
 } else {
   @counter.waiting().first()
+}
+
+// At midnight the new day opens, but the player stays on the sheet that they're playing.
+task watch_calendar {
+  loop {
+    await sleep(30s)
+    @today = local_today()
+  }
+}
+
+pub fn go_by_days(days: Int) {
+  @date = min(@date.plus_days(days) else return, @today)
+  open_shift(@album.next_shift(@date) else :morning)
 }
 
 pub fn open_shift(shift: Shift) {

@@ -1,0 +1,40 @@
+import test_tabs { BrowserTab, css, open_blank_tab, open_tab, wait }
+import ./player { clear_morning }
+
+with test_tabs
+
+fn sheet_of(tab: BrowserTab) -> Text { tab.texts(css("#board .letter")).join("") }
+
+test "earlier days can be played, but not later ones" {
+  tab = open_tab("/")
+  todays = sheet_of(tab)
+  expect tab.is_disabled("Day after")
+  tab.click("Day before")
+  expect tab.is_visible("Feb 28, 2027") and sheet_of(tab) != todays
+  tab.click("Day after")
+  expect sheet_of(tab) == todays and tab.is_disabled("Day after")
+}
+
+test "the day is the player's own, and midnight doesn't take a sheet away" {
+  tab = open_blank_tab()
+  tab.set_time_zone("Pacific/Honolulu")
+  tab.visit("/")
+  expect tab.is_visible("Feb 28, 2027") and tab.is_disabled("Day after")
+  wait(62m)
+  expect tab.is_visible("Feb 28, 2027") and tab.is_enabled("Day after")
+}
+
+test "clearing a sheet puts its stamp in the album, and only ticks that day's tab" {
+  tab = open_tab("/")
+  tab.click("Album")
+  expect tab.texts(css(".tally")) == ["0 of 24 issues. Clear a sheet to collect its stamp."]
+  tab.click("Close")
+  clear_morning(tab)
+  tab.click("Album")
+  expect tab.has_text(css(".tally"), "1 of 24 issues.")
+  expect tab.texts(css(".collected > span")) == ["In the Orchard"]
+  tab.press("escape")
+  expect tab.count(css("[role=tab] svg")) == 1
+  tab.click("Day before")
+  expect tab.count(css("[role=tab] svg")) == 0
+}
