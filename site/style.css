@@ -84,6 +84,8 @@ body::before {
   padding: 0;
 }
 
+.desk > aside { display: grid; align-content: start; gap: 1.25rem; }
+
 .blotter {
   position: relative;
   display: flex;
@@ -186,4 +188,8 @@ body::before {
   #issue { font-size: 1.2rem; }
   .blotter > footer { flex-wrap: wrap; justify-content: center; height: auto; }
   .blotter [role="status"] { flex-basis: 100%; min-height: 2.5em; font-size: 0.95rem; text-align: center; }
+}
+
+@media (prefers-reduced-motion: reduce) {
+  * { animation: none !important; transition: none !important; }
 }

@@ -26,7 +26,7 @@ pub fn now() -> Text {
   }
 
   if game.moves.is_empty() {
-    return "Drag from a gold dot along the perforations, to another edge."
+    return "Tear off stamps that make a word. Drag from a gold dot to another edge."
   }
 
   "{game.counter.stamps_left()} stamps to go. Keep tearing."

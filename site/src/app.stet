@@ -9,6 +9,7 @@ import ./clues { TearHintButton }
 import ./game
 import ./grid
 import ./hand
+import ./help { Basics }
 import ./masthead { Masthead }
 import ./puzzle { Shift }
 import ./queue { Queue }
@@ -35,7 +36,10 @@ view Page() {
       </tabs.Tabs>
       <tabs.Panel id="shifts" class="desk">
         <Blotter/>
-        <aside><Queue/></aside>
+        <aside>
+          <Queue/>
+          if game.shift == :morning { <Basics/> }
+        </aside>
       </tabs.Panel>
     </main>
     <dialog.ConfirmDialog/>

@@ -1,4 +1,4 @@
-.tally { margin: 0; color: var(--faded); }
+.tally { margin: 0 0 0.75rem; color: var(--faded); }
 
 ul {
   display: grid;

@@ -3,7 +3,7 @@ import ./player { advice, drag, letters, on_board, point_at, tap, tear }
 
 with test_tabs
 
-const untorn = "Drag from a gold dot along the perforations, to another edge."
+const untorn = "Tear off stamps that make a word. Drag from a gold dot to another edge."
 
 test "a drag shows what its tear would make, and only tears when it's let go" {
   tab = open_tab("/")

@@ -4,9 +4,11 @@ import locale
 import widgets/dialog
 import ./collection { Collection }
 import ./game
+import ./help { Manual }
 
 pub view Masthead() {
   var is_album_open = false
+  var is_help_open = false
 
   <header class="masthead">
     <h1>"Tear Along the " <em>"Perforations"</em></h1>
@@ -15,8 +17,19 @@ pub view Masthead() {
       <button class="ghost" on.click={@is_album_open = true}>
         <Icon name={icons.book_open}/>"Album"
       </button>
+      <button
+        class="ghost icon"
+        aria-label="How to play"
+        data-tip="How to play"
+        on.click={@is_help_open = true}
+      >
+        <Icon name={icons.circle_question_mark}/>
+      </button>
     </div>
   </header>
+  if @is_help_open {
+    <Booklet title="How to play" on.close={@is_help_open = false}><Manual/></Booklet>
+  }
   if @is_album_open {
     <Booklet title="Your album" on.close={@is_album_open = false}><Collection/></Booklet>
   }

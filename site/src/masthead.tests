@@ -38,3 +38,12 @@ test "clearing a sheet puts its stamp in the album, and only ticks that day's ta
   tab.click("Day before")
   expect tab.count(css("[role=tab] svg")) == 0
 }
+
+test "the basics stand beside the first sheet, and the rest is behind a button" {
+  tab = open_tab("/")
+  expect tab.count(css(".basics")) == 1 and not tab.is_visible("There's no undo")
+  tab.click("Evening")
+  expect tab.count(css(".basics")) == 0
+  tab.click("How to play")
+  expect tab.count(css(".basics")) == 1 and tab.is_visible("There's no undo")
+}

@@ -30,13 +30,14 @@ ol {
   padding: 0.45rem 0.6rem 0.5rem;
   border-radius: 6px;
   background: var(--cream);
-  cursor: pointer;
   box-shadow: 0 1px 3px rgb(60 40 10 / 0.25);
 }
 
 .customer > :global(svg:first-child) { grid-area: face; }
 .customer.picked { box-shadow: 0 0 0 2px var(--pencil), 0 1px 3px rgb(60 40 10 / 0.25); }
-.customer.served { background: #e9d3a2; cursor: auto; }
+.customer.served { background: #e9d3a2; }
+
+.cover { position: absolute; inset: 0; cursor: pointer; }
 
 h3 { grid-area: name; margin: 0; font: 700 1rem/1.2 var(--font-heading); }
 

@@ -30,7 +30,6 @@ view Customer(customer: Int, length: Int) {
     class="customer seat-{customer}"
     class.served={@sale is not none}
     class.picked={game.pencil_holder == customer}
-    on.click={if @sale is none { game.pick_pencil(customer) }}
   >
     <Portrait person={@person} is_happy={@sale is not none}/>
     <h3>{@person.title}</h3>
@@ -45,6 +44,8 @@ view Customer(customer: Int, length: Int) {
 view Waiting(customer: Int, length: Int, name: Str) {
   live letters = game.puzzle.sheet.letters_at(pencil.stamps_for(game.marks, customer))
 
+  // The whole card picks up the customer's pencil. The tray has buttons that do the same.
+  <div class="cover" role="presentation" on.click={game.pick_pencil(customer)}></div>
   <p class="remark">{advice.verdict_of(customer) else "A word of {length} letters, please."}</p>
   <div class="spaces">
     for at in 0..length {

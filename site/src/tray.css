@@ -5,6 +5,8 @@
   gap: 0.25rem;
 }
 
+small { color: var(--cream); font: italic 0.9rem var(--font-heading); opacity: 0.8; }
+
 button {
   width: 4.2rem;
   padding: 0.35rem 0;
@@ -26,6 +28,7 @@ text { fill: var(--writing); font: 700 19px var(--font-sans); text-anchor: middl
 
 @media (max-width: 54rem) {
   .tray { flex-direction: row; }
+  small { display: none; }
   button { width: 3.2rem; padding: 0.65rem 0; translate: 0; }
   button:hover { translate: 0; }
   button[aria-pressed="true"] { translate: 0 -0.3rem; }

@@ -4,6 +4,7 @@ import ./people { Person }
 
 pub view Tray() {
   <div class="tray" role="group" aria-label="Pencils">
+    <small aria-hidden="true">"Pencils"</small>
     for customer, length in game.puzzle.sheet.orders key customer {
       person = Person.in_queue(game.puzzle.issue, customer)
       <button

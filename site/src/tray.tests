@@ -9,7 +9,7 @@ fn mark(tab: BrowserTab, stamps: [(Int, Int)]) {
 
 test "marked stamps fill a customer's spaces, and the customer says whether they'd do" {
   tab = open_tab("/")
-  tab.click("Pencil for Dr. Okafor, 4 letters")
+  tab.click(each(Text("Pencil for Dr. Okafor, 4 letters"), css(".seat-1 .cover")))
   mark(tab, [(2, 1), (1, 1), (0, 1), (0, 0)])
   expect tab.texts(css(".seat-1 .penciled")) == ["P", "R", "A", "L"]
   expect remarks(tab)[1] == "That's no word I know."
