@@ -10,6 +10,7 @@ import ./pencil { Mark }
 import ./progress { Drawer, Progress, counter_after }
 import ./prospects { Offer }
 import ./puzzle { Puzzle, Shift }
+import ./sound
 
 live saved_album = storage.slot("album", Album {})
 pub live album = @saved_album.value
@@ -60,11 +61,15 @@ pub fn open_shift(shift: Shift) {
 
 pub fn offer_of(stamp: Cell) -> Offer? { @offers.first_where(offer => offer.piece.has(stamp)) }
 
-pub fn tear(path: [Corner]) { _ = play(:tear(path)) }
+pub fn tear(path: [Corner]) {
+  if play(:tear(path)) { sound.rip() }
+}
 
 pub fn sell(offer: Offer) {
   if not play(:sell(offer.customer, offer.piece.cells[0], offer.word)) { return }
+  sound.sale()
   if not @counter.is_cleared() { return }
+  sound.fanfare()
   entry = Entry { date: @date, shift: @shift, issue: @puzzle.issue }
   @saved_album.change(it => it.add(entry))
 }

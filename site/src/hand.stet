@@ -6,6 +6,7 @@ import ./layout { Point }
 import ./pencil
 import ./piece { Fault }
 import ./prospects { Offer }
+import ./sound
 
 const dot_reach = 16.0
 const pencil_reach = 48.0
@@ -26,6 +27,14 @@ task let_go_of_old_pieces {
   restart on game.counter
 
   let_go()
+}
+
+live steps_traced = (@draft?.path.size else 1) - 1
+
+task crackle_at_each_step {
+  restart on @steps_traced
+
+  if @steps_traced > 0 { sound.crackle() }
 }
 
 pub fn let_go() {

@@ -5,10 +5,12 @@ import widgets/dialog
 import ./collection { Collection }
 import ./game
 import ./help { Manual }
+import ./sound
 
 pub view Masthead() {
   var is_album_open = false
   var is_help_open = false
+  live sound_label = if sound.is_muted { "Turn sound on" } else { "Turn sound off" }
 
   <header class="masthead">
     <h1>"Tear Along the " <em>"Perforations"</em></h1>
@@ -24,6 +26,14 @@ pub view Masthead() {
         on.click={@is_help_open = true}
       >
         <Icon name={icons.circle_question_mark}/>
+      </button>
+      <button
+        class="ghost icon"
+        aria-label={@sound_label}
+        data-tip={@sound_label}
+        on.click={sound.toggle()}
+      >
+        <Icon name={if sound.is_muted { icons.volume_x } else { icons.volume_2 }}/>
       </button>
     </div>
   </header>

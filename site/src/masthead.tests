@@ -47,3 +47,11 @@ test "the basics stand beside the first sheet, and the rest is behind a button" 
   tab.click("How to play")
   expect tab.count(css(".basics")) == 1 and tab.is_visible("There's no undo")
 }
+
+test "sound stays off once it's been turned off" {
+  tab = open_tab("/")
+  tab.click("Turn sound off")
+  tab.reload()
+  tab.click("Turn sound on")
+  expect tab.is_visible("Turn sound off")
+}
