@@ -45,7 +45,9 @@ body::before {
 }
 
 .office {
-  max-width: 74rem;
+  max-width: clamp(74rem, 140dvh, 88rem);
+  background: none;
+  color: inherit;
   margin: auto;
   padding: 0 1.25rem 1rem;
 }
@@ -78,7 +80,7 @@ body::before {
 
 .desk {
   display: grid;
-  grid-template-columns: minmax(0, 1fr) 23rem;
+  grid-template-columns: minmax(0, 1fr) clamp(21rem, 30vw, 23rem);
   gap: 1.25rem;
   margin: 0;
   padding: 0;
@@ -175,8 +177,10 @@ body::before {
 
 .blotter > footer button:hover:enabled { background: rgb(255 255 255 / 0.12); }
 
-@media (max-width: 54rem) {
+@media (max-width: 62rem) {
   .office { padding: 0 0.5rem 1rem; }
+  [role="tablist"] { padding-left: 0.6rem; }
+  [role="tab"] { gap: 0.25rem; padding-inline: 0.6rem; }
   .desk { grid-template-columns: minmax(0, 1fr); gap: 0.75rem; }
   .blotter { padding: 0.75rem 0; }
   .blotter > :is(header, footer) { padding-inline: 0.9rem; }

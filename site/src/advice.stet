@@ -17,7 +17,7 @@ pub fn now() -> Text {
 
   if clues.tear_hint is some(hint) { return about_hint(hint) }
   if game.prospects.has(:useless) {
-    return "Nobody can use the gray stamps. Take a fresh sheet to serve everyone."
+    return "A gray piece would leave stamps over. Take a fresh sheet to serve everyone."
   }
 
   if game.offers.first() is some(offer) { return "A piece spells {offer.word}. Tap it to sell it." }

@@ -17,7 +17,7 @@ import ./receipt { Receipt }
 import ./tray { Tray }
 
 view Page() {
-  <div class="office" on.keydown.escape={hand.let_go()}>
+  <div class="office light" on.keydown.escape={hand.let_go()}>
     <Masthead/>
     <main>
       <tabs.Tabs

@@ -1,5 +1,5 @@
 import test_tabs { css, open_tab }
-import ./player { tear, tear_off_jam }
+import ./player { drag, tear, tear_off_jam }
 
 with test_tabs
 
@@ -38,4 +38,21 @@ test "a sheet can still be played if storage is full, or holds nonsense" {
   tear_off_jam(tab)
   tab.click(css(".sell"))
   expect tab.is_visible("1 of 3 served")
+}
+
+test "the largest sheet fits a small phone, and stays still while a tear is traced" {
+  tab = open_tab("/")
+  tab.resize(each(320, 390), 700)
+  tab.click("Evening")
+  before = tab.bounding_box(css("#board"))
+  drag(tab, [(1, 0), (1, 1), (2, 1), (2, 2)])
+  expect tab.bounding_box(css("#board")) == before
+  expect not tab.overflows_horizontally(css("html"))
+}
+
+test "clicking about at random never breaks the page" {
+  set_time_limit(2m)
+  tab = open_tab("/")
+  tear_off_jam(tab)
+  tab.run_random_steps(80)
 }

@@ -9,7 +9,7 @@
 }
 
 #board:focus { outline: none; }
-#board:focus-visible { outline: 2px solid var(--gold); border-radius: 8px; }
+#board:focus-visible { outline: 2px solid var(--gold); outline-offset: -10px; border-radius: 18px; }
 
 .stamps { filter: drop-shadow(0 2px 2.5px rgb(0 0 0 / 0.45)); }
 .stamp { transition: translate 0.45s cubic-bezier(0.2, 1.5, 0.4, 1); }
@@ -78,4 +78,8 @@
 
 @keyframes march {
   to { stroke-dashoffset: -20; }
+}
+
+@media (max-width: 62rem) {
+  #board { max-width: 36rem; }
 }

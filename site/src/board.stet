@@ -122,6 +122,7 @@ view PriceTag(offer: Offer) {
 
   <g
     class="tag"
+    role="presentation"
     transform="translate({@place.x} {@place.y}) rotate(-4)"
     on.pointerdown={event.stop_propagation()}
     on.click={game.sell(offer)}

@@ -1,4 +1,5 @@
-// What the player's hand is doing on the blotter. Nothing here changes a sheet until it's finished.
+// What the player's hand is doing on the blotter: tracing a tear, selling a piece or using a
+// pencil.
 import ./draft { Draft }
 import ./game
 import ./grid { Cell, Corner, Direction }
@@ -8,13 +9,15 @@ import ./piece { Fault }
 import ./prospects { Offer }
 import ./sound
 
+// These are distances on the board, from a gold dot and from the middle of a stamp.
 const dot_reach = 16.0
 const pencil_reach = 48.0
 
 pub type Purpose = tearing | selling(Offer) | marking | rubbing_out
 
-// `pointer` tells one finger from another.
-data Press { pointer: Int, purpose: Purpose }
+// `pointer` tells one finger from another. A press has gone in once it has dragged a tear off its
+// dot.
+data Press { pointer: Int, purpose: Purpose, has_gone_in: Bool = false }
 
 var press: Press? = none
 pub var draft: Draft? = none
@@ -116,18 +119,22 @@ fn stamp_well_under(point: Point) -> Cell? {
 }
 
 fn drag_tear(point: Point) {
-  if edit @draft is some(draft) {
-    @obstacle = draft.follow(point, game.counter, game.layout)
-    if draft.path.size > 1 { return }
+  if edit @draft is some(draft) { @obstacle = draft.follow(point, game.counter, game.layout) }
+
+  if @steps_traced > 0 {
+    if edit @press is some(press) { press.has_gone_in = true }
+    return
   }
 
   // A drag may begin off the sheet. Until it has gone in, it can still pick where to start.
   if Draft.near(point, game.counter, game.layout) is some(nearer) { @draft = nearer }
 }
 
-// A draft that hasn't reached an edge stays, so that it can be finished by taps.
+// A draft that hasn't reached an edge stays, so that it can be finished by taps. One that has been
+// dragged all the way back is dropped, or the next press might finish it by surprise.
 pub fn pointer_up(event: PointerEvent) {
   purpose = purpose_of(event) else return
+  if @press?.has_gone_in == true and @steps_traced == 0 { return let_go() }
   @press = none
   match purpose {
     :marking | :rubbing_out => return

@@ -51,6 +51,14 @@ test "Escape, or another sheet, drops a drag without tearing" {
   expect tab.is_disabled("Fresh sheet")
 }
 
+test "a tear that's dragged back to its dot is forgotten, so a tap opposite doesn't finish it" {
+  tab = open_tab("/")
+  tear(tab, [(1, 0), (1, 3), (1, 0)])
+  expect advice(tab) == untorn
+  tap(tab, 1.0, 3.0)
+  expect tab.is_disabled("Fresh sheet")
+}
+
 test "a tap in the middle of a stamp drops an unfinished tear" {
   tab = open_tab("/")
   tear(tab, [(1, 0), (1, 2)])
@@ -77,7 +85,8 @@ test "a bad tear outlasts a reload, and a fresh sheet is the way out" {
   tab = open_tab("/")
   tear(tab, [(2, 0), (2, 3)])
   tab.reload()
-  expect advice(tab) == "Nobody can use the gray stamps. Take a fresh sheet to serve everyone."
+  expect advice(tab)
+    == "A gray piece would leave stamps over. Take a fresh sheet to serve everyone."
   tab.click("Fresh sheet")
   expect advice(tab) == untorn and letters(tab, "useless") == ""
 }

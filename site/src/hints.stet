@@ -24,15 +24,15 @@ pub fn wish_of(customer: Int, puzzle: Puzzle, counter: Counter) -> Sale {
 pub fn next_tear(puzzle: Puzzle, counter: Counter) -> List<Corner>? {
   if not keeps_to_plan(puzzle, counter) { return none }
   for piece in counter.pieces {
-    tears = piece.tears(puzzle.sheet.max_turns).sorted_by(path => path.size)
-    harmless = tears.first_where(path => puzzle.answers.all(it => not cuts(path, it.piece)))
-    if harmless is some(path) { return path }
+    for path in piece.tears(puzzle.sheet.max_turns).sorted_by(path => path.size) {
+      if puzzle.answers.all(answer => not cuts(path, answer.piece)) { return path }
+    }
   }
 
   none
 }
 
-pub fn keeps_to_plan(puzzle: Puzzle, counter: Counter) -> Bool {
+fn keeps_to_plan(puzzle: Puzzle, counter: Counter) -> Bool {
   puzzle.answers.all(answer => {
     counter.pieces.any(piece => holds(piece, answer.piece))
       or counter.sales.any(sale => holds(sale.piece, answer.piece))

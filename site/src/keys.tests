@@ -19,7 +19,7 @@ test "a whole sheet can be cleared from the keyboard" {
   expect advice(tab) == "This makes a piece of 9 and JAM."
   press_all(tab, "enter left enter up left left left enter")
   for word in ["JAM", "PEAR", "LEMON"] { tab.press_in(role(:button, "Sell {word}"), "enter") }
-  expect tab.is_visible("3 of 3 served")
+  expect tab.is_visible("3 of 3 served") and tab.is_focused(css("#receipt"))
 }
 
 test "the cursor stays on the sheet, and says where it is" {

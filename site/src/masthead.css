@@ -25,8 +25,13 @@ button.ghost:hover:enabled { background: rgb(90 60 10 / 0.1); }
 .booklet > header { display: flex; align-items: center; justify-content: space-between; }
 .booklet h2 { margin: 0; font: 700 1.5rem var(--font-heading); }
 
-@media (max-width: 54rem) {
+@media (max-width: 62rem) {
   .masthead { justify-content: center; padding: 0.5rem 0 0.35rem; }
   h1 { font-size: 1.55rem; }
   .calendar { margin-right: 0; }
+}
+
+@media (max-width: 22rem) {
+  h1 { font-size: 1.4rem; }
+  .date { min-width: 0; font-size: 0.9rem; }
 }

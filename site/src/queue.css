@@ -10,6 +10,7 @@ header p { margin: 0; color: var(--faded); }
 
 ol {
   display: grid;
+  grid-template-columns: repeat(auto-fill, minmax(min(100%, 20rem), 1fr));
   gap: 0.45rem;
   margin: 0;
   padding: 0;
@@ -72,10 +73,12 @@ h3 { grid-area: name; margin: 0; font: 700 1rem/1.2 var(--font-heading); }
 }
 
 .sell {
-  position: absolute;
-  top: 0.45rem;
-  right: 0.5rem;
-  z-index: 1;
+  position: relative;
+  grid-area: spaces;
+  justify-self: start;
+  height: 2.4rem;
+  min-height: 0;
+  padding-inline: 1.25rem;
   border: 0;
   background: var(--gold);
   color: var(--writing);

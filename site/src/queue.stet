@@ -4,6 +4,7 @@ import ./clues { WordClue }
 import ./game
 import ./pencil
 import ./people { Person, Portrait }
+import ./prospects { Offer }
 import ./stamp { SmallStamp }
 
 pub view Queue() {
@@ -47,18 +48,24 @@ view Waiting(customer: Int, length: Int, name: Str) {
   // The whole card picks up the customer's pencil. The tray has buttons that do the same.
   <div class="cover" role="presentation" on.click={game.pick_pencil(customer)}></div>
   <p class="remark">{advice.verdict_of(customer) else "A word of {length} letters, please."}</p>
-  <div class="spaces">
-    for at in 0..length {
-      <span class="space" class.penciled={at < @letters.size}>
-        if @letters.get(at) is some(letter) { "{Char(letter)}" }
-      </span>
-    }
-  </div>
   if game.offers.first_where(offer => offer.customer == customer) is some(offer) {
-    <button class="sell" on.click={game.sell(offer)}>"Sell {offer.word}"</button>
+    <button class="sell" on.click={sell(offer)}>"Sell {offer.word}"</button>
   } else {
+    <div class="spaces">
+      for at in 0..length {
+        <span class="space" class.penciled={at < @letters.size}>
+          if @letters.get(at) is some(letter) { "{Char(letter)}" }
+        </span>
+      }
+    </div>
     <WordClue customer={customer} name={name}/>
   }
+}
+
+// On a phone the receipt is far above the queue, so the last sale leads back to it.
+fn sell(offer: Offer) {
+  game.sell(offer)
+  if game.counter.is_cleared() { Window.focus("receipt") }
 }
 
 view Stamped(word: Text) {

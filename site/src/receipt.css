@@ -11,6 +11,7 @@
   background: var(--cream);
   color: var(--writing);
   text-align: center;
+  outline: none;
   box-shadow: 0 10px 30px rgb(0 0 0 / 0.5);
   animation: arrive 0.45s 0.5s backwards;
 }

@@ -30,7 +30,7 @@ action copy_result() {
 pub view Receipt() {
   live next = game.album.next_shift(game.date)
 
-  <section class="receipt" aria-labelledby="receipt-title">
+  <section id="receipt" class="receipt" tabindex="-1" aria-labelledby="receipt-title">
     <div class="prize">
       <IssueStamp issue={game.puzzle.issue}/>
       <Postmark/>

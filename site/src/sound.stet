@@ -16,6 +16,7 @@ pub fn crackle() {
 }
 
 pub fn rip() {
+  wake_speaker()
   for hole in 0..14 {
     burst(F64(hole) * 0.016, pitch: 1400.0 + F64(hole) * 170.0, loudness: 0.4)
   }
@@ -38,6 +39,16 @@ fn speaker() -> AudioContext? {
   if @is_muted { return none }
   if @audio is none and window.supports("AudioContext") { @audio = AudioContext() }
   @audio
+}
+
+// A context that's made in the middle of a first touch starts out suspended, and can only be woken
+// once the finger has lifted. If the browser still won't, the game goes on in silence.
+action wake_speaker() {
+  restart if running
+
+  if @audio is some(context) and context.state == :suspended {
+    await context.resume() catch _ { return }
+  }
 }
 
 fn tone(delay: F64, pitch: F64 = 440.0, seconds: F64 = 0.2, loudness: F64 = 0.1) {

@@ -26,10 +26,10 @@ svg { display: block; width: 100%; height: auto; filter: drop-shadow(0 2px 2px r
 .shine { stroke: white; stroke-width: 2; opacity: 0.5; }
 text { fill: var(--writing); font: 700 19px var(--font-sans); text-anchor: middle; }
 
-@media (max-width: 54rem) {
-  .tray { flex-direction: row; }
+@media (max-width: 62rem) {
+  .tray { flex-direction: row; padding-inline: 0.5rem; }
   small { display: none; }
-  button { width: 3.2rem; padding: 0.65rem 0; translate: 0; }
+  button { flex: 0 1 3.2rem; min-width: 0; padding: 0.65rem 0; translate: 0; }
   button:hover { translate: 0; }
   button[aria-pressed="true"] { translate: 0 -0.3rem; }
 }
