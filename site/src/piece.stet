@@ -30,8 +30,6 @@ pub fn Piece.whole(columns: Coordinate, rows: Coordinate) -> Piece {
 
   var cells = List<Cell>()
   for row in 0..rows {
-    invariant holds_rows(cells, columns, row, 0)
-
     for column in 0..columns {
       invariant holds_rows(cells, columns, row, column)
 
@@ -39,7 +37,6 @@ pub fn Piece.whole(columns: Coordinate, rows: Coordinate) -> Piece {
       cell = Cell { column, row }
       prove if column > 0 { cells.count_of(Cell { column: column - 1, row }) == 1 }
       prove if column == 0 and row > 0 { cells.count_of(Cell { column, row: row - 1 }) == 1 }
-      proof stays_connected(cells, cell)
       cells.push(cell)
     }
   }
@@ -55,11 +52,6 @@ spec fn holds_rows(cells: [Cell], columns: Int, rows: Int, extra: Int) -> Bool {
         cell.column < columns and cell.row < rows or cell.row == rows and cell.column < extra
       cells.count_of(cell) == if is_held { 1 } else { 0 }
     }
-}
-
-proof fn stays_connected(cells: [Cell], added: Cell) {
-  require cells.size == 0 or is_connected(cells) and any cell in cells { cell.touches(added) }
-  claim is_connected(cells + [added])
 }
 
 // Whether these stamps could make one piece.
