@@ -1,5 +1,5 @@
 // The clerk's counter: the pieces that lie on it, and those that have been sold.
-import ./grid { Cell, Corner }
+import ./grid { Cell, Corner, runs_between }
 import ./piece { Fault, Piece }
 import ./sheet { Sheet }
 import ./words
@@ -105,6 +105,17 @@ pub fn Counter.tear(edit self, path: [Corner]) {
 
   claim nothing_is_rejoined(old @pieces, @pieces)
 
+  // Two stamps that were joined are still in one piece, unless the tear ran between them.
+  claim every whole in old @pieces {
+    every a in whole.cells {
+      every b in whole.cells {
+        if a.touches(b) and not runs_between(path, a, b) {
+          any part in @pieces { part.cells.has(a) and part.cells.has(b) }
+        }
+      }
+    }
+  }
+
   at = @piece_under(path) else fail Fault.off_perforations
   (first, second) = @pieces[at].tear(path, @sheet.max_turns)
   @pieces[at] = first
@@ -125,6 +136,7 @@ pub fn Counter.sell(edit self, customer: Int, stamp: Cell, word: Text) {
     }
   }
 
+  claim if succeeds { @pieces.size == old @pieces.size - 1 }
   claim @sheet == old @sheet and nothing_is_rejoined(old @pieces, @pieces)
 
   at = @pieces.find_where(piece => piece.has(stamp)) else fail Refusal.no_such_piece
