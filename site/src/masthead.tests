@@ -55,3 +55,14 @@ test "sound stays off once it's been turned off" {
   tab.click("Turn sound on")
   expect tab.is_visible("Turn sound off")
 }
+
+test "an issue that's been cleared twice counts once, and shows its copies" {
+  tab = open_tab("/")
+  entries = ["2027-02-01", "2027-02-09"].map(
+    date => "\{\"date\":\"{date}\",\"shift\":\"noon\",\"issue\":\"birds\"}"
+  )
+  tab.store(:local, "album", "\{\"entries\":[{entries.join(",")}]}")
+  tab.click("Album")
+  expect tab.has_text(css(".tally"), "1 of 24 issues.")
+  expect tab.texts(css(".collected > span")) == ["Birds of the World ×2"]
+}

@@ -1,5 +1,9 @@
+import json
 import test_tabs { css, open_tab }
+import ./counter { Move }
+import ./helpers { cell, path }
 import ./player { clear_by_hints, clear_morning, tear }
+import ./progress { Drawer }
 
 with test_tabs
 
@@ -43,4 +47,19 @@ test "each receipt leads to the next sheet, until the day's work is done" {
   clear_by_hints(tab)
   expect tab.is_visible("The day's work is done!")
   expect tab.texts(css(".receipt li")) == ["1 sheet", "5 hints", "6 of 6 words on theme"]
+}
+
+test "a word that's off the theme clears a sheet too, and the receipt says so" {
+  tab = open_tab("/")
+  moves: List<Move> = [
+    :tear(path(1, 3, "URRR")),
+    :tear(path(0, 1, "RRRD")),
+    :sell(1, cell(0, 1), "REAP"),
+    :sell(2, cell(0, 0), "LEMON"),
+  ]
+  var drawer = Drawer {}
+  drawer.open("2027-03-01 morning").moves = moves
+  tab.store(:local, "sheets", json.encode(drawer))
+  tab.click(css(".sell"))
+  expect tab.texts(css(".receipt li")) == ["1 sheet", "0 hints", "2 of 3 words on theme"]
 }

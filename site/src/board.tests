@@ -1,0 +1,25 @@
+import test_tabs { BrowserTab, css, open_tab }
+import ./player { tear_off_jam }
+
+with test_tabs
+
+// The stamps are numbered from 1, in reading order.
+fn style_of(tab: BrowserTab, stamp: Int) -> Text {
+  tab.attribute(css(".stamp:nth-child({stamp})"), "style") else ""
+}
+
+fn outline_of(tab: BrowserTab, stamp: Int) -> Text {
+  tab.attribute(css(".stamp:nth-child({stamp}) .paper"), "d") else ""
+}
+
+test "a torn piece slides away from the rest, and loses paper only along the tear" {
+  tab = open_tab("/")
+  expect style_of(tab, 10).contains("144px 284px") and outline_of(tab, 10).starts_with("M 4.5 0 ")
+  expect tab.count(css(".start")) == 10
+  tear_off_jam(tab)
+
+  // R is above the tear. J is below it and to its right, and M is just below it.
+  expect style_of(tab, 6).contains("136px 156px") and outline_of(tab, 6).starts_with("M 4.5 0 ")
+  expect style_of(tab, 10).contains("152px 292px") and outline_of(tab, 10).starts_with("M 8.5 4 ")
+  expect outline_of(tab, 11).starts_with("M 4.5 4 ")
+}
