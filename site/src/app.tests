@@ -1,4 +1,4 @@
-import test_tabs { css, open_tab }
+import test_tabs { css, open_blank_tab, open_tab }
 import ./player { drag, tear, tear_off_jam }
 
 with test_tabs
@@ -12,6 +12,42 @@ test "the page opens on today's first sheet, and has a tab for each of the other
   expect tab.count(css("#board .letter")) == 20
   tab.click("Evening")
   expect tab.count(css("#board .letter")) == 30
+}
+
+// puzzle.tests pins these in native code, and here the page's own JavaScript has to agree.
+test "a date has the same sheets in any language and time zone" {
+  tab = open_blank_tab()
+  (language, zone) = each(("en", "UTC"), ("tr", "Europe/Istanbul"), ("ja", "Asia/Tokyo"))
+  tab.set_language(language)
+  tab.set_time_zone(zone)
+  tab.visit("/")
+  sheets = ["Morning", "Noon", "Evening"].map(shift => {
+    tab.click(shift)
+    tab.texts(css("#board .letter")).join("")
+  })
+
+  expect sheets == ["LENMARPOEJMA", "SEDCTGILONHLIMTREFIE", "AARLLYEDNIBOSPTEDITCELETEROWLV"]
+}
+
+// The first release saved this text, so leave it as it is.
+const saved_noon = [
+  `{"sheets":[{"name":"2027-03-01 noon","progress":{"moves":[`,
+  `{"tear":[{"x":3,"y":4},{"x":3,"y":3},{"x":3,"y":2},{"x":2,"y":2},{"x":2,"y":1},{"x":2,"y":0}]},`,
+  `{"tear":[{"x":0,"y":3},{"x":1,"y":3},{"x":2,"y":3},{"x":2,"y":2}]},`,
+  `{"tear":[{"x":3,"y":2},{"x":4,"y":2},{"x":4,"y":1},{"x":4,"y":0}]},`,
+  `{"sell":[0,{"column":2,"row":2},"FIRE"]},{"sell":[1,{"column":2,"row":0},"COLD"]},`,
+  `{"sell":[2,{"column":0,"row":0},"SLEIGH"]},{"sell":[3,{"column":4,"row":0},"MITTEN"]}],`,
+  `"marks":[{"customer":0,"stamp":{"column":0,"row":0}}],`,
+  `"clues":[0],"tears_shown":3,"sheets_spoiled":0}}]}`,
+]
+
+test "a game that the first release saved still fits its sheet" {
+  tab = open_tab("/")
+  tab.store(:local, "sheets", saved_noon.join(""))
+  tab.reload()
+  tab.click("Noon")
+  expect tab.texts(css(".customer .letter")).join("") == "FIRECOLDSLEIGHMITTEN"
+  expect tab.texts(css(".receipt li")) == ["1 sheet", "4 hints", "4 of 4 words on theme"]
 }
 
 test "each sheet keeps its own tears" {

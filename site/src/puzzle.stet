@@ -43,7 +43,11 @@ fn clears(sheet: Sheet, tears: [List<Corner>], sales: [Sale]) -> Bool {
 pub fn Puzzle.daily(date: Date, shift: Shift) -> Puzzle {
   number = Int(date.day_number()) * Shift.all.size + Int(shift)
   var rng = random.new(number)
-  orders = rng.choice(shift.queues()) else panic("every shift has a queue")
+
+  // `below` and `shuffle` are promised to stay the same between Stet's releases, and `choice`
+  // isn't.
+  queues = shift.queues()
+  orders = queues[rng.below(queues.size)]
   make(issue_numbered(number), shift, orders, edit rng)
 }
 
