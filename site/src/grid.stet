@@ -47,17 +47,40 @@ pub fn Corner.step(self, direction: Direction) -> Corner? {
   Corner { x: try Coordinate.of(@x + direction.dx), y: try Coordinate.of(@y + direction.dy) }
 }
 
+// The line between these corners is a side of both cells.
+pub spec fn lies_between(from: Corner, to: Corner, a: Cell, b: Cell) -> Bool {
+  a.has_side(from, to) and b.has_side(from, to)
+}
+
+// One of the cells is at this place, which needn't be on the grid.
+pub spec fn covers(cells: [Cell], column: Int, row: Int) -> Bool {
+  0 <= column <= max_side and 0 <= row <= max_side and cells.has(Cell { column, row })
+}
+
 // Whether a path of single steps changes direction at its corner number `at`.
 pub fn turns_at(path: [Corner], at: Int) -> Bool {
+  claim if 0 < at < path.size - 1 {
+    (before, here, after) = (path[at - 1], path[at], path[at + 1])
+    if before.is_next_to(here) and here.is_next_to(after) and before != after {
+      result == (here.x - before.x != after.x - here.x or here.y - before.y != after.y - here.y)
+    }
+  } else {
+    not result
+  }
+
   0 < at < path.size - 1 and path[at - 1].x != path[at + 1].x and path[at - 1].y != path[at + 1].y
 }
 
 pub fn turn_count(path: [Corner]) -> Int {
+  claim result == range_list(0, path.size).count(at => turns_at(path, at))
+
   List.filled_by(path.size, at => at).count(at => turns_at(path, at))
 }
 
 // Whether some step of the path goes along the side that these two cells share.
 pub fn runs_between(path: [Corner], a: Cell, b: Cell) -> Bool {
+  claim result == any at in 1..path.size { lies_between(path[at - 1], path[at], a, b) }
+
   for at in 1..path.size {
     if a.has_side(path[at - 1], path[at]) and b.has_side(path[at - 1], path[at]) { return true }
   }

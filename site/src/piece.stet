@@ -1,5 +1,5 @@
 // A piece of a sheet, and the rules for tearing it in two.
-import ./grid { Cell, Coordinate, Corner, runs_between, turn_count }
+import ./grid { Cell, Coordinate, Corner, covers, lies_between, runs_between, turn_count }
 
 // Every stamp but the first touches one that comes before it, so they all hang together.
 pub spec fn is_connected(cells: [Cell]) -> Bool {
@@ -10,6 +10,7 @@ pub spec fn is_connected(cells: [Cell]) -> Bool {
 
 pub type Piece { pub readonly cells: List<Cell> }
   claim is_connected(@cells)
+  claim every cell: Cell { @cells.count_of(cell) <= 1 }
 
 // Why a path isn't a tear. An `unfinished` one is fine so far, but hasn't come out at an edge.
 pub type Fault =
@@ -57,7 +58,7 @@ spec fn holds_rows(cells: [Cell], columns: Int, rows: Int, extra: Int) -> Bool {
 // Whether these stamps could make one piece.
 pub fn hang_together(cells: [Cell]) -> Bool {
   var loose = cells.list()
-  not loose.is_empty() and lift(edit loose, []).size() == cells.size
+  not loose.is_empty() and lift(edit loose, []).size == cells.size
 }
 
 pub fn Piece.size(self) -> Size { @cells.size }
@@ -77,12 +78,50 @@ pub fn Piece.goes_on(self, cell: Cell, side: grid.Direction) -> Bool {
 
 // A corner is inside a piece if four of its stamps meet there, and on its edge if fewer do.
 pub fn Piece.surrounds(self, corner: Corner) -> Bool {
+  spec x = corner.x
+  spec y = corner.y
+  claim result
+    == (covers(@cells, x - 1, y - 1)
+      and covers(@cells, x, y - 1)
+      and covers(@cells, x - 1, y)
+      and covers(@cells, x, y))
+
+  proof count_by_places(@cells, corner, corner)
   @cells.count(cell => cell.has_corner(corner)) >= 4
 }
 
 // Whether a line of perforations joins two of this piece's stamps between these corners.
 pub fn Piece.is_perforated(self, from: Corner, to: Corner) -> Bool {
+  claim result == any a in @cells {
+    any b in @cells { a.touches(b) and lies_between(from, to, a, b) }
+  }
+
+  proof count_by_places(@cells, from, to)
   @cells.count(cell => cell.has_side(from, to)) >= 2
+}
+
+spec fn count_at(cells: [Cell], column: Int, row: Int) -> Int {
+  if 0 <= column <= grid.max_side and 0 <= row <= grid.max_side {
+    cells.count_of(Cell { column, row })
+  } else {
+    0
+  }
+}
+
+// Only four places have a given corner, and only two have a given side.
+proof fn count_by_places(cells: [Cell], from: Corner, to: Corner) {
+  claim cells.count(cell => cell.has_corner(from))
+    == count_at(cells, from.x - 1, from.y - 1)
+      + count_at(cells, from.x, from.y - 1)
+      + count_at(cells, from.x - 1, from.y)
+      + count_at(cells, from.x, from.y)
+  claim if from.is_next_to(to) {
+    cells.count(cell => cell.has_side(from, to))
+      == count_at(cells, max(from.x, to.x) - 1, max(from.y, to.y) - 1)
+        + count_at(cells, min(from.x, to.x), min(from.y, to.y))
+  }
+
+  if cells.size > 0 { count_by_places(cells[..cells.size - 1], from, to) }
 }
 
 // A tear goes along the perforations from one edge of the piece to another. It meets no edge on the
@@ -143,17 +182,18 @@ pub fn Piece.tear(self, path: [Corner], max_turns: Int) -> (Piece, Piece) {
   if loose.is_empty() { fail Fault.not_in_two }
   second = lift(edit loose, path)
   if not loose.is_empty() { fail Fault.not_in_two }
-  (first, second)
+  (Piece { cells: first }, Piece { cells: second })
 }
 
 // Picks up the first of the loose stamps, along with all that still hang on to it after the tear.
-fn lift(edit loose: List<Cell>, path: [Corner]) -> Piece {
+fn lift(edit loose: List<Cell>, path: [Corner]) -> List<Cell> {
   require not loose.is_empty()
+  claim is_connected(result)
   claim every cell: Cell {
-    result.cells.count_of(cell) + loose.count_of(cell) == (old loose).count_of(cell)
+    result.count_of(cell) + loose.count_of(cell) == (old loose).count_of(cell)
   }
 
-  claim every a in result.cells {
+  claim every a in result {
     every b in loose { not are_joined(a, b, path) }
   }
 
@@ -162,7 +202,7 @@ fn lift(edit loose: List<Cell>, path: [Corner]) -> Piece {
     cells.push(loose.remove(at))
   }
 
-  Piece { cells }
+  cells
 }
 
 fn are_joined(a: Cell, b: Cell, path: [Corner]) -> Bool {
