@@ -79,19 +79,48 @@ pub fn Counter.is_cleared(self) -> Bool {
   @pieces.is_empty()
 }
 
+// The path is a legal tear of one of the pieces.
+pub spec fn Counter.can_tear(self, path: [Corner]) -> Bool {
+  any torn in @pieces { piece.is_tear(torn, path, @sheet.max_turns) }
+}
+
+// No stamp is in two pieces.
+pub proof fn is_in_one_piece(counter: Counter, stamp: Cell, one: Int, other: Int) {
+  require 0 <= one < counter.pieces.size, 0 <= other < counter.pieces.size
+  require counter.pieces[one].has(stamp), counter.pieces[other].has(stamp)
+  claim one == other
+}
+
 // Returns the position of the piece that a path's first step goes into.
 pub fn Counter.piece_under(self, path: [Corner]) -> Int? {
+  claim if result is some(at) { 0 <= at < @pieces.size }
+  claim every at, torn in @pieces {
+    if piece.is_tear(torn, path, @sheet.max_turns) { result == at }
+  }
+
   [from, to, ..] = path else return none
+  prove every one, torn in @pieces {
+    every other, also in @pieces {
+      if torn.is_perforated(from, to) and also.is_perforated(from, to) { one == other }
+    }
+  } by {
+    is_in_one_piece(self, Cell { column: min(from.x, to.x), row: min(from.y, to.y) }, one, other)
+  }
+
   @pieces.find_where(piece => piece.is_perforated(from, to))
 }
 
 pub fn Counter.fault_in(self, path: [Corner]) -> Fault? {
+  claim (result is none) == @can_tear(path)
+
   at = @piece_under(path) else return :off_perforations
   @pieces[at].fault_in(path, @sheet.max_turns)
 }
 
 // The two pieces that a tear would make, or none if it isn't legal.
 pub fn Counter.halves_after(self, path: [Corner]) -> (Piece, Piece)? {
+  claim (result is not none) == @can_tear(path)
+
   @pieces[try @piece_under(path)].tear(path, @sheet.max_turns) catch _ { return none }
 }
 
@@ -99,9 +128,9 @@ pub fn Counter.tear(edit self, path: [Corner]) {
   claim if fails { identical(self, old self) }
   claim @sheet == old @sheet and @sales == old @sales
   claim if succeeds { @pieces.size == old @pieces.size + 1 }
-  claim if succeeds {
-    any torn in old @pieces { piece.is_tear(torn, path, @sheet.max_turns) }
-  }
+  claim succeeds == (old self).can_tear(path)
+  claim never panics
+  claim terminates
 
   claim nothing_is_rejoined(old @pieces, @pieces)
 

@@ -1,4 +1,6 @@
 // A piece of a sheet, and the rules for tearing it in two.
+import ./banks { is_part }
+import ./holes { hang_on, has_no_holes, is_uncut }
 import ./grid { Cell, Coordinate, Corner, covers, lies_between, runs_between, turn_count }
 
 // Every stamp but the first touches one that comes before it, so they all hang together.
@@ -11,6 +13,7 @@ pub spec fn is_connected(cells: [Cell]) -> Bool {
 pub type Piece { pub readonly cells: List<Cell> }
   claim is_connected(@cells)
   claim every cell: Cell { @cells.count_of(cell) <= 1 }
+  claim has_no_holes(@cells)
 
 // Why a path isn't a tear. An `unfinished` one is fine so far, but hasn't come out at an edge.
 pub type Fault =
@@ -20,7 +23,6 @@ pub type Fault =
   | crosses_itself
   | too_many_turns
   | unfinished
-  | not_in_two
 
 // A sheet that hasn't been torn.
 pub fn Piece.whole(columns: Coordinate, rows: Coordinate) -> Piece {
@@ -42,6 +44,7 @@ pub fn Piece.whole(columns: Coordinate, rows: Coordinate) -> Piece {
     }
   }
 
+  proof holes.a_rectangle_has_no_holes(cells, columns, rows)
   Piece { cells }
 }
 
@@ -155,7 +158,7 @@ pub fn Piece.fault_in(self, path: [Corner], max_turns: Int) -> Fault? {
 // Tears the piece along the path, or fails with a Fault. Both halves are Pieces, so each of them is
 // connected.
 pub fn Piece.tear(self, path: [Corner], max_turns: Int) -> (Piece, Piece) {
-  claim if succeeds { is_tear(self, path, max_turns) }
+  claim succeeds == is_tear(self, path, max_turns)
 
   // Every stamp ends up in one half or the other.
   claim if succeeds {
@@ -173,29 +176,105 @@ pub fn Piece.tear(self, path: [Corner], max_turns: Int) -> (Piece, Piece) {
     }
   }
 
+  // And wherever it ran between two stamps, they do come apart.
+  claim if succeeds {
+    is_uncut(result.0.cells, path) and is_uncut(result.1.cells, path)
+  }
+
   if @fault_in(path, max_turns) is some(fault) { fail fault }
   var loose = @cells
   first = lift(edit loose, path)
-
-  // A tear from edge to edge leaves exactly two parts. That's a theorem about the plane which isn't
-  // proved here, so it's checked each time.
-  if loose.is_empty() { fail Fault.not_in_two }
+  proof leaves_some_loose(first, loose, self, path, max_turns)
   second = lift(edit loose, path)
-  if not loose.is_empty() { fail Fault.not_in_two }
+  proof leaves_two_pieces(first, second, loose, self, path, max_turns)
   (Piece { cells: first }, Piece { cells: second })
+}
+
+// No stamp of one group is still joined to a stamp of the other.
+spec fn are_apart(these: [Cell], those: [Cell], path: [Corner]) -> Bool {
+  every a in these {
+    every b in those { not are_joined(a, b, path) }
+  }
+}
+
+// A tear leaves at least two parts, as holes.stet shows.
+proof fn leaves_some_loose(
+  first: [Cell],
+  loose: [Cell],
+  piece: Piece,
+  path: [Corner],
+  max_turns: Int,
+) {
+  require is_tear(piece, path, max_turns), hang_on(first, path)
+  require every cell: Cell {
+    first.count_of(cell) + loose.count_of(cell) == piece.cells.count_of(cell)
+  }
+
+  claim loose.size > 0
+
+  holes.stays_on_one_side(first, piece, path, max_turns)
+  prove piece.is_perforated(path[0], path[1])
+}
+
+// It leaves no more than two, as banks.stet shows, and both are fit to be torn again.
+proof fn leaves_two_pieces(
+  first: List<Cell>,
+  second: List<Cell>,
+  loose: [Cell],
+  piece: Piece,
+  path: [Corner],
+  max_turns: Int,
+) {
+  require is_tear(piece, path, max_turns), first.size > 0, second.size > 0
+  require hang_on(first, path), hang_on(second, path)
+  require are_apart(first, second, path),
+    are_apart(first, loose, path),
+    are_apart(second, loose, path)
+  require every cell: Cell {
+    first.count_of(cell) + second.count_of(cell) + loose.count_of(cell)
+      == piece.cells.count_of(cell)
+  }
+
+  claim loose.size == 0
+  claim is_uncut(first, path) and is_uncut(second, path)
+  claim has_no_holes(first) and has_no_holes(second)
+
+  are_apart_both_ways(first, second, path)
+  are_apart_both_ways(first, loose, path)
+  are_apart_both_ways(second, loose, path)
+  stands_apart(first, second, loose, piece, path)
+  stands_apart(second, first, loose, piece, path)
+  stands_apart(loose, first, second, piece, path)
+  banks.leaves_no_third_part(first, second, loose, piece, path, max_turns)
+  holes.stays_on_one_side(first, piece, path, max_turns)
+  holes.stays_on_one_side(second, piece, path, max_turns)
+  holes.leaves_no_holes(first, piece, path, max_turns)
+  holes.leaves_no_holes(second, piece, path, max_turns)
+}
+
+proof fn are_apart_both_ways(these: [Cell], those: [Cell], path: [Corner]) {
+  require are_apart(these, those, path)
+  claim are_apart(those, these, path)
+}
+
+proof fn stands_apart(part: [Cell], one: [Cell], other: [Cell], piece: Piece, path: [Corner]) {
+  require are_apart(part, one, path), are_apart(part, other, path)
+  require every cell: Cell {
+    part.count_of(cell) + one.count_of(cell) + other.count_of(cell) == piece.cells.count_of(cell)
+  }
+
+  claim is_part(part, piece, path)
 }
 
 // Picks up the first of the loose stamps, along with all that still hang on to it after the tear.
 fn lift(edit loose: List<Cell>, path: [Corner]) -> List<Cell> {
   require not loose.is_empty()
-  claim is_connected(result)
+  claim is_connected(result) and hang_on(result, path)
   claim every cell: Cell {
     result.count_of(cell) + loose.count_of(cell) == (old loose).count_of(cell)
   }
 
-  claim every a in result {
-    every b in loose { not are_joined(a, b, path) }
-  }
+  claim are_apart(result, loose, path)
 
   var cells: List<Cell> = [loose.remove(0)]
   while loose.find_where(cell => cells.any(held => are_joined(held, cell, path))) is some(at) {
@@ -205,7 +284,7 @@ fn lift(edit loose: List<Cell>, path: [Corner]) -> List<Cell> {
   cells
 }
 
-fn are_joined(a: Cell, b: Cell, path: [Corner]) -> Bool {
+pub fn are_joined(a: Cell, b: Cell, path: [Corner]) -> Bool {
   a.touches(b) and not runs_between(path, a, b)
 }
 

@@ -42,8 +42,8 @@ test "the tears of a small sheet are those that can be counted by hand" {
   expect Piece.whole(1, 1).tears(2).is_empty()
 }
 
-// This is the part of the rule that isn't proved. It's tried on every tear of every piece that can
-// come from the sheet.
+// This tries every tear of every piece that can come from the sheet, so it would also notice if
+// `tears` left many out.
 test "a legal tear always leaves two pieces, with all of its length between them" {
   var waiting: List<Piece> = [Piece.whole(4, 3)], seen = Set<Text>()
   while waiting.pop() is some(piece) {
