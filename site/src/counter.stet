@@ -38,10 +38,12 @@ pub spec fn fills_order(sheet: Sheet, customer: Int, piece: Piece, word: Text) -
 
 // Each of the later pieces lies within one of the earlier ones.
 spec fn nothing_is_rejoined(earlier: [Piece], later: [Piece]) -> Bool {
-  every part in later {
-    any whole in earlier {
-      every cell in part.cells { whole.cells.has(cell) }
-    }
+  every part in later { lies_within(part, earlier) }
+}
+
+pub spec fn lies_within(part: Piece, pieces: [Piece]) -> Bool {
+  any whole in pieces {
+    every cell in part.cells { whole.cells.has(cell) }
   }
 }
 
@@ -178,18 +180,88 @@ pub fn Counter.sell(edit self, customer: Int, stamp: Cell, word: Text) {
   @sales.push(Sale { customer, piece: @pieces.remove(at), word })
 }
 
+// The move is a legal tear, or a sale that fills a waiting customer's order.
+pub spec fn Counter.allows(self, move: Move) -> Bool {
+  match move {
+    :tear(path) => @can_tear(path)
+    :sell(customer, stamp, word) => @is_waiting(customer) and any offered in @pieces {
+      offered.has(stamp) and fills_order(@sheet, customer, offered, word)
+    }
+  }
+}
+
+// Play has only gone forward since the earlier counter. No sale is undone, and each piece that's
+// here now, or has been sold since, came whole out of one piece that was there then.
+pub spec fn Counter.follows(self, earlier: Counter) -> Bool {
+  @sheet == earlier.sheet
+    and earlier.sales.is_prefix_of(@sales)
+    and nothing_is_rejoined(earlier.pieces, @pieces)
+    and every at in earlier.sales.size..@sales.size {
+      lies_within(@sales[at].piece, earlier.pieces)
+    }
+}
+
+pub fn Counter.after(take self, move: Move) -> Counter? {
+  claim (result is not none) == @allows(move)
+  claim if result is some(next) { next.follows(self) }
+  claim if result is some(next) {
+    match move {
+      :tear(_) => next.pieces.size == @pieces.size + 1 and next.sales == @sales
+      :sell(customer, _, _) => next.sales.size == @sales.size + 1 and not next.is_waiting(customer)
+    }
+  }
+
+  var next = self
+  match move {
+    :tear(path) => next.tear(path) catch _ { return none }
+    :sell(customer, stamp, word) => next.sell(customer, stamp, word) catch _ { return none }
+  }
+
+  next
+}
+
+// Makes each move in turn, starting from a new sheet.
+pub spec fn played(sheet: Sheet, moves: [Move]) -> Counter? {
+  last = moves.last() else return Counter(sheet)
+  (try played(sheet, moves[..moves.size - 1])).after(last)
+}
+
 // Returns the counter after these moves on a new sheet, or none if any of them is against the
 // rules.
 pub fn replay(sheet: Sheet, moves: [Move]) -> Counter? {
   claim if result is some(counter) { counter.sheet == sheet }
+  claim result == played(sheet, moves)
 
   var counter = Counter(sheet)
-  for move in moves {
-    match move {
-      :tear(path) => counter.tear(path) catch _ { return none }
-      :sell(customer, stamp, word) => counter.sell(customer, stamp, word) catch _ { return none }
-    }
+  for at, move in moves {
+    invariant played(sheet, moves[..at]) == counter
+
+    counter = try counter.after(move)
   }
 
   counter
+}
+
+// However many moves are made, none of them takes play back.
+pub proof fn play_only_goes_forward(sheet: Sheet, moves: [Move], count: Int) {
+  require 0 <= count <= moves.size
+  claim if played(sheet, moves) is some(later) {
+    played(sheet, moves[..count]) is some(earlier) and later.follows(earlier)
+  }
+
+  if count < moves.size {
+    all_but_last = moves[..moves.size - 1]
+    play_only_goes_forward(sheet, all_but_last, count)
+    prove all_but_last[..count] == moves[..count]
+    if played(sheet, moves[..count]) is some(first)
+        and played(sheet, all_but_last) is some(second)
+        and played(sheet, moves) is some(third) {
+      follows_in_turn(first, second, third)
+    }
+  }
+}
+
+proof fn follows_in_turn(first: Counter, second: Counter, third: Counter) {
+  require second.follows(first), third.follows(second)
+  claim third.follows(first)
 }
