@@ -261,6 +261,8 @@ pub proof fn play_only_goes_forward(sheet: Sheet, moves: [Move], count: Int) {
   }
 }
 
+pub proof fn follows_itself(counter: Counter) { claim counter.follows(counter) }
+
 proof fn follows_in_turn(first: Counter, second: Counter, third: Counter) {
   require second.follows(first), third.follows(second)
   claim third.follows(first)

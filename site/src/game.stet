@@ -3,11 +3,11 @@ import locale
 import storage
 import time { Date }
 import ./album { Album, Entry }
-import ./counter { Move, Sale }
+import ./counter { Sale }
 import ./grid { Cell, Corner }
 import ./layout { Layout }
 import ./pencil { Mark }
-import ./progress { Drawer, Progress, counter_after }
+import ./progress { Change, Drawer, counter_after }
 import ./prospects { Offer }
 import ./puzzle { Puzzle, Shift }
 import ./sound
@@ -20,7 +20,7 @@ pub var date = @today
 pub var shift: Shift = @album.next_shift(@date) else :morning
 var picked_pencil = 0
 
-live drawer = storage.slot("sheets", Drawer {})
+live drawer = storage.slot("sheets", Drawer())
 live sheet_name = "{@date} {@shift.name}"
 
 pub live puzzle = Puzzle.daily(@date, @shift)
@@ -62,11 +62,11 @@ pub fn open_shift(shift: Shift) {
 pub fn offer_of(stamp: Cell) -> Offer? { @offers.first_where(offer => offer.piece.has(stamp)) }
 
 pub fn tear(path: [Corner]) {
-  if play(:tear(path)) { sound.rip() }
+  if change_progress(:play(:tear(path))) { sound.rip() }
 }
 
 pub fn sell(offer: Offer) {
-  if not play(:sell(offer.customer, offer.piece.cells[0], offer.word)) { return }
+  if not change_progress(:play(:sell(offer.customer, offer.piece.cells[0], offer.word))) { return }
   sound.sale()
   if not @counter.is_cleared() { return }
   sound.fanfare()
@@ -79,26 +79,20 @@ pub fn pick_pencil(customer: Int) { @picked_pencil = customer }
 // Returns false if the pencil's customer has enough stamps.
 pub fn mark(stamp: Cell) -> Bool {
   added = Mark { customer: @pencil_holder else return false, stamp }
-  before = @counter
-  change_progress(it => pencil.add(edit it.marks, added, before))
+  change_progress(:mark(added, @counter))
 }
 
-pub fn rub_out(stamp: Cell) { change_progress(it => pencil.rub_out(edit it.marks, stamp)) }
+pub fn rub_out(stamp: Cell) { _ = change_progress(:rub_out(stamp)) }
 
-pub fn ask(customer: Int, wish: Sale) { change_progress(it => it.ask(customer, wish)) }
+pub fn ask(customer: Int, wish: Sale) { _ = change_progress(:ask(customer, wish)) }
 
-pub fn count_shown_tear() { change_progress(it => it.tears_shown += 1) }
+pub fn count_shown_tear() { _ = change_progress(:show_tear) }
 
-pub fn take_fresh_sheet() { change_progress(it => it.take_fresh_sheet()) }
+pub fn take_fresh_sheet() { _ = change_progress(:take_fresh_sheet) }
 
-fn play(move: Move) -> Bool {
-  sheet = @puzzle.sheet
-  change_progress(it => it.play(move, sheet))
-}
-
-fn change_progress<R: Owned>(make_change: pure fn(edit Progress) -> R) -> R {
-  name = @sheet_name
-  @drawer.change(it => make_change(edit it.open(name)))
+fn change_progress(change: Change) -> Bool {
+  (name, sheet) = (@sheet_name, @puzzle.sheet)
+  @drawer.change(it => it.apply(name, sheet, change))
 }
 
 fn local_today() -> Date {

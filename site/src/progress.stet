@@ -1,7 +1,8 @@
 // What's saved for one sheet. Only the moves are kept, and the counter is rebuilt from them by the
 // rules, so nothing in a browser's storage can put it in a state that the rules don't allow.
 import json { Json }
-import ./counter { Counter, Move, Sale, replay }
+import ./counter { Counter, Move, Sale, played, replay }
+import ./grid { Cell }
 import ./hints { last_clue }
 import ./pencil { Mark }
 import ./sheet { Sheet }
@@ -15,42 +16,137 @@ pub data Progress {
   sheets_spoiled: Size = 0,
 }
 
+// All that a player can do to a sheet. A mark comes with the counter that it was made on.
+pub type Change =
+  | play(Move)
+  | mark(Mark, Counter)
+  | rub_out(Cell)
+  | ask(customer: Int, wish: Sale)
+  | show_tear
+  | take_fresh_sheet
+
 // A browser's storage is small, so only the sheets that were played most lately are kept.
 const kept_sheets = 60
 
 pub data Filed { name: Text, progress: Progress }
 
-pub data Drawer { sheets: List<Filed> = [] }
+// The sheet that was played last comes first.
+pub type Drawer { pub readonly sheets: List<Filed> = [] }
 pub Drawer is Json
+
+pub fn Drawer.new() -> Drawer { Drawer {} }
 
 pub fn Drawer.find(self, name: Str) -> Progress {
   @sheets.first_where(it => it.name == name)?.progress else Progress {}
 }
 
-// Moves a sheet to the front of the drawer, to be changed.
-pub fn Drawer.open(edit self, name: Str) -> edit Progress {
-  filed = Filed { name, progress: @find(name) }
+// What the player sees of the sheet that's filed under this name.
+spec fn Drawer.counter(self, name: Str, sheet: Sheet) -> Counter { shown(@find(name).moves, sheet) }
+
+// A move is made exactly when it's legal, and pencils and hints leave the stamps alone.
+spec fn has_effect(change: Change, is_accepted: Bool, before: Counter, after: Counter) -> Bool {
+  match change {
+    :play(move) => is_accepted == before.allows(move) and after == (before.after(move) else before)
+    :take_fresh_sheet => after.pieces.size == 1 and after.sales.is_empty()
+    else => after == before
+  }
+}
+
+// No other sheet changes, though one that's 60th or further back may be forgotten.
+spec fn keeps_the_others(before: Drawer, after: Drawer, name: Str) -> Bool {
+  every at, filed in before.sheets {
+    filed.name == name
+      or after.find(filed.name) == before.find(filed.name)
+      or at >= 59 and after.find(filed.name) == Progress {}
+  }
+}
+
+// This is the only way to change a drawer. Returns false if a move or a mark was refused.
+pub fn Drawer.apply(edit self, name: Str, sheet: Sheet, change: Change) -> Bool {
+  spec before = (old self).counter(name, sheet)
+
+  // Only a fresh sheet puts stamps back together, or undoes a sale.
+  claim change is :take_fresh_sheet or @counter(name, sheet).follows(before)
+  claim has_effect(change, result, before, @counter(name, sheet))
+  claim @sheets.first()?.name == name and keeps_the_others(old self, self, name)
+
+  var progress = @find(name)
+  is_accepted = progress.apply(change, sheet)
+  @file(name, progress)
+  proof counter.follows_itself(before)
+  is_accepted
+}
+
+fn Drawer.file(edit self, name: Str, take progress: Progress) {
+  claim @find(name) == progress
+  claim @sheets.first()?.name == name and keeps_the_others(old self, self, name)
+
   @sheets.retain(it => it.name != name)
-  @sheets.insert(0, filed)
+  @sheets.insert(0, Filed { name, progress })
   @sheets.truncate(kept_sheets)
-  @sheets[0].progress
+  prove every filed in old @sheets {
+    if filed.name != name { moves_no_further_back(old @sheets, name, filed.name) }
+  } by {
+    closes_the_gap(old @sheets, name, filed.name)
+  }
+}
+
+// Taking out one sheet leaves another as it was, and no further from the front.
+spec fn moves_no_further_back(sheets: [Filed], removed: Str, name: Str) -> Bool {
+  others = sheets.filter(it => it.name != removed)
+  match sheets.find_where(it => it.name == name) {
+    some(was) => others.find_where(it => it.name == name) is some(now)
+      and now <= was
+      and others[now] == sheets[was]
+    none => others.all(it => it.name != name)
+  }
+}
+
+proof fn closes_the_gap(sheets: [Filed], removed: Str, name: Str) {
+  require name != removed
+  claim moves_no_further_back(sheets, removed, name)
+
+  if sheets.size > 0 { closes_the_gap(sheets[..sheets.size - 1], removed, name) }
 }
 
 // Moves that don't fit the sheet, which only damaged storage could hold, leave it untorn.
+spec fn shown(moves: [Move], sheet: Sheet) -> Counter { played(sheet, moves) else Counter(sheet) }
+
 pub fn counter_after(moves: [Move], sheet: Sheet) -> Counter {
+  claim result == shown(moves, sheet)
+
   replay(sheet, moves) else Counter(sheet)
 }
 
+fn Progress.apply(edit self, change: Change, sheet: Sheet) -> Bool {
+  claim has_effect(change, result, shown(old @moves, sheet), shown(@moves, sheet))
+
+  match change {
+    :play(move) => return @play(move, sheet)
+    :mark(added, counter) => return pencil.add(edit @marks, added, counter)
+    :rub_out(stamp) => pencil.rub_out(edit @marks, stamp)
+    :ask(customer, wish) => @ask(customer, wish)
+    :show_tear => @tears_shown += 1
+    :take_fresh_sheet => @take_fresh_sheet()
+  }
+
+  true
+}
+
 // Adds the move if it's legal.
-pub fn Progress.play(edit self, move: Move, sheet: Sheet) -> Bool {
+fn Progress.play(edit self, move: Move, sheet: Sheet) -> Bool {
+  spec before = shown(old @moves, sheet)
+  claim result == before.allows(move)
+  claim shown(@moves, sheet) == (before.after(move) else before)
+
   if replay(sheet, @moves) is none { @moves.clear() }
-  if replay(sheet, @moves + [move]) is none { return false }
+  if counter_after(@moves, sheet).after(move) is none { return false }
   @moves.push(move)
   true
 }
 
 // Stamps can't be rejoined, so the only way back is to throw the sheet away and take another.
-pub fn Progress.take_fresh_sheet(edit self) {
+fn Progress.take_fresh_sheet(edit self) {
   if @moves.is_empty() { return }
   @moves.clear()
   @sheets_spoiled += 1
@@ -62,7 +158,7 @@ pub fn Progress.clues_about(self, answer: Sale) -> Int { @clues.count(it => it =
 
 // Takes the next clue to the answer that a customer hopes for. The last one can be had again for
 // nothing, in case its marks have been rubbed out.
-pub fn Progress.ask(edit self, customer: Int, wish: Sale) {
+fn Progress.ask(edit self, customer: Int, wish: Sale) {
   if @clues_about(wish) < last_clue { @clues.push(wish.customer) }
   if @clues_about(wish) < last_clue { return }
   @marks.retain(mark => mark.customer != customer and not wish.piece.has(mark.stamp))

@@ -1,4 +1,4 @@
-import ./helpers { orchard, path }
+import ./helpers { cell, orchard, path }
 
 test "an illegal move isn't kept, and saved moves that don't fit are dropped" {
   var progress = Progress { moves: [:tear(path(1, 1, "D"))] }
@@ -9,9 +9,28 @@ test "an illegal move isn't kept, and saved moves that don't fit are dropped" {
 }
 
 test "a full drawer forgets the sheet that was played longest ago" {
-  var drawer = Drawer {}
-  for number in 0..60 { drawer.open("{number}").tears_shown = 1 }
-  drawer.open("0").tears_shown += 1
-  drawer.open("60").tears_shown = 1
+  var drawer = Drawer()
+  for number in 0..60 { expect drawer.apply("{number}", orchard(), :show_tear) }
+  for name in ["0", "60"] { expect drawer.apply(name, orchard(), :show_tear) }
   expect ["0", "1", "2", "60"].map(name => drawer.find(name).tears_shown) == [2, 0, 1, 1]
+}
+
+test "pencils and hints are saved beside the moves, and outlast a fresh sheet" {
+  (sheet, stamp) = (orchard(), cell(3, 2))
+  (first, second) = (Mark { customer: 0, stamp: cell(0, 0) }, Mark { customer: 2, stamp })
+  changes: List<Change> = [
+    :take_fresh_sheet,
+    :mark(first, Counter(sheet)),
+    :play(:tear(path(2, 0, "DDLL"))),
+    :mark(second, Counter(sheet)),
+    :show_tear,
+    :ask(2, Sale { customer: 1, piece: sheet.whole(), word: "PEAR" }),
+    :rub_out(first.stamp),
+  ]
+  var drawer = Drawer()
+  for change in changes { expect drawer.apply("today", sheet, change) }
+  notes = Progress { marks: [second], clues: [1], tears_shown: 1 }
+  expect drawer.find("today") == Progress { ..notes, moves: [:tear(path(2, 0, "DDLL"))] }
+  expect drawer.apply("today", sheet, :take_fresh_sheet)
+  expect drawer.find("today") == Progress { ..notes, sheets_spoiled: 1 }
 }

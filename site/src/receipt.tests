@@ -1,9 +1,10 @@
 import json
 import test_tabs { css, open_tab }
 import ./counter { Move }
-import ./helpers { cell, path }
+import ./helpers { cell, orchard, path }
 import ./player { clear_by_hints, clear_morning, tear }
 import ./progress { Drawer }
+import ./sheet { Sheet }
 
 with test_tabs
 
@@ -57,8 +58,12 @@ test "a word that's off the theme clears a sheet too, and the receipt says so" {
     :sell(1, cell(0, 1), "REAP"),
     :sell(2, cell(0, 0), "LEMON"),
   ]
-  var drawer = Drawer {}
-  drawer.open("2027-03-01 morning").moves = moves
+  sheet = Sheet { ..orchard(), letters: "LENMARPOEJMA".bytes }
+  var drawer = Drawer()
+  for move in moves {
+    expect drawer.apply("2027-03-01 morning", sheet, :play(move))
+  }
+
   tab.store(:local, "sheets", json.encode(drawer))
   tab.click(css(".sell"))
   expect tab.texts(css(".receipt li")) == ["1 sheet", "0 hints", "2 of 3 words on theme"]
