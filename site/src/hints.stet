@@ -1,6 +1,7 @@
 // Hints, which come from the words and pieces that a sheet was made from.
-import ./counter { Counter, Sale }
+import ./counter { Counter, Sale, fills_order }
 import ./grid { Corner, runs_between }
+import ./holes { is_uncut }
 import ./piece { Piece }
 import ./puzzle { Puzzle }
 
@@ -10,6 +11,11 @@ pub const last_clue = 3
 // The answer that a waiting customer hopes for. If someone else has bought theirs, they hope for
 // the one that was meant for that buyer.
 pub fn wish_of(customer: Int, puzzle: Puzzle, counter: Counter) -> Sale {
+  claim puzzle.answers.has(result)
+  claim if counter.sheet == puzzle.sheet {
+    fills_order(counter.sheet, customer, result.piece, result.word)
+  }
+
   var wish = puzzle.answers[customer]
   for _ in counter.sales {
     sale = counter.sales.first_where(it => it.word == wish.word) else break
@@ -22,6 +28,10 @@ pub fn wish_of(customer: Int, puzzle: Puzzle, counter: Counter) -> Sale {
 // A legal tear that keeps every answer whole. There's none if an answer has been broken up already,
 // or if each is a piece by itself.
 pub fn next_tear(puzzle: Puzzle, counter: Counter) -> List<Corner>? {
+  claim if result is some(path) and counter.sheet == puzzle.sheet {
+    counter.can_tear(path) and every answer in puzzle.answers { is_uncut(answer.piece.cells, path) }
+  }
+
   if not keeps_to_plan(puzzle, counter) { return none }
   for piece in counter.pieces {
     for path in piece.tears(puzzle.sheet.max_turns).sorted_by(path => path.size) {

@@ -1,4 +1,5 @@
 import time { Date }
+import ./counter { Move }
 import ./helpers { path }
 import ./puzzle { Shift }
 
@@ -38,4 +39,38 @@ test "nobody hopes for a word that someone else has bought" {
   expect wish_of(3, puzzle, counter) == second
   counter.sell(5, second.piece.cells[0], second.word)
   expect wish_of(3, puzzle, counter) == third
+}
+
+// Makes one of the tears that keep every answer whole, or sells an answer to anyone who'd take it.
+fn stay_on_plan(edit counter: Counter, puzzle: Puzzle, choice: Int) {
+  tears = counter.pieces.flat_map(piece => piece.tears(puzzle.sheet.max_turns))
+  candidates = tears
+      .filter(corners => puzzle.answers.all(answer => not cuts(corners, answer.piece)))
+      .map(corners => Move.tear(corners))
+    + counter.waiting().flat_map(customer => {
+      puzzle.answers.map(answer => Move.sell(customer, answer.piece.cells[0], answer.word))
+    })
+
+  legal = candidates.filter_map(move => counter.after(move))
+  if not legal.is_empty() { counter = legal[choice % legal.size] }
+}
+
+test "the hints lead on from any good start, whoever has bought which word" (
+  days_later: u8,
+  shift: Shift,
+  start: [u8; 10],
+) {
+  set_time_limit(2m)
+  puzzle = puzzle_of(days_later, shift)
+  var counter = Counter(puzzle.sheet)
+  for choice in start[..puzzle.answers.size + days_later % 4] {
+    stay_on_plan(edit counter, puzzle, choice)
+  }
+
+  while next_tear(puzzle, counter) is some(corners) { counter.tear(corners) }
+
+  // The wishes are all taken first, so no two may be for the same piece.
+  wishes = counter.waiting().map(customer => (customer, wish_of(customer, puzzle, counter)))
+  for (customer, wish) in wishes { counter.sell(customer, wish.piece.cells[0], wish.word) }
+  expect counter.is_cleared()
 }

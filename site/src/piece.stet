@@ -290,6 +290,8 @@ pub fn are_joined(a: Cell, b: Cell, path: [Corner]) -> Bool {
 
 // Returns every tear that can be made in the piece, once from each of its ends.
 pub fn Piece.tears(self, max_turns: Int) -> List<List<Corner>> {
+  claim every path in result { is_tear(self, path, max_turns) }
+
   var found = List<List<Corner>>()
   var begun: List<List<Corner>> = grid.all_corners().map(corner => [corner])
   while begun.pop() is some(path) {

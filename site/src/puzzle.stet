@@ -1,7 +1,7 @@
 // Makes each day's sheets. Everyone gets the same ones on the same date.
 import random { Rng }
 import time { Date }
-import ./counter { Move, Sale, replay }
+import ./counter { Move, Sale, fills_order, played, replay }
 import ./cutting { Cutting }
 import ./grid { Corner }
 import ./issues { Issue }
@@ -24,20 +24,52 @@ fn Shift.queues(self) -> List<List<Int>> {
   }
 }
 
-// `tears` and `answers` are what the sheet was made from. There's an answer for each customer.
+// `tears` and `answers` are what the sheet was made from.
 pub type Puzzle {
   pub readonly issue: Issue,
   pub readonly sheet: Sheet,
   pub readonly tears: List<List<Corner>>,
   pub readonly answers: List<Sale>,
 }
-  claim clears(@sheet, @tears, @answers)
+  claim is_plan(@sheet, @tears, @answers)
 
-// Whether making these tears and then these sales is legal, and serves everyone with nothing left.
-fn clears(sheet: Sheet, tears: [List<Corner>], sales: [Sale]) -> Bool {
-  tearing = tears.map(path => Move.tear(path))
-  selling = sales.map(sale => Move.sell(sale.customer, sale.piece.cells[0], sale.word))
-  replay(sheet, tearing + selling) is some(counter) and counter.is_cleared()
+spec fn is_plan(sheet: Sheet, tears: [List<Corner>], answers: [Sale]) -> Bool {
+  // There's an answer for each customer, in the queue's order, and it fills their order.
+  answers.size == sheet.orders.size
+    and (every at, answer in answers {
+      answer.customer == at and fills_order(sheet, at, answer.piece, answer.word)
+    })
+    // The tears are legal, and the answers are just the pieces that they leave.
+    and played(sheet, tearing(tears)) is some(torn)
+    and torn.pieces.size == answers.size
+    and (every answer in answers { torn.pieces.has(answer.piece) })
+    and (every piece in torn.pieces {
+      any answer in answers { answer.piece == piece }
+    })
+    // Selling those serves everyone, with nothing left.
+    and played(sheet, tearing(tears) + selling(answers)) is some(sold)
+    and sold.sales == answers
+    and sold.is_cleared()
+}
+
+// Tries a plan, by playing it through the rules.
+fn clears(sheet: Sheet, tears: [List<Corner>], answers: [Sale]) -> Bool {
+  claim if result { is_plan(sheet, tears, answers) }
+
+  torn = replay(sheet, tearing(tears)) else return false
+  sold = replay(sheet, tearing(tears) + selling(answers)) else return false
+  answers.map(answer => answer.customer) == List.filled_by(sheet.orders.size, at => at)
+    and torn.pieces.size == answers.size
+    and answers.all(answer => torn.pieces.has(answer.piece))
+    and torn.pieces.all(piece => answers.any(answer => answer.piece == piece))
+    and sold.sales == answers
+    and sold.is_cleared()
+}
+
+fn tearing(tears: [List<Corner>]) -> List<Move> { tears.map(path => Move.tear(path)) }
+
+fn selling(sales: [Sale]) -> List<Move> {
+  sales.map(sale => Move.sell(sale.customer, sale.piece.cells[0], sale.word))
 }
 
 pub fn Puzzle.daily(date: Date, shift: Shift) -> Puzzle {

@@ -1,6 +1,6 @@
 import codec
 import sha256
-import ./helpers { drawn }
+import ./helpers { drawn, path }
 
 fn day(text: Str) -> Date { Date.parse(text) else panic("that isn't a date") }
 
@@ -16,6 +16,21 @@ test "every queue of every shift can be cut from its sheet, in every issue" {
     expect puzzle.answers.all(answer => issue.words().has(answer.word))
     expect Set.of(puzzle.answers.map(answer => answer.word)).size == orders.size
   }
+}
+
+test "a plan is refused unless its answers are the torn pieces, in the queue's order" {
+  puzzle = Puzzle.daily(day("2027-03-01"), :morning)
+  (sheet, tears) = (puzzle.sheet, puzzle.tears)
+  [jam, pear, lemon] = puzzle.answers else panic("there are three")
+  expect clears(sheet, tears, [jam, pear, lemon])
+  expect not clears(sheet, tears, [pear, jam, lemon])
+  expect not clears(sheet, tears, [jam, pear])
+  expect not clears(sheet, tears[..1], [jam, pear, lemon])
+
+  // This piece starts with a stamp of LEMON's, which is all that a sale names.
+  (strip, _) = sheet.whole().tear(path(0, 1, "RRRR"), 0)
+  expect lemon.piece.has(strip.cells[0])
+  expect not clears(sheet, tears, [jam, pear, Sale { ..lemon, piece: strip }])
 }
 
 test "there are sheets for dates long ago and far ahead" {
