@@ -1,20 +1,40 @@
 // The record of which sheets have been cleared.
 import json { Json }
 import time { Date }
+import ./counter { Counter }
 import ./issues { Issue }
-import ./puzzle { Shift }
+import ./puzzle { Puzzle, Shift }
 
 pub data Entry { date: Date, shift: Shift, issue: Issue }
 
-pub data Album { entries: List<Entry> = [] }
+pub type Album { pub readonly entries: List<Entry> = [] }
+  // Nothing is ever taken out.
+  claim every method { (old @entries).is_prefix_of(@entries) }
+
 pub Album is Json
 
+pub fn Album.new() -> Album { Album {} }
+
 pub fn Album.has(self, date: Date, shift: Shift) -> Bool {
+  claim result == any entry in @entries { entry.date == date and entry.shift == shift }
+
   @entries.any(entry => entry.date == date and entry.shift == shift)
 }
 
-pub fn Album.add(edit self, entry: Entry) {
-  if not @has(entry.date, entry.shift) { @entries.push(entry) }
+// The album gains the puzzle's stamp exactly when the counter has cleared that very sheet, and
+// it's the first time.
+pub fn Album.add(edit self, puzzle: Puzzle, counter: Counter) {
+  spec is_earned = counter.sheet == puzzle.sheet and counter.is_cleared()
+  spec entry = Entry { date: puzzle.date, shift: puzzle.shift, issue: puzzle.issue }
+  claim if is_earned and not old @has(puzzle.date, puzzle.shift) {
+    @entries == old @entries + [entry]
+  } else {
+    @entries == old @entries
+  }
+
+  if counter.sheet != puzzle.sheet or not counter.is_cleared() { return }
+  if @has(puzzle.date, puzzle.shift) { return }
+  @entries.push(Entry { date: puzzle.date, shift: puzzle.shift, issue: puzzle.issue })
 }
 
 // The first of a day's sheets that's still to be cleared.

@@ -2,7 +2,7 @@
 import locale
 import storage
 import time { Date }
-import ./album { Album, Entry }
+import ./album { Album }
 import ./counter { Sale }
 import ./grid { Cell, Corner }
 import ./layout { Layout }
@@ -12,7 +12,7 @@ import ./prospects { Offer }
 import ./puzzle { Puzzle, Shift }
 import ./sound
 
-live saved_album = storage.slot("album", Album {})
+live saved_album = storage.slot("album", Album())
 pub live album = @saved_album.value
 
 pub var today = local_today()
@@ -70,8 +70,12 @@ pub fn sell(offer: Offer) {
   sound.sale()
   if not @counter.is_cleared() { return }
   sound.fanfare()
-  entry = Entry { date: @date, shift: @shift, issue: @puzzle.issue }
-  @saved_album.change(it => it.add(entry))
+  add_to_album()
+}
+
+fn add_to_album() {
+  (puzzle_played, counter_left) = (@puzzle, @counter)
+  @saved_album.change(it => it.add(puzzle_played, counter_left))
 }
 
 pub fn pick_pencil(customer: Int) { @picked_pencil = customer }

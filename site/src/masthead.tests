@@ -1,5 +1,5 @@
 import test_tabs { BrowserTab, css, open_blank_tab, open_tab, wait }
-import ./player { clear_morning }
+import ./player { clear_by_hints, clear_morning, tear_off_jam }
 
 with test_tabs
 
@@ -37,6 +37,18 @@ test "clearing a sheet puts its stamp in the album, and only ticks that day's ta
   expect tab.count(css("[role=tab] svg")) == 1
   tab.click("Day before")
   expect tab.count(css("[role=tab] svg")) == 0
+}
+
+test "a sale earns no stamp until it's the last, and an earlier day's is filed under that day" {
+  tab = open_tab("/")
+  tear_off_jam(tab)
+  tab.click(css(".sell"))
+  expect tab.stored(:local, "album") is none
+  tab.click("Day before")
+  tab.click("Noon")
+  clear_by_hints(tab)
+  expect tab.stored(:local, "album")
+    == `{"entries":[{"date":"2027-02-28","shift":"noon","issue":"sea"}]}`
 }
 
 test "the basics stand beside the first sheet, and the rest is behind a button" {

@@ -26,6 +26,8 @@ fn Shift.queues(self) -> List<List<Int>> {
 
 // `tears` and `answers` are what the sheet was made from.
 pub type Puzzle {
+  pub readonly date: Date,
+  pub readonly shift: Shift,
   pub readonly issue: Issue,
   pub readonly sheet: Sheet,
   pub readonly tears: List<List<Corner>>,
@@ -73,6 +75,8 @@ fn selling(sales: [Sale]) -> List<Move> {
 }
 
 pub fn Puzzle.daily(date: Date, shift: Shift) -> Puzzle {
+  claim result.date == date and result.shift == shift
+
   number = Int(date.day_number()) * Shift.all.size + Int(shift)
   var rng = random.new(number)
 
@@ -80,7 +84,7 @@ pub fn Puzzle.daily(date: Date, shift: Shift) -> Puzzle {
   // isn't.
   queues = shift.queues()
   orders = queues[rng.below(queues.size)]
-  make(issue_numbered(number), shift, orders, edit rng)
+  make(date, shift, issue_numbered(number), orders, edit rng)
 }
 
 // The issues come round in a shuffled order, so that none is used twice before all have been.
@@ -92,7 +96,7 @@ fn issue_numbered(number: Int) -> Issue {
 }
 
 // The sheet is torn up while it's blank, and then a word is scattered over each piece.
-fn make(issue: Issue, shift: Shift, orders: [Int], edit rng: Rng) -> Puzzle {
+fn make(date: Date, shift: Shift, issue: Issue, orders: [Int], edit rng: Rng) -> Puzzle {
   blank = Piece.whole(shift.columns, shift.rows)
   plan = cutting.cut(blank, orders, shift.max_turns, edit rng) else panic("the queue can't be cut")
   answers = choose_words(issue, plan, edit rng)
@@ -106,7 +110,7 @@ fn make(issue: Issue, shift: Shift, orders: [Int], edit rng: Rng) -> Puzzle {
   }
 
   if not clears(sheet, plan.tears, answers) { panic("the plan doesn't fill the orders") }
-  Puzzle { issue, sheet, tears: plan.tears, answers }
+  Puzzle { date, shift, issue, sheet, tears: plan.tears, answers }
 }
 
 // Customers queue with the shortest order first, so the pieces are dealt out in that order.

@@ -11,7 +11,7 @@ test "every queue of every shift can be cut from its sheet, in every issue" {
   orders = each(shift.queues())
   var rng = random.new(1)
   for issue in Issue.all {
-    puzzle = make(issue, shift, orders, edit rng)
+    puzzle = make(day("2027-03-01"), shift, issue, orders, edit rng)
     expect puzzle.answers.map(answer => Int(answer.word.size)) == orders
     expect puzzle.answers.all(answer => issue.words().has(answer.word))
     expect Set.of(puzzle.answers.map(answer => answer.word)).size == orders.size
