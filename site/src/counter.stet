@@ -33,7 +33,7 @@ pub type Counter {
 pub spec fn fills_order(sheet: Sheet, customer: Int, piece: Piece, word: Text) -> Bool {
   sheet.orders.get(customer) == word.size
     and words.listed.has(word)
-    and is_permutation(sheet.letters_at(piece.cells), word.bytes)
+    and is_permutation(piece.cells.map(cell => sheet.printed_at(cell)), word.bytes)
 }
 
 // Each of the later pieces lies within one of the earlier ones.
@@ -62,6 +62,10 @@ pub fn Counter.is_waiting(self, customer: Int) -> Bool {
 }
 
 pub fn Counter.waiting(self) -> List<Int> {
+  claim every customer: Int {
+    result.count_of(customer) == if @is_waiting(customer) { 1 } else { 0 }
+  }
+
   List.filled_by(@sheet.orders.size, customer => customer).filter(it => @is_waiting(it))
 }
 

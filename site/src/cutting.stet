@@ -30,11 +30,42 @@ fn tears_to_try(piece: Piece, max_turns: Int, edit rng: Rng) -> List<List<Corner
   tears
 }
 
+// `taken` is the sizes, with 0 in place of each that's left out.
+pub spec fn takes_from(taken: [Int], sizes: [Int]) -> Bool {
+  taken.size == sizes.size
+    and every at, size in taken { size == 0 or size > 0 and size == sizes[at] }
+}
+
 // Returns the ways to deal the sizes into two groups, so that the first adds up to `total`.
 pub fn divisions(sizes: [Int], total: Int) -> List<(List<Int>, List<Int>)> {
+  // No way is left out.
+  claim every taken: List<Int> {
+    if takes_from(taken, sizes) and taken.sum() == total {
+      any division in result { division.0.size == taken.count(size => size > 0) }
+    }
+  }
+
   size = sizes.first() else return if total == 0 { [([], [])] } else { [] }
   if total < 0 { return [] }
   with_it = divisions(sizes[1..], total - size).map(((chosen, rest)) => ([size] + chosen, rest))
   without_it = divisions(sizes[1..], total).map(((chosen, rest)) => (chosen, [size] + rest))
+  prove every taken: List<Int> {
+    if takes_from(taken, sizes) and taken.sum() == total {
+      any division in with_it + without_it { division.0.size == taken.count(it => it > 0) }
+    }
+  } by {
+    spec others: List<Int> = taken[1..]
+    prove taken == [taken[0]] + others
+    prove takes_from(others, sizes[1..]) and others.sum() == total - taken[0]
+    prove taken.count(it => it > 0) == others.count(it => it > 0) + Int(taken[0] > 0)
+    prove if taken[0] > 0 {
+      any division in with_it { division.0.size == taken.count(it => it > 0) }
+    }
+
+    prove if taken[0] == 0 {
+      any division in without_it { division.0.size == taken.count(it => it > 0) }
+    }
+  }
+
   with_it + without_it
 }

@@ -12,6 +12,15 @@ pub fn Sheet.has(self, cell: Cell) -> Bool { cell.column < @columns and cell.row
 
 pub fn Sheet.letter_at(self, cell: Cell) -> u8 { @letters[cell.row * @columns + cell.column] }
 
-pub fn Sheet.letters_at(self, cells: [Cell]) -> List<u8> { cells.map(cell => @letter_at(cell)) }
+// The letter on a stamp. A cell that's past the sheet's last stamp has none, and counts as 0.
+pub spec fn Sheet.printed_at(self, cell: Cell) -> u8 {
+  @letters.get(cell.row * @columns + cell.column) else 0
+}
+
+pub fn Sheet.letters_at(self, cells: [Cell]) -> List<u8> {
+  claim result == cells.map(cell => @printed_at(cell))
+
+  cells.map(cell => @letter_at(cell))
+}
 
 pub fn Sheet.whole(self) -> Piece { Piece.whole(@columns, @rows) }
