@@ -11,10 +11,30 @@ import ./grid
 import ./hand
 import ./help { Basics }
 import ./masthead { Masthead }
+import ./progress { Drawer }
+import ./prospects
 import ./puzzle { Shift }
 import ./queue { Queue }
 import ./receipt { Receipt }
+import ./sound
 import ./tray { Tray }
+
+// Progress and the album each have one way into storage, whichever handler asks.
+claim never uses Storage.set except [game.change_progress, game.add_to_album, sound.toggle]
+
+// No handler but the "Fresh sheet" button's ever takes a fresh sheet.
+claim before Drawer.apply(_, _, _, change) {
+  change is not :take_fresh_sheet or wants_fresh_sheet returned true
+}
+
+claim never uses wants_fresh_sheet except [FreshSheetButton]
+
+// A sheet that may still be cleared is never thrown away without asking.
+claim before Drawer.apply(_, _, _, change) {
+  change is not :take_fresh_sheet
+    or prospects.is_spoiled returned true
+    or dialog.confirm returned true
+}
 
 view Page() {
   <div class="office light" on.keydown.escape={hand.let_go()}>
@@ -62,12 +82,7 @@ view Blotter() {
     <footer>
       <p role="status">{advice.now()}</p>
       <TearHintButton/>
-      <button
-        disabled={game.moves.is_empty() or game.counter.is_cleared()}
-        on.click={await ask_for_fresh_sheet()}
-      >
-        <Icon name={icons.rotate_ccw}/>"Fresh sheet"
-      </button>
+      <FreshSheetButton/>
     </footer>
   </section>
 }
@@ -92,13 +107,21 @@ view TurnMeter() {
   </p>
 }
 
+view FreshSheetButton() {
+  <button
+    disabled={game.moves.is_empty() or game.counter.is_cleared()}
+    on.click={if await wants_fresh_sheet() { game.take_fresh_sheet() }}
+  >
+    <Icon name={icons.rotate_ccw}/>"Fresh sheet"
+  </button>
+}
+
 // There's no need to ask if the sheet is already spoiled.
-fn ask_for_fresh_sheet() {
-  is_wanted = game.prospects.has(:useless)
+fn wants_fresh_sheet() -> Bool {
+  prospects.is_spoiled(game.counter, game.puzzle.issue)
     or await dialog.confirm(
       "Take a fresh sheet?",
       detail: "You'll get an untorn copy of this one, and everyone will queue again.",
       accept: "Take one",
     )
-  if is_wanted { game.take_fresh_sheet() }
 }

@@ -1,5 +1,5 @@
 import test_tabs { css, open_blank_tab, open_tab }
-import ./player { drag, tear, tear_off_jam }
+import ./player { clear_morning, drag, tear, tear_off_jam, tear_off_lemon }
 
 with test_tabs
 
@@ -60,6 +60,38 @@ test "each sheet keeps its own tears" {
   expect tab.texts(css(".tag")) == ["Sell JAM"]
   tab.click("Noon")
   expect tab.is_enabled("Fresh sheet")
+}
+
+test "no control but the fresh sheet's puts stamps back together, in this tab or another" {
+  set_time_limit(2m)
+  (tab, other) = (open_tab("/"), open_tab("/"))
+  tear_off_jam(tab)
+  tab.click(css(".sell"))
+  tear_off_lemon(other)
+  for page in [tab, other] {
+    for key in ["down", "p", "escape"] { page.press_in(css("#board"), key) }
+    for label in [
+      "Noon", "Show a tear", "Morning", "Day before", "Day after", "Album", "Close", "Fresh sheet",
+      "Cancel",
+    ] {
+      page.click(label)
+    }
+
+    page.reload()
+    expect page.texts(css(".tag")) == ["Sell LEMON", "Sell PEAR"]
+      and page.count(css(".stamp.sold")) == 3
+  }
+}
+
+test "a fresh sheet leaves the other sheets and the album as they are" {
+  tab = open_tab("/")
+  clear_morning(tab)
+  tab.click("Noon")
+  tear(tab, [(0, 1), (1, 1), (1, 0)])
+  tab.click("Fresh sheet")
+  expect tab.is_disabled("Fresh sheet") and tab.count(css("[role=tab] svg")) == 1
+  tab.click("Morning")
+  expect tab.is_visible("3 of 3 served")
 }
 
 test "a sheet can still be played if storage is full, or holds nonsense" {

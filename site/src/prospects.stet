@@ -48,6 +48,13 @@ pub fn of(piece: Piece, counter: Counter, issue: Issue) -> Prospect {
   if can_divide { :divisible } else { :useless }
 }
 
+// Whether some piece is gray.
+pub fn is_spoiled(counter: Counter, issue: Issue) -> Bool {
+  claim if result { is_past_clearing(counter) }
+
+  counter.pieces.any(piece => of(piece, counter, issue) == :useless)
+}
+
 // If nobody would buy a piece whole, clearing the sheet has to share it among several orders.
 proof fn is_shared_by_several(
   piece: Piece,
