@@ -84,9 +84,7 @@ proof fn goes_round_a_corner(part: [Cell], piece: Piece, path: [Corner], max_tur
   claim has_left_of(part, path[at], path[at - 1]) == has_left_of(part, path[at + 1], path[at])
 
   (before, here, after) = (path[at - 1], path[at], path[at + 1])
-  prove piece.surrounds(here)
   prove before.is_next_to(here) and here.is_next_to(after)
-  prove before != after
   upper_left = Cell { column: here.x - 1, row: here.y - 1 }
   upper_right = Cell { column: here.x, row: here.y - 1 }
   lower_left = Cell { column: here.x - 1, row: here.y }
@@ -114,12 +112,6 @@ proof fn stay_together(
   claim part.has(a) == part.has(b)
     or lies_between(path[at - 1], path[at], a, b)
     or lies_between(path[at], path[at + 1], a, b)
-
-  prove every step in 1..path.size {
-    if lies_between(path[step - 1], path[step], a, b) {
-      path[step - 1] == path[at] or path[step] == path[at]
-    }
-  }
 
   prove every other in 0..path.size {
     if path[other] == path[at] { other == at }

@@ -105,12 +105,12 @@ pub fn Counter.piece_under(self, path: [Corner]) -> Int? {
   }
 
   [from, to, ..] = path else return none
+
+  // No stamp is in two pieces, so no line of perforations is.
   prove every one, torn in @pieces {
     every other, also in @pieces {
       if torn.is_perforated(from, to) and also.is_perforated(from, to) { one == other }
     }
-  } by {
-    is_in_one_piece(self, Cell { column: min(from.x, to.x), row: min(from.y, to.y) }, one, other)
   }
 
   @pieces.find_where(piece => piece.is_perforated(from, to))
@@ -153,6 +153,17 @@ pub fn Counter.tear(edit self, path: [Corner]) {
 
   at = @piece_under(path) else fail Fault.off_perforations
   (first, second) = @pieces[at].tear(path, @sheet.max_turns)
+
+  // A pair that the tear missed is in one half or the other. Saying so makes the proof much
+  // quicker.
+  prove every a in @pieces[at].cells {
+    every b in @pieces[at].cells {
+      if a.touches(b) and not runs_between(path, a, b) {
+        first.cells.has(a) and first.cells.has(b) or second.cells.has(a) and second.cells.has(b)
+      }
+    }
+  }
+
   @pieces[at] = first
   @pieces.push(second)
 }
@@ -256,7 +267,6 @@ pub proof fn play_only_goes_forward(sheet: Sheet, moves: [Move], count: Int) {
   if count < moves.size {
     all_but_last = moves[..moves.size - 1]
     play_only_goes_forward(sheet, all_but_last, count)
-    prove all_but_last[..count] == moves[..count]
     if played(sheet, moves[..count]) is some(first)
         and played(sheet, all_but_last) is some(second)
         and played(sheet, moves) is some(third) {

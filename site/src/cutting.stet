@@ -56,15 +56,6 @@ pub fn divisions(sizes: [Int], total: Int) -> List<(List<Int>, List<Int>)> {
   } by {
     spec others: List<Int> = taken[1..]
     prove taken == [taken[0]] + others
-    prove takes_from(others, sizes[1..]) and others.sum() == total - taken[0]
-    prove taken.count(it => it > 0) == others.count(it => it > 0) + Int(taken[0] > 0)
-    prove if taken[0] > 0 {
-      any division in with_it { division.0.size == taken.count(it => it > 0) }
-    }
-
-    prove if taken[0] == 0 {
-      any division in without_it { division.0.size == taken.count(it => it > 0) }
-    }
   }
 
   with_it + without_it

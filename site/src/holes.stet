@@ -96,16 +96,7 @@ proof fn bounds_the_sweep(path: [Corner], steps: Int, a: Cell, b: Cell) {
     == (is_cut_within(path, steps, a, b)
       != (are_ruled_apart(path[0], a, b) != are_ruled_apart(path[steps], a, b)))
 
-  if steps > 0 {
-    bounds_the_sweep(path, steps - 1, a, b)
-    prove every at in 0..steps { path[at] != path[steps] }
-    prove if lies_between(path[steps - 1], path[steps], a, b) {
-      not is_cut_within(path, steps - 1, a, b)
-    }
-
-    prove is_cut_within(path, steps, a, b)
-      == (is_cut_within(path, steps - 1, a, b) or lies_between(path[steps - 1], path[steps], a, b))
-  }
+  if steps > 0 { bounds_the_sweep(path, steps - 1, a, b) }
 }
 
 // Each stamp is on one side of a tear or the other. `from` and `to` are shadings for its two ends.
@@ -177,13 +168,6 @@ pub proof fn stays_on_one_side(part: [Cell], piece: Piece, path: [Corner], max_t
 proof fn ends_are_outside(piece: Piece, path: [Corner], max_turns: Int) {
   require is_tear(piece, path, max_turns)
   claim is_outside(piece.cells, path[0]) and is_outside(piece.cells, path[path.size - 1])
-
-  prove piece.is_perforated(path[0], path[1])
-  prove piece.is_perforated(path[path.size - 2], path[path.size - 1])
-  prove is_on_edge(piece.cells, path[0])
-  prove is_on_edge(piece.cells, path[path.size - 1])
-
-  unfold has_no_holes(piece.cells)
 }
 
 // A part's edges are the piece's or the tear's, and the tear leads to the outside.
@@ -198,7 +182,6 @@ pub proof fn leaves_no_holes(part: List<Cell>, piece: Piece, path: [Corner], max
       the_tear_is_outside(part, piece, path, max_turns, steps)
     } else {
       keeps_its_edge(part, piece, path, corner)
-      prove is_outside(piece.cells, corner) by { unfold has_no_holes(piece.cells) }
       prove every dark: List<Cell> {
         if is_shading(dark, piece.cells, corner) { is_shading(dark, part, corner) }
       }

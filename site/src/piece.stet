@@ -89,7 +89,7 @@ pub fn Piece.surrounds(self, corner: Corner) -> Bool {
       and covers(@cells, x - 1, y)
       and covers(@cells, x, y))
 
-  proof count_by_places(@cells, corner, corner)
+  proof count_by_places(@cells, corner)
   @cells.count(cell => cell.has_corner(corner)) >= 4
 }
 
@@ -99,7 +99,6 @@ pub fn Piece.is_perforated(self, from: Corner, to: Corner) -> Bool {
     any b in @cells { a.touches(b) and lies_between(from, to, a, b) }
   }
 
-  proof count_by_places(@cells, from, to)
   @cells.count(cell => cell.has_side(from, to)) >= 2
 }
 
@@ -111,20 +110,15 @@ spec fn count_at(cells: [Cell], column: Int, row: Int) -> Int {
   }
 }
 
-// Only four places have a given corner, and only two have a given side.
-proof fn count_by_places(cells: [Cell], from: Corner, to: Corner) {
-  claim cells.count(cell => cell.has_corner(from))
-    == count_at(cells, from.x - 1, from.y - 1)
-      + count_at(cells, from.x, from.y - 1)
-      + count_at(cells, from.x - 1, from.y)
-      + count_at(cells, from.x, from.y)
-  claim if from.is_next_to(to) {
-    cells.count(cell => cell.has_side(from, to))
-      == count_at(cells, max(from.x, to.x) - 1, max(from.y, to.y) - 1)
-        + count_at(cells, min(from.x, to.x), min(from.y, to.y))
-  }
+// Only four places have a given corner.
+proof fn count_by_places(cells: [Cell], corner: Corner) {
+  claim cells.count(cell => cell.has_corner(corner))
+    == count_at(cells, corner.x - 1, corner.y - 1)
+      + count_at(cells, corner.x, corner.y - 1)
+      + count_at(cells, corner.x - 1, corner.y)
+      + count_at(cells, corner.x, corner.y)
 
-  if cells.size > 0 { count_by_places(cells[..cells.size - 1], from, to) }
+  if cells.size > 0 { count_by_places(cells[..cells.size - 1], corner) }
 }
 
 // A tear goes along the perforations from one edge of the piece to another. It meets no edge on the
@@ -242,28 +236,18 @@ proof fn leaves_two_pieces(
   are_apart_both_ways(first, second, path)
   are_apart_both_ways(first, loose, path)
   are_apart_both_ways(second, loose, path)
-  stands_apart(first, second, loose, piece, path)
-  stands_apart(second, first, loose, piece, path)
-  stands_apart(loose, first, second, piece, path)
   banks.leaves_no_third_part(first, second, loose, piece, path, max_turns)
   holes.stays_on_one_side(first, piece, path, max_turns)
-  holes.stays_on_one_side(second, piece, path, max_turns)
   holes.leaves_no_holes(first, piece, path, max_turns)
-  holes.leaves_no_holes(second, piece, path, max_turns)
+
+  // The same goes for the other half.
+  holes.stays_on_one_side(second, piece, path, max_turns)
+  holes.leaves_no_holes(second, piece, path, max_turns)  // It too can be torn again.
 }
 
 proof fn are_apart_both_ways(these: [Cell], those: [Cell], path: [Corner]) {
   require are_apart(these, those, path)
   claim are_apart(those, these, path)
-}
-
-proof fn stands_apart(part: [Cell], one: [Cell], other: [Cell], piece: Piece, path: [Corner]) {
-  require are_apart(part, one, path), are_apart(part, other, path)
-  require every cell: Cell {
-    part.count_of(cell) + one.count_of(cell) + other.count_of(cell) == piece.cells.count_of(cell)
-  }
-
-  claim is_part(part, piece, path)
 }
 
 // Picks up the first of the loose stamps, along with all that still hang on to it after the tear.

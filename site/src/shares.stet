@@ -38,7 +38,6 @@ pub proof fn shares_use_it_up(piece: Piece, now: Counter, end: Counter, waiting:
     })
   } by {
     is_all_in_or_all_out(piece, now, end, sale)
-    counts_once(waiting, sale.customer, overlap(piece.cells, sale.piece.cells))
   }
 
   sum_by_rows_or_columns(
@@ -55,23 +54,9 @@ pub proof fn shares_use_it_up(piece: Piece, now: Counter, end: Counter, waiting:
   sales_use_it_up(piece, now, end)
 }
 
-proof fn counts_once(customers: [Int], buyer: Int, amount: Int) {
-  require customers.count_of(buyer) <= 1
-  claim customers.sum(customer => if buyer == customer { amount } else { 0 })
-    == if customers.has(buyer) { amount } else { 0 }
-
-  if customers.size > 0 { counts_once(customers[..customers.size - 1], buyer, amount) }
-}
-
 proof fn sales_use_it_up(piece: Piece, now: Counter, end: Counter) {
   require now.pieces.has(piece), leads_to_clearing(now, end)
   claim end.sales.sum(sale => overlap(piece.cells, sale.piece.cells)) == piece.cells.size
-
-  prove every cell in piece.cells {
-    end.sales.sum(sale => sale.piece.cells.count_of(cell)) == 1
-  } by {
-    prove now.sheet.has(cell)
-  }
 
   sum_by_rows_or_columns(
     piece.cells,
@@ -93,12 +78,10 @@ proof fn is_all_in_or_all_out(piece: Piece, now: Counter, end: Counter, sale: Sa
   if piece.cells.first_where(cell => sale.piece.cells.has(cell)) is some(common)
       and end.sales.find(sale) is some(at) {
     if at < now.sales.size {
-      prove now.sales[at] == sale
       prove now.sales.sum(it => it.piece.cells.count_of(common)) >= 1
       prove now.pieces.sum(it => it.cells.count_of(common)) >= 1
     }
 
-    prove at >= now.sales.size
     prove now.is_waiting(sale.customer)
     prove every one, whole in now.pieces {
       every other, also in now.pieces {
@@ -109,24 +92,13 @@ proof fn is_all_in_or_all_out(piece: Piece, now: Counter, end: Counter, sale: Sa
     }
 
     prove counter.lies_within(sale.piece, now.pieces)
-    prove every cell in sale.piece.cells { piece.cells.has(cell) }
     overlaps_both_ways(piece.cells, sale.piece.cells)
     sum_bounds(sale.piece.cells, cell => piece.cells.count_of(cell), 1, 1)
-  } else {
-    sum_bounds(piece.cells, cell => sale.piece.cells.count_of(cell), 0, 0)
   }
 }
 
 proof fn overlaps_both_ways(one: [Cell], other: [Cell]) {
   claim overlap(one, other) == overlap(other, one)
-
-  sum_by_rows_or_columns(
-    one,
-    other,
-    (a, b) => Int(a == b),
-    a => other.count_of(a),
-    b => one.count_of(b),
-  )
 }
 
 // A customer whose share is the whole piece could have bought it as it is.
@@ -141,23 +113,9 @@ pub proof fn is_an_order_or_nothing(piece: Piece, now: Counter, end: Counter, cu
 
   if end.sales.find_where(sale => sale.customer == customer) is some(at) {
     sale = end.sales[at]
-    sum_differs_at(
-      end.sales,
-      at,
-      it => if it.customer == customer { overlap(piece.cells, it.piece.cells) } else { 0 },
-      _ => 0,
-    )
-    prove share(piece, end, customer) == overlap(piece.cells, sale.piece.cells)
     is_all_in_or_all_out(piece, now, end, sale)
     prove fills_order(now.sheet, customer, sale.piece, sale.word)
-    prove sale.word.size == sale.piece.cells.size
-    if share(piece, end, customer) >= piece.cells.size {
-      has_the_same_stamps(piece, sale.piece)
-      permutation_map(piece.cells, sale.piece.cells, cell => now.sheet.printed_at(cell))
-      prove fills_order(now.sheet, customer, piece, sale.word)
-    }
-  } else {
-    prove share(piece, end, customer) == 0
+    if share(piece, end, customer) >= piece.cells.size { has_the_same_stamps(piece, sale.piece) }
   }
 }
 
@@ -165,9 +123,4 @@ proof fn has_the_same_stamps(whole: Piece, part: Piece) {
   require overlap(whole.cells, part.cells) >= whole.cells.size
   require every cell in part.cells { whole.cells.has(cell) }
   claim is_permutation(whole.cells, part.cells)
-
-  if whole.cells.find_where(cell => not part.cells.has(cell)) is some(at) {
-    sum_without(whole.cells, at, cell => part.cells.count_of(cell))
-    sum_bounds(whole.cells.without(at), cell => part.cells.count_of(cell), 0, 1)
-  }
 }
