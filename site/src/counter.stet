@@ -41,6 +41,19 @@ spec fn nothing_is_rejoined(earlier: [Piece], later: [Piece]) -> Bool {
   every part in later { lies_within(part, earlier) }
 }
 
+// Two stamps that were joined are still in one piece, unless the path ran between them.
+spec fn is_parted_only_along(path: [Corner], earlier: [Piece], later: [Piece]) -> Bool {
+  every whole in earlier {
+    every a in whole.cells {
+      every b in whole.cells {
+        if a.touches(b) and not runs_between(path, a, b) {
+          any part in later { part.cells.has(a) and part.cells.has(b) }
+        }
+      }
+    }
+  }
+}
+
 pub spec fn lies_within(part: Piece, pieces: [Piece]) -> Bool {
   any whole in pieces {
     every cell in part.cells { whole.cells.has(cell) }
@@ -137,19 +150,8 @@ pub fn Counter.tear(edit self, path: [Corner]) {
   claim succeeds == (old self).can_tear(path)
   claim never panics
   claim terminates
-
   claim nothing_is_rejoined(old @pieces, @pieces)
-
-  // Two stamps that were joined are still in one piece, unless the tear ran between them.
-  claim every whole in old @pieces {
-    every a in whole.cells {
-      every b in whole.cells {
-        if a.touches(b) and not runs_between(path, a, b) {
-          any part in @pieces { part.cells.has(a) and part.cells.has(b) }
-        }
-      }
-    }
-  }
+  claim is_parted_only_along(path, old @pieces, @pieces)
 
   at = @piece_under(path) else fail Fault.off_perforations
   (first, second) = @pieces[at].tear(path, @sheet.max_turns)
@@ -221,8 +223,12 @@ pub fn Counter.after(take self, move: Move) -> Counter? {
   claim if result is some(next) { next.follows(self) }
   claim if result is some(next) {
     match move {
-      :tear(_) => next.pieces.size == @pieces.size + 1 and next.sales == @sales
-      :sell(customer, _, _) => next.sales.size == @sales.size + 1 and not next.is_waiting(customer)
+      :tear(path) => next.pieces.size == @pieces.size + 1
+        and next.sales == @sales
+        and is_parted_only_along(path, @pieces, next.pieces)
+      :sell(customer, stamp, word) => any sold in @pieces {
+        sold.has(stamp) and next.sales == @sales + [Sale { customer, piece: sold, word }]
+      }
     }
   }
 
