@@ -80,3 +80,27 @@ test "two tabs play the same sheet, and a sale in one ends a drag in the other" 
   tear_off_lemon(other)
   expect one.texts(css(".tag")) == ["Sell LEMON", "Sell PEAR"]
 }
+
+test "a fresh sheet leaves alone what another tab played while the question was open" {
+  (one, other) = (open_tab("/"), open_tab("/"))
+  tear_off_jam(one)
+  one.click("Fresh sheet")
+  tear_off_lemon(other)
+  served = each(0, 3)
+  for seat in 0..served { other.click(css(".seat-{seat} .sell")) }
+  one.click("Take one")
+  for tab in [one, other] {
+    expect tab.is_visible("{served} of 3 served") and tab.count(css(".tag")) == 3 - served
+  }
+
+  expect one.is_visible("This sheet has changed in another tab, so it's been kept.")
+}
+
+test "a tab that still shows a gray piece doesn't throw away the next attempt" {
+  (tab, other) = (open_tab("/"), open_tab("/", browser: "other"))
+  tear(tab, [(2, 0), (2, 3)])
+  tear_off_jam(other)
+  tab.store(:local, "sheets", other.stored(:local, "sheets"), is_heard: false)
+  tab.click("Fresh sheet")
+  expect tab.texts(css(".tag")) == ["Sell JAM"]
+}
