@@ -6,6 +6,7 @@ import widgets/tooltips
 import ./advice
 import ./board { Board }
 import ./clues { TearHintButton }
+import ./counter { Counter }
 import ./game
 import ./grid
 import ./hand
@@ -22,18 +23,19 @@ import ./tray { Tray }
 // Progress and the album each have one way into storage, whichever handler asks.
 claim never uses Storage.set except [game.change_progress, game.add_to_album, sound.toggle]
 
-// No handler but the "Fresh sheet" button's ever takes a fresh sheet.
+// No handler but the "Fresh sheet" button's ever takes a fresh sheet, and it gives up the counter
+// that it asked about.
 claim before Drawer.apply(_, _, _, change) {
-  change is not :take_fresh_sheet or wants_fresh_sheet returned true
+  if change is :take_fresh_sheet(given_up) { wants_fresh_sheet(given_up) returned true }
 }
 
 claim never uses wants_fresh_sheet except [FreshSheetButton]
 
 // A sheet that may still be cleared is never thrown away without asking.
 claim before Drawer.apply(_, _, _, change) {
-  change is not :take_fresh_sheet
-    or prospects.is_spoiled returned true
-    or dialog.confirm returned true
+  if change is :take_fresh_sheet(given_up) {
+    prospects.is_spoiled(given_up, _) returned true or dialog.confirm returned true
+  }
 }
 
 view Page() {
@@ -110,15 +112,18 @@ view TurnMeter() {
 view FreshSheetButton() {
   <button
     disabled={game.moves.is_empty() or game.counter.is_cleared()}
-    on.click={if await wants_fresh_sheet() { game.take_fresh_sheet() }}
+    on.click={
+      seen = game.counter
+      if await wants_fresh_sheet(seen) { game.take_fresh_sheet(seen) }
+    }
   >
     <Icon name={icons.rotate_ccw}/>"Fresh sheet"
   </button>
 }
 
 // There's no need to ask if the sheet is already spoiled.
-fn wants_fresh_sheet() -> Bool {
-  prospects.is_spoiled(game.counter, game.puzzle.issue)
+fn wants_fresh_sheet(counter: Counter) -> Bool {
+  prospects.is_spoiled(counter, game.puzzle.issue)
     or await dialog.confirm(
       "Take a fresh sheet?",
       detail: "You'll get an untorn copy of this one, and everyone will queue again.",

@@ -3,7 +3,7 @@ import locale
 import storage
 import time { Date }
 import ./album { Album }
-import ./counter { Sale }
+import ./counter { Counter, Sale }
 import ./grid { Cell, Corner }
 import ./layout { Layout }
 import ./pencil { Mark }
@@ -92,7 +92,7 @@ pub fn ask(customer: Int, wish: Sale) { _ = change_progress(:ask(customer, wish)
 
 pub fn count_shown_tear() { _ = change_progress(:show_tear) }
 
-pub fn take_fresh_sheet() { _ = change_progress(:take_fresh_sheet) }
+pub fn take_fresh_sheet(given_up: Counter) { _ = change_progress(:take_fresh_sheet(given_up)) }
 
 fn change_progress(change: Change) -> Bool {
   (name, sheet) = (@sheet_name, @puzzle.sheet)

@@ -16,14 +16,15 @@ pub data Progress {
   sheets_spoiled: Size = 0,
 }
 
-// All that a player can do to a sheet. A mark comes with the counter that it was made on.
+// All that a player can do to a sheet. A mark comes with the counter that it was made on, and a
+// fresh sheet with the one that the player has given up on.
 pub type Change =
   | play(Move)
   | mark(Mark, Counter)
   | rub_out(Cell)
   | ask(customer: Int, wish: Sale)
   | show_tear
-  | take_fresh_sheet
+  | take_fresh_sheet(given_up: Counter)
 
 // A browser's storage is small, so only the sheets that were played most lately are kept.
 const kept_sheets = 60
@@ -47,7 +48,12 @@ spec fn Drawer.counter(self, name: Str, sheet: Sheet) -> Counter { shown(@find(n
 spec fn has_effect(change: Change, is_accepted: Bool, before: Counter, after: Counter) -> Bool {
   match change {
     :play(move) => is_accepted == before.allows(move) and after == (before.after(move) else before)
-    :take_fresh_sheet => after.pieces.size == 1 and after.sales.is_empty()
+    :take_fresh_sheet(given_up) => is_accepted == (given_up == before and not before.is_cleared())
+      and if is_accepted {
+        after.pieces.size == 1 and after.sales.is_empty()
+      } else {
+        after == before
+      }
     else => after == before
   }
 }
@@ -65,8 +71,10 @@ spec fn keeps_the_others(before: Drawer, after: Drawer, name: Str) -> Bool {
 pub fn Drawer.apply(edit self, name: Str, sheet: Sheet, change: Change) -> Bool {
   spec before = (old self).counter(name, sheet)
 
-  // Only a fresh sheet puts stamps back together, or undoes a sale.
-  claim change is :take_fresh_sheet or @counter(name, sheet).follows(before)
+  // No tear or sale is lost unless the player gave up on that very counter, whatever another tab
+  // has saved meanwhile. A cleared sheet stays cleared.
+  claim change == :take_fresh_sheet(before) or @counter(name, sheet).follows(before)
+  claim if before.is_cleared() { @counter(name, sheet) == before }
   claim has_effect(change, result, before, @counter(name, sheet))
   claim @sheets.first()?.name == name and keeps_the_others(old self, self, name)
 
@@ -127,7 +135,7 @@ fn Progress.apply(edit self, change: Change, sheet: Sheet) -> Bool {
     :rub_out(stamp) => pencil.rub_out(edit @marks, stamp)
     :ask(customer, wish) => @ask(customer, wish)
     :show_tear => @tears_shown += 1
-    :take_fresh_sheet => @take_fresh_sheet()
+    :take_fresh_sheet(_) => @take_fresh_sheet()
   }
 
   true

@@ -19,7 +19,7 @@ test "pencils and hints are saved beside the moves, and outlast a fresh sheet" {
   (sheet, stamp) = (orchard(), cell(3, 2))
   (first, second) = (Mark { customer: 0, stamp: cell(0, 0) }, Mark { customer: 2, stamp })
   changes: List<Change> = [
-    :take_fresh_sheet,
+    :take_fresh_sheet(Counter(sheet)),
     :mark(first, Counter(sheet)),
     :play(:tear(path(2, 0, "DDLL"))),
     :mark(second, Counter(sheet)),
@@ -31,6 +31,7 @@ test "pencils and hints are saved beside the moves, and outlast a fresh sheet" {
   for change in changes { expect drawer.apply("today", sheet, change) }
   notes = Progress { marks: [second], clues: [1], tears_shown: 1 }
   expect drawer.find("today") == Progress { ..notes, moves: [:tear(path(2, 0, "DDLL"))] }
-  expect drawer.apply("today", sheet, :take_fresh_sheet)
+  torn = counter_after(drawer.find("today").moves, sheet)
+  expect drawer.apply("today", sheet, :take_fresh_sheet(torn))
   expect drawer.find("today") == Progress { ..notes, sheets_spoiled: 1 }
 }
