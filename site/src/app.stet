@@ -114,7 +114,9 @@ view FreshSheetButton() {
     disabled={game.moves.is_empty() or game.counter.is_cleared()}
     on.click={
       seen = game.counter
-      if await wants_fresh_sheet(seen) { game.take_fresh_sheet(seen) }
+      if await wants_fresh_sheet(seen) and not game.take_fresh_sheet(seen) {
+        toasts.show("This sheet has changed in another tab, so it's been kept.")
+      }
     }
   >
     <Icon name={icons.rotate_ccw}/>"Fresh sheet"

@@ -92,7 +92,8 @@ pub fn ask(customer: Int, wish: Sale) { _ = change_progress(:ask(customer, wish)
 
 pub fn count_shown_tear() { _ = change_progress(:show_tear) }
 
-pub fn take_fresh_sheet(given_up: Counter) { _ = change_progress(:take_fresh_sheet(given_up)) }
+// Returns false if the saved sheet is no longer the one that the player gave up on.
+pub fn take_fresh_sheet(given_up: Counter) -> Bool { change_progress(:take_fresh_sheet(given_up)) }
 
 fn change_progress(change: Change) -> Bool {
   (name, sheet) = (@sheet_name, @puzzle.sheet)

@@ -67,7 +67,7 @@ spec fn keeps_the_others(before: Drawer, after: Drawer, name: Str) -> Bool {
   }
 }
 
-// This is the only way to change a drawer. Returns false if a move or a mark was refused.
+// This is the only way to change a drawer. Returns false if the change was refused.
 pub fn Drawer.apply(edit self, name: Str, sheet: Sheet, change: Change) -> Bool {
   spec before = (old self).counter(name, sheet)
 
@@ -135,7 +135,7 @@ fn Progress.apply(edit self, change: Change, sheet: Sheet) -> Bool {
     :rub_out(stamp) => pencil.rub_out(edit @marks, stamp)
     :ask(customer, wish) => @ask(customer, wish)
     :show_tear => @tears_shown += 1
-    :take_fresh_sheet(_) => @take_fresh_sheet()
+    :take_fresh_sheet(given_up) => return @take_fresh_sheet(given_up, sheet)
   }
 
   true
@@ -154,10 +154,11 @@ fn Progress.play(edit self, move: Move, sheet: Sheet) -> Bool {
 }
 
 // Stamps can't be rejoined, so the only way back is to throw the sheet away and take another.
-fn Progress.take_fresh_sheet(edit self) {
-  if @moves.is_empty() { return }
+fn Progress.take_fresh_sheet(edit self, given_up: Counter, sheet: Sheet) -> Bool {
+  if given_up != counter_after(@moves, sheet) or given_up.is_cleared() { return false }
+  if not @moves.is_empty() { @sheets_spoiled += 1 }
   @moves.clear()
-  @sheets_spoiled += 1
+  true
 }
 
 pub fn Progress.hint_count(self) -> Int { @clues.size + @tears_shown }
