@@ -51,6 +51,21 @@ test "a sale earns no stamp until it's the last, and an earlier day's is filed u
     == `{"entries":[{"date":"2027-02-28","shift":"noon","issue":"sea"}]}`
 }
 
+test "a sheet that was cleared while storage was full still earns its stamp" {
+  tab = open_tab("/")
+  tab.set_storage_full(true)
+  clear_morning(tab)
+  tab.set_storage_full(false)
+
+  // This saves the whole drawer, with the cleared sheet in it.
+  tab.click("Noon")
+  tab.click("Show a tear")
+  tab.reload()
+  expect tab.count(css("[role=tab] svg")) == 1
+  expect tab.stored(:local, "album")
+    == `{"entries":[{"date":"2027-03-01","shift":"morning","issue":"orchard"}]}`
+}
+
 test "the basics stand beside the first sheet, and the rest is behind a button" {
   tab = open_tab("/")
   expect tab.count(css(".basics")) == 1 and not tab.is_visible("There's no undo")
