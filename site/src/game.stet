@@ -41,6 +41,9 @@ pub live pencil_holder: Int? = if @counter.is_waiting(@picked_pencil) {
   @counter.waiting().first()
 }
 
+// However a sheet came to be cleared, the album has its stamp.
+tested claim if @counter.is_cleared() { @album.has(@date, @shift) }
+
 // At midnight the new day opens, but the player stays on the sheet that they're playing.
 task watch_calendar {
   loop {
