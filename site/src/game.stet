@@ -44,6 +44,13 @@ pub live pencil_holder: Int? = if @counter.is_waiting(@picked_pencil) {
 // However a sheet came to be cleared, the album has its stamp.
 tested claim if @counter.is_cleared() { @album.has(@date, @shift) }
 
+// The album is saved apart from the sheets, so it can miss a last sale that they kept.
+task award_stamp {
+  restart on @counter, @album
+
+  if @counter.is_cleared() and not @album.has(@date, @shift) { add_to_album() }
+}
+
 // At midnight the new day opens, but the player stays on the sheet that they're playing.
 task watch_calendar {
   loop {
@@ -71,9 +78,7 @@ pub fn tear(path: [Corner]) {
 pub fn sell(offer: Offer) {
   if not change_progress(:play(:sell(offer.customer, offer.piece.cells[0], offer.word))) { return }
   sound.sale()
-  if not @counter.is_cleared() { return }
-  sound.fanfare()
-  add_to_album()
+  if @counter.is_cleared() { sound.fanfare() }
 }
 
 fn add_to_album() {

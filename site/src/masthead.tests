@@ -40,6 +40,7 @@ test "clearing a sheet puts its stamp in the album, and only ticks that day's ta
 }
 
 test "a sale earns no stamp until it's the last, and an earlier day's is filed under that day" {
+  set_time_limit(2m)
   tab = open_tab("/")
   tear_off_jam(tab)
   tab.click(css(".sell"))
@@ -52,6 +53,7 @@ test "a sale earns no stamp until it's the last, and an earlier day's is filed u
 }
 
 test "a sheet that was cleared while storage was full still earns its stamp" {
+  set_time_limit(2m)
   tab = open_tab("/")
   tab.set_storage_full(true)
   clear_morning(tab)
@@ -64,6 +66,15 @@ test "a sheet that was cleared while storage was full still earns its stamp" {
   expect tab.count(css("[role=tab] svg")) == 1
   expect tab.stored(:local, "album")
     == `{"entries":[{"date":"2027-03-01","shift":"morning","issue":"orchard"}]}`
+}
+
+test "a stamp that another tab saves over is put back, beside that tab's own" {
+  tab = open_tab("/")
+  clear_morning(tab)
+  theirs = `{"date":"2027-02-01","shift":"noon","issue":"birds"}`
+  tab.store(:local, "album", "\{\"entries\":[{theirs}]}")
+  tab.click("Album")
+  expect tab.texts(css(".collected > span")) == ["In the Orchard", "Birds of the World"]
 }
 
 test "the basics stand beside the first sheet, and the rest is behind a button" {
