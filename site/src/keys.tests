@@ -48,3 +48,12 @@ test "P marks the stamp by the cursor, and rubs it out again" {
   press_all(tab, "p")
   expect letters(tab, "marked") == "E"
 }
+
+test "either of two words that one customer would buy can be sold from the keyboard" {
+  tab = open_with_cursor()
+  press_all(tab, "enter down down down enter up enter right right right enter")
+  expect tab.texts(css(".tag")) == ["Sell ALE", "Sell JAM"]
+  word = each("ALE", "JAM")
+  tab.press_in(role(:button, "Sell {word}"), "enter")
+  expect tab.texts(css(".customer .letter")).join("") == word
+}
