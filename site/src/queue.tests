@@ -1,5 +1,11 @@
+import json
 import test_tabs { css, open_tab, wait }
+import time { Date }
+import ./counter { Counter }
 import ./player { advice, letters, point_at, remarks, tap, tear, tear_off_jam, tear_off_lemon }
+import ./progress { Drawer }
+import ./prospects
+import ./puzzle { Puzzle, Shift }
 
 with test_tabs
 
@@ -56,6 +62,43 @@ test "a press that slides off a piece doesn't sell it, and a double tap sells it
   tap(tab, 2.5, 2.5)
   tap(tab, 2.5, 2.5)
   expect tab.is_visible("1 of 3 served")
+}
+
+// The words that the pieces on the counter could be sold as.
+fn words_for_sale(counter: Counter, puzzle: Puzzle) -> List<Text> {
+  counter.pieces.filter_map(piece => match prospects.of(piece, counter, puzzle.issue) {
+    :sellable(word) => word
+    else => none
+  })
+}
+
+test "each piece that's for sale has a tag to tap, and a button for the keyboard" (
+  shift: Shift,
+  choices: [u8; 4],
+) {
+  set_time_limit(2m)
+  puzzle = Puzzle.daily(Date.parse("2027-03-01") else panic("that's a date"), shift)
+  var counter = Counter(puzzle.sheet), drawer = Drawer()
+
+  // Each tear makes another word, whether or not there are enough customers for them all.
+  for choice in choices {
+    count = words_for_sale(counter, puzzle).size
+    tears = counter.pieces.flat_map(piece => piece.tears(2)).filter(path => {
+      counter.after(:tear(path)) is some(torn) and words_for_sale(torn, puzzle).size > count
+    })
+
+    if tears.is_empty() { break }
+    path = tears[choice % tears.size]
+    counter.tear(path)
+    expect drawer.apply("2027-03-01 {shift.name}", puzzle.sheet, :play(:tear(path)))
+  }
+
+  tab = open_tab("/")
+  tab.store(:local, "sheets", json.encode(drawer))
+  tab.click(shift.title)
+  labels = words_for_sale(counter, puzzle).map(word => "Sell {word}").sorted()
+  expect tab.texts(css(".tag")).sorted() == labels
+  expect tab.texts(css("button.sell")).sorted() == labels
 }
 
 test "a fresh sheet asks first if this one may still work, and then everyone queues again" {
