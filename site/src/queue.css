@@ -72,10 +72,10 @@ h3 { grid-area: name; margin: 0; font: 700 1rem/1.2 var(--font-heading); }
   animation: stick 0.35s calc(0.15s + var(--place) * 0.07s) backwards;
 }
 
+.offers { grid-area: spaces; display: flex; flex-wrap: wrap; gap: 0.4rem; }
+
 .sell {
   position: relative;
-  grid-area: spaces;
-  justify-self: start;
   height: 2.4rem;
   min-height: 0;
   padding-inline: 1.25rem;

@@ -44,12 +44,17 @@ view Customer(customer: Int, length: Int) {
 
 view Waiting(customer: Int, length: Int, name: Str) {
   live letters = game.puzzle.sheet.letters_at(pencil.stamps_for(game.marks, customer))
+  live offers = game.offers.filter(offer => offer.customer == customer)
 
   // The whole card picks up the customer's pencil. The tray has buttons that do the same.
   <div class="cover" role="presentation" on.click={game.pick_pencil(customer)}></div>
   <p class="remark">{advice.verdict_of(customer) else "A word of {length} letters, please."}</p>
-  if game.offers.first_where(offer => offer.customer == customer) is some(offer) {
-    <button class="sell" on.click={sell(offer)}>"Sell {offer.word}"</button>
+  if not @offers.is_empty() {
+    <div class="offers">
+      for offer in @offers key (offer.piece.cells[0].column, offer.piece.cells[0].row) {
+        <button class="sell" on.click={sell(offer)}>"Sell {offer.word}"</button>
+      }
+    </div>
   } else {
     <div class="spaces">
       for at in 0..length {
