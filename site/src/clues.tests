@@ -1,5 +1,5 @@
 import test_tabs { css, open_tab }
-import ./player { advice, letters, remarks, tear, tear_off_jam }
+import ./player { advice, letters, remarks, tap, tear, tear_off_jam }
 
 with test_tabs
 
@@ -28,4 +28,20 @@ test "asking for a tear says so if the sheet's own words have been broken up" {
   tear(tab, [(1, 0), (1, 3)])
   tab.click("Show a tear")
   expect advice(tab) == "You've left the sheet's own words. Find others, or take a fresh sheet."
+}
+
+test "no clue is given, or counted, to a word whose stamps are gone" {
+  tab = open_tab("/")
+
+  // PEAR loses its A and its E to ALE.
+  tear(tab, [(1, 0), (1, 3)])
+  tab.click(css(".sell"))
+  tap(tab, 1.5, 0.5)
+  for _ in 0..3 { tab.click(css(".seat-1 .clue button")) }
+  expect tab.texts(css(".seat-1 .wish")) == [""] and letters(tab, "marked") == "E"
+  expect tab.has_text(css("body"), "The stamps for Dr. Okafor's word have been parted or sold.")
+  tab.click("Fresh sheet")
+  tab.click("Take one")
+  tab.click("Ask Dr. Okafor for the first letter")
+  expect tab.texts(css(".seat-1 .wish")) == ["P…"]
 }
