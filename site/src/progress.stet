@@ -1,7 +1,7 @@
 // What's saved for one sheet. Only the moves are kept, and the counter is rebuilt from them by the
 // rules, so nothing in a browser's storage can put it in a state that the rules don't allow.
 import json { Json }
-import ./counter { Counter, Move, Sale, played, replay }
+import ./counter { Counter, Move, Sale, lies_within, played, replay }
 import ./grid { Cell }
 import ./hints { last_clue }
 import ./pencil { Mark }
@@ -44,7 +44,8 @@ pub fn Drawer.find(self, name: Str) -> Progress {
 // What the player sees of the sheet that's filed under this name.
 spec fn Drawer.counter(self, name: Str, sheet: Sheet) -> Counter { shown(@find(name).moves, sheet) }
 
-// A move is made exactly when it's legal, and pencils and hints leave the stamps alone.
+// A move is made exactly when it's legal, and pencils and hints leave the stamps alone. A clue is
+// given exactly when its word's stamps are still together on the counter.
 spec fn has_effect(change: Change, is_accepted: Bool, before: Counter, after: Counter) -> Bool {
   match change {
     :play(move) => is_accepted == before.allows(move) and after == (before.after(move) else before)
@@ -54,6 +55,7 @@ spec fn has_effect(change: Change, is_accepted: Bool, before: Counter, after: Co
       } else {
         after == before
       }
+    :ask(_, wish) => is_accepted == lies_within(wish.piece, before.pieces) and after == before
     else => after == before
   }
 }
@@ -76,6 +78,9 @@ pub fn Drawer.apply(edit self, name: Str, sheet: Sheet, change: Change) -> Bool 
   claim change == :take_fresh_sheet(before) or @counter(name, sheet).follows(before)
   claim if before.is_cleared() { @counter(name, sheet) == before }
   claim has_effect(change, result, before, @counter(name, sheet))
+
+  // A change that's refused costs no hint, and rubs out no mark.
+  claim result or @find(name) == (old self).find(name)
   claim @sheets.first()?.name == name and keeps_the_others(old self, self, name)
 
   var progress = @find(name)
@@ -128,6 +133,7 @@ pub fn counter_after(moves: [Move], sheet: Sheet) -> Counter {
 
 fn Progress.apply(edit self, change: Change, sheet: Sheet) -> Bool {
   claim has_effect(change, result, shown(old @moves, sheet), shown(@moves, sheet))
+  claim result or self == old self
 
   match change {
     :play(move) => return @play(move, sheet)
@@ -146,9 +152,10 @@ fn Progress.play(edit self, move: Move, sheet: Sheet) -> Bool {
   spec before = shown(old @moves, sheet)
   claim result == before.allows(move)
   claim shown(@moves, sheet) == (before.after(move) else before)
+  claim result or self == old self
 
-  if replay(sheet, @moves) is none { @moves.clear() }
   if counter_after(@moves, sheet).after(move) is none { return false }
+  if replay(sheet, @moves) is none { @moves.clear() }
   @moves.push(move)
   true
 }
