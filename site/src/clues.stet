@@ -1,5 +1,6 @@
 // The hints that the player has asked for, and the controls that ask.
 import icons { Icon }
+import widgets/toasts
 import ./game
 import ./grid { Corner }
 import ./hints
@@ -34,6 +35,13 @@ pub view WordClue(customer: Int, name: Str) {
   live clues = game.progress.clues_about(@wish)
   live next = if @clues == 0 { "first letter" } else if @clues == 1 { "word" } else { "stamps" }
 
+  fn ask() {
+    if game.ask(customer, @wish) { return }
+    toasts.show(
+      "The stamps for {name}'s word have been parted or sold. Find another, or take a fresh sheet."
+    )
+  }
+
   <div class="clue">
     <span class="wish" aria-live="polite">
       if @clues == 1 { "{@wish.word[..1]}…" } else if @clues > 1 { {@wish.word} }
@@ -42,7 +50,7 @@ pub view WordClue(customer: Int, name: Str) {
       class="ghost icon small"
       aria-label="Ask {name} for the {@next}"
       data-tip="Ask for the {@next}"
-      on.click={game.ask(customer, @wish)}
+      on.click={ask()}
     >
       <Icon name={icons.lightbulb}/>
     </button>

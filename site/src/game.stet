@@ -96,7 +96,8 @@ pub fn mark(stamp: Cell) -> Bool {
 
 pub fn rub_out(stamp: Cell) { _ = change_progress(:rub_out(stamp)) }
 
-pub fn ask(customer: Int, wish: Sale) { _ = change_progress(:ask(customer, wish)) }
+// Returns false if the word's stamps are no longer together on the counter.
+pub fn ask(customer: Int, wish: Sale) -> Bool { change_progress(:ask(customer, wish)) }
 
 pub fn count_shown_tear() { _ = change_progress(:show_tear) }
 

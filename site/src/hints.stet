@@ -44,9 +44,13 @@ pub fn next_tear(puzzle: Puzzle, counter: Counter) -> List<Corner>? {
 
 fn keeps_to_plan(puzzle: Puzzle, counter: Counter) -> Bool {
   puzzle.answers.all(answer => {
-    counter.pieces.any(piece => holds(piece, answer.piece))
-      or counter.sales.any(sale => holds(sale.piece, answer.piece))
+    can_be_had(answer, counter) or counter.sales.any(sale => holds(sale.piece, answer.piece))
   })
+}
+
+// Whether the answer's stamps are all in one piece that's still on the counter.
+pub fn can_be_had(answer: Sale, counter: Counter) -> Bool {
+  counter.pieces.any(piece => holds(piece, answer.piece))
 }
 
 fn holds(whole: Piece, part: Piece) -> Bool { part.cells.all(cell => whole.has(cell)) }

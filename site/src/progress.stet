@@ -3,7 +3,7 @@
 import json { Json }
 import ./counter { Counter, Move, Sale, lies_within, played, replay }
 import ./grid { Cell }
-import ./hints { last_clue }
+import ./hints { can_be_had, last_clue }
 import ./pencil { Mark }
 import ./sheet { Sheet }
 
@@ -139,7 +139,7 @@ fn Progress.apply(edit self, change: Change, sheet: Sheet) -> Bool {
     :play(move) => return @play(move, sheet)
     :mark(added, counter) => return pencil.add(edit @marks, added, counter)
     :rub_out(stamp) => pencil.rub_out(edit @marks, stamp)
-    :ask(customer, wish) => @ask(customer, wish)
+    :ask(customer, wish) => return @ask(customer, wish, sheet)
     :show_tear => @tears_shown += 1
     :take_fresh_sheet(given_up) => return @take_fresh_sheet(given_up, sheet)
   }
@@ -174,9 +174,11 @@ pub fn Progress.clues_about(self, answer: Sale) -> Int { @clues.count(it => it =
 
 // Takes the next clue to the answer that a customer hopes for. The last one can be had again for
 // nothing, in case its marks have been rubbed out.
-fn Progress.ask(edit self, customer: Int, wish: Sale) {
+fn Progress.ask(edit self, customer: Int, wish: Sale, sheet: Sheet) -> Bool {
+  if not can_be_had(wish, counter_after(@moves, sheet)) { return false }
   if @clues_about(wish) < last_clue { @clues.push(wish.customer) }
-  if @clues_about(wish) < last_clue { return }
+  if @clues_about(wish) < last_clue { return true }
   @marks.retain(mark => mark.customer != customer and not wish.piece.has(mark.stamp))
   @marks.append(wish.piece.cells.map(stamp => Mark { customer, stamp }))
+  true
 }

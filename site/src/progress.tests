@@ -18,13 +18,14 @@ test "a full drawer forgets the sheet that was played longest ago" {
 test "pencils and hints are saved beside the moves, and outlast a fresh sheet" {
   (sheet, stamp) = (orchard(), cell(3, 2))
   (first, second) = (Mark { customer: 0, stamp: cell(0, 0) }, Mark { customer: 2, stamp })
+  (pear, _) = sheet.whole().tear(path(2, 0, "DDLL"), 2)
   changes: List<Change> = [
     :take_fresh_sheet(Counter(sheet)),
     :mark(first, Counter(sheet)),
     :play(:tear(path(2, 0, "DDLL"))),
     :mark(second, Counter(sheet)),
     :show_tear,
-    :ask(2, Sale { customer: 1, piece: sheet.whole(), word: "PEAR" }),
+    :ask(2, Sale { customer: 1, piece: pear, word: "PEAR" }),
     :rub_out(first.stamp),
   ]
   var drawer = Drawer()
