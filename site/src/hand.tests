@@ -59,6 +59,13 @@ test "a tear that's dragged back to its dot is forgotten, so a tap opposite does
   expect tab.is_disabled("Fresh sheet")
 }
 
+test "a stray tap on one dot doesn't bend a drag from the dot opposite" {
+  tab = open_tab("/")
+  tap(tab, 1.0, 0.0)
+  tear(tab, [(1, 3), (1, 2), (4, 2)])
+  expect advice(tab) == "A piece spells JAM. Tap it to sell it."
+}
+
 test "a tap in the middle of a stamp drops an unfinished tear" {
   tab = open_tab("/")
   tear(tab, [(1, 0), (1, 2)])
