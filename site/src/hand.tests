@@ -1,4 +1,6 @@
+import random
 import test_tabs { css, open_blank_tab, open_tab }
+import ./piece { Piece }
 import ./player { advice, drag, letters, on_board, point_at, tap, tear }
 
 with test_tabs
@@ -64,6 +66,29 @@ test "a stray tap on one dot doesn't bend a drag from the dot opposite" {
   tap(tab, 1.0, 0.0)
   tear(tab, [(1, 3), (1, 2), (4, 2)])
   expect advice(tab) == "A piece spells JAM. Tap it to sell it."
+}
+
+fn places(path: [Corner]) -> List<(Int, Int)> { path.map(it => (Int(it.x), Int(it.y))) }
+
+// One tab serves for all the cases, since Chromium is slow to start.
+test "a drag from a dot traces its own tear, whatever was left unfinished before it" {
+  set_time_limit(3m)
+  tab = open_tab("/")
+  tears = Piece.whole(4, 3).tears(2)
+  var rng = random.new(1)
+  for round in 0..16 {
+    abandoned = tears[rng.below(tears.size)]
+    tear(tab, places(abandoned[..1 + rng.below(abandoned.size - 1)]))
+
+    // Every other drag starts where the abandoned tear would have come out.
+    choices = tears.filter(path => round % 2 == 0 or path.first() == abandoned.last())
+    wanted = places(choices[rng.below(choices.size)])
+    drag(tab, wanted)
+    points = wanted.map(((x, y)) => on_board(F64(x), F64(y))).map(((x, y)) => "{x},{y}")
+    expect tab.attribute(css(".thread"), "points") == points.join(" ")
+    tab.press("escape")
+    tab.pointer_up()
+  }
 }
 
 test "a tap in the middle of a stamp drops an unfinished tear" {
