@@ -16,8 +16,9 @@ const pencil_reach = 48.0
 pub type Purpose = tearing | selling(Offer) | marking | rubbing_out
 
 // `pointer` tells one finger from another. A press has gone in once it has dragged a tear off its
-// dot.
-data Press { pointer: Int, purpose: Purpose, has_gone_in: Bool = false }
+// dot. A press on the dot that finishes a draft may yet be a drag from there, which is its
+// `own_tear`.
+data Press { pointer: Int, purpose: Purpose, own_tear: Draft?, has_gone_in: Bool = false }
 
 var press: Press? = none
 pub var draft: Draft? = none
@@ -51,7 +52,13 @@ pub fn pointer_down(event: PointerEvent) {
   if event.button != 0 or @press is some(press) and press.pointer != event.id { return }
   @obstacle = none
   notice_full_order.stop()
-  @press = begin_at(point_of(event)).map(purpose => Press { pointer: event.id, purpose })
+  @press = begin_at(point_of(event))
+    .map(purpose => Press { pointer: event.id, purpose, own_tear: tear_from_far_end() })
+}
+
+fn tear_from_far_end() -> Draft? {
+  finished = try @draft
+  if finished.is_complete(game.counter) { Draft.at(finished.tip(), game.counter) } else { none }
 }
 
 fn begin_at(point: Point) -> Purpose? {
@@ -118,7 +125,17 @@ fn stamp_well_under(point: Point) -> Cell? {
   if game.layout.middle_of(stamp).distance_to(point) <= pencil_reach { stamp } else { none }
 }
 
+// A drag from a dot traces its own tear, and not the rest of one that was left unfinished.
+fn change_to_own_tear(point: Point) {
+  var own_tear = @press?.own_tear else return
+  _ = own_tear.follow(point, game.counter, game.layout)
+  if own_tear.path.size == 1 { return }
+  @draft = own_tear
+  if edit @press is some(press) { press.own_tear = none }
+}
+
 fn drag_tear(point: Point) {
+  change_to_own_tear(point)
   if edit @draft is some(draft) { @obstacle = draft.follow(point, game.counter, game.layout) }
 
   if @steps_traced > 0 {

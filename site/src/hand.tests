@@ -27,6 +27,16 @@ test "a tear can be made by tapping its corners" {
   expect letters(tab, "useless") == "LENMARPOEJMA"
 }
 
+test "a tap that wobbles on the last dot still finishes the tear" {
+  tab = open_tab("/")
+  tap(tab, 1.0, 0.0)
+  point_at(tab, 1.0, 3.0)
+  tab.pointer_down()
+  point_at(tab, 1.1, 2.8)
+  tab.pointer_up()
+  expect advice(tab) == "A piece spells ALE. Tap it to sell it."
+}
+
 test "a drag can sweep in from off the sheet" {
   tab = open_tab("/")
   point_at(tab, 0.5, -0.3)
