@@ -1,4 +1,5 @@
 import ./helpers { orchard, path }
+import ./sheet { Sheet }
 
 // A point on an untorn sheet, in stamps from its top left.
 fn point(x: F64, y: F64) -> Point { Point { x: 44.0 + 100.0 * x, y: 44.0 + 120.0 * y } }
@@ -57,5 +58,30 @@ test "wherever the pointer goes, the draft is the start of a legal tear" (moves:
   for (x, y) in moves {
     _ = draft.follow(Point { x: F64(x) * 2.0, y: F64(y) * 2.0 }, counter, Layout(counter))
     expect draft.path.size == 1 or counter.fault_in(draft.path) is none | some(:unfinished)
+  }
+}
+
+test "on the largest sheet, however its pieces have drifted, every tear can be traced" (
+  choices: [u8; 10],
+) {
+  set_time_limit(2m)
+  letters = List.filled(30, u8('A'))
+  var counter = Counter(Sheet { columns: 6, rows: 5, letters, orders: [], max_turns: 3 })
+  for choice in choices {
+    tears = counter.pieces.flat_map(piece => piece.tears(3))
+    if tears.is_empty() { return }
+    wanted = tears[choice * tears.size / 256]
+    layout = Layout(counter)
+    places = layout.route(wanted, counter)
+    start = Draft.near(places[0], counter, layout) else panic("its dot can't be pressed")
+    var by_drag = copy start, by_taps = copy start
+    for at in 1..wanted.size {
+      if at < wanted.size - 1 and not grid.turns_at(wanted, at) { continue }
+      expect by_drag.follow(places[at], counter, layout) is none
+      expect by_taps.jump(places[at], counter, layout)
+    }
+
+    expect by_drag.path == wanted and by_taps.path == wanted
+    counter.tear(wanted)
   }
 }
