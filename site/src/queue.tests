@@ -83,12 +83,12 @@ test "each piece that's for sale has a tag to tap, and a button for the keyboard
   // Each tear makes another word, whether or not there are enough customers for them all.
   for choice in choices {
     count = words_for_sale(counter, puzzle).size
-    tears = counter.pieces.flat_map(piece => piece.tears(2)).filter(path => {
-      counter.after(:tear(path)) is some(torn) and words_for_sale(torn, puzzle).size > count
-    })
+    tears = counter.pieces.flat_map(piece => piece.tears(2))
+    from = choice * tears.size / 256
+    path = (tears[from..].list() + tears[..from]).first_where(it => {
+      counter.after(:tear(it)) is some(torn) and words_for_sale(torn, puzzle).size > count
+    }) else break
 
-    if tears.is_empty() { break }
-    path = tears[choice % tears.size]
     counter.tear(path)
     expect drawer.apply("2027-03-01 {shift.name}", puzzle.sheet, :play(:tear(path)))
   }
