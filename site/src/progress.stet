@@ -60,13 +60,9 @@ spec fn has_effect(change: Change, is_accepted: Bool, before: Counter, after: Co
   }
 }
 
-// No other sheet changes, though one that's 60th or further back may be forgotten.
+// No other sheet changes, however many there are.
 spec fn keeps_the_others(before: Drawer, after: Drawer, name: Str) -> Bool {
-  every at, filed in before.sheets {
-    filed.name == name
-      or after.find(filed.name) == before.find(filed.name)
-      or at >= 59 and after.find(filed.name) == Progress {}
-  }
+  every other: Text { other == name or after.find(other) == before.find(other) }
 }
 
 // This is the only way to change a drawer. Returns false if the change was refused.
