@@ -26,12 +26,8 @@ pub type Change =
   | show_tear
   | take_fresh_sheet(given_up: Counter)
 
-// A browser's storage is small, so only the sheets that were played most lately are kept.
-const kept_sheets = 60
-
 pub data Filed { name: Text, progress: Progress }
 
-// The sheet that was played last comes first.
 pub type Drawer { pub readonly sheets: List<Filed> = [] }
 pub Drawer is Json
 
@@ -77,7 +73,7 @@ pub fn Drawer.apply(edit self, name: Str, sheet: Sheet, change: Change) -> Bool 
 
   // A change that's refused costs no hint, and rubs out no mark.
   claim result or @find(name) == (old self).find(name)
-  claim @sheets.first()?.name == name and keeps_the_others(old self, self, name)
+  claim keeps_the_others(old self, self, name)
 
   var progress = @find(name)
   is_accepted = progress.apply(change, sheet)
@@ -88,34 +84,12 @@ pub fn Drawer.apply(edit self, name: Str, sheet: Sheet, change: Change) -> Bool 
 
 fn Drawer.file(edit self, name: Str, take progress: Progress) {
   claim @find(name) == progress
-  claim @sheets.first()?.name == name and keeps_the_others(old self, self, name)
+  claim keeps_the_others(old self, self, name)
 
-  @sheets.retain(it => it.name != name)
-  @sheets.insert(0, Filed { name, progress })
-  @sheets.truncate(kept_sheets)
-  prove every filed in old @sheets {
-    if filed.name != name { moves_no_further_back(old @sheets, name, filed.name) }
-  } by {
-    closes_the_gap(old @sheets, name, filed.name)
+  match @sheets.find_where(it => it.name == name) {
+    some(at) => @sheets[at].progress = progress
+    none => @sheets.push(Filed { name, progress })
   }
-}
-
-// Taking out one sheet leaves another as it was, and no further from the front.
-spec fn moves_no_further_back(sheets: [Filed], removed: Str, name: Str) -> Bool {
-  others = sheets.filter(it => it.name != removed)
-  match sheets.find_where(it => it.name == name) {
-    some(was) => others.find_where(it => it.name == name) is some(now)
-      and now <= was
-      and others[now] == sheets[was]
-    none => others.all(it => it.name != name)
-  }
-}
-
-proof fn closes_the_gap(sheets: [Filed], removed: Str, name: Str) {
-  require name != removed
-  claim moves_no_further_back(sheets, removed, name)
-
-  if sheets.size > 0 { closes_the_gap(sheets[..sheets.size - 1], removed, name) }
 }
 
 // Moves that don't fit the sheet, which only damaged storage could hold, leave it untorn.
