@@ -1,5 +1,6 @@
-import test_tabs { css, open_tab }
-import ./player { tear_off_jam }
+import test_tabs { BrowserTab, css, open_tab }
+import ./helpers { path }
+import ./player { tear, tear_off_jam }
 
 with test_tabs
 
@@ -19,4 +20,57 @@ test "a sale outlasts catching up on the 20 days before" {
   tab.reload()
   expect tab.is_visible("Mar 1, 2027") and tab.is_visible("1 of 3 served")
   expect tab.texts(css(".customer .letter")).join("") == "JAM"
+}
+
+// The field that's saved for a sheet whose only move is this tear.
+fn moves_field(x: Int, y: Int, steps: Str) -> Text {
+  corners = path(x, y, steps).map(corner => "\{\"x\":{corner.x},\"y\":{corner.y}}")
+  "\"moves\":[\{\"tear\":[{corners.join(",")}]}]"
+}
+
+const jam_torn = moves_field(1, 3, "URRR")
+const noon_torn = moves_field(2, 0, "DDDD")
+
+fn tear_noon(tab: BrowserTab) { tear(tab, [(2, 0), (2, 4)]) }
+
+// Damages the one saved text that has this part, whatever its key is.
+fn damage(tab: BrowserTab, part: Str, damaged: Str) {
+  [key] = tab.stored_keys(:local).filter(key => (tab.stored(:local, key) else "").contains(part))
+    else panic("just one text should have {part}")
+  tab.store(:local, key, tab.stored(:local, key)?.replace(part, damaged))
+}
+
+// The first release saved all of the sheets in one text. Each is a name, and its progress as JSON.
+fn store_old_save(tab: BrowserTab, sheets: [(Text, Text)]) {
+  filed = sheets.map(((name, progress)) => "\{\"name\":\"{name}\",\"progress\":{progress}}")
+  tab.store(:local, "sheets", "\{\"sheets\":[{filed.join(",")}]}")
+}
+
+test "only the sheet whose moves are damaged starts again, and it can be played again" {
+  tab = open_tab("/")
+  tear_off_jam(tab)
+  tab.click("Noon")
+  tear_noon(tab)
+  damage(tab, noon_torn, `"moves":"x"`)
+  tab.reload()
+  expect tab.texts(css(".tag")) == ["Sell JAM"]
+  tab.click("Noon")
+  expect tab.is_disabled("Fresh sheet")
+  tear_noon(tab)
+  tab.reload()
+  expect tab.texts(css(".tag")) == ["Sell JAM"]
+  tab.click("Noon")
+  expect tab.is_enabled("Fresh sheet")
+}
+
+test "an old save that has one damaged sheet keeps the other" {
+  tab = open_tab("/")
+  store_old_save(tab, [
+    ("2027-03-01 noon", `{"moves":"x"}`),
+    ("2027-03-01 morning", "\{{jam_torn}}"),
+  ])
+  tab.reload()
+  expect tab.texts(css(".tag")) == ["Sell JAM"]
+  tab.click("Noon")
+  expect tab.is_disabled("Fresh sheet")
 }
