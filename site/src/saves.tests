@@ -1,6 +1,8 @@
+import json
 import test_tabs { BrowserTab, css, open_tab }
 import ./helpers { path }
 import ./player { tear, tear_off_jam }
+import ./puzzle { Shift }
 
 with test_tabs
 
@@ -73,4 +75,69 @@ test "an old save that has one damaged sheet keeps the other" {
   expect tab.texts(css(".tag")) == ["Sell JAM"]
   tab.click("Noon")
   expect tab.is_disabled("Fresh sheet")
+}
+
+// A test that makes no sound and uses no pointer needs no Chromium, so it can try more cases.
+fn open_muted() -> BrowserTab {
+  tab = open_tab("/")
+  tab.click("Turn sound off")
+  tab
+}
+
+// Any untorn sheet can be torn straight down, one stamp from its left.
+fn tear_off_column(tab: BrowserTab, shift: Shift) {
+  tab.click(shift.title)
+  keys = "down enter {"down ".repeat(shift.rows)}enter"
+  for key in keys.words() { tab.press_in(css("#board"), key) }
+}
+
+fn column_torn(shift: Shift) -> Text { moves_field(1, 0, "D".repeat(shift.rows)) }
+
+// What each of the day's sheets shows after a reload.
+fn screens(tab: BrowserTab) -> List<Text> {
+  tab.reload()
+  Shift.all.map(shift => {
+    tab.click(shift.title)
+    tab.screen()
+  })
+}
+
+// The day's sheets have each had a column torn off. Puts this text in place of one's saved moves.
+fn expect_only_it_starts_again(tab: BrowserTab, victim: Shift, damaged: Str) {
+  album = `{"entries":[{"date":"2027-02-01","shift":"noon","issue":"birds"}]}`
+  tab.store(:local, "album", album)
+  before = screens(tab)
+  damage(tab, column_torn(victim), damaged)
+  for at, screen in screens(tab) { expect (screen == before[at]) == (at != Int(victim)) }
+  tear_off_column(tab, victim)
+  for at, screen in screens(tab) { expect at == Int(victim) or screen == before[at] }
+  tab.click(victim.title)
+  expect tab.is_enabled("Fresh sheet") and tab.stored(:local, "album") == album
+}
+
+type Field = moves | marks | clues | tears_shown | sheets_spoiled
+
+fn member(field: Field, value: json.Sample) -> Text { "\"{field.name}\":{value.tree().json()}" }
+
+test "whatever is written over one sheet's play, the others and the album stay as they were" (
+  victim: Shift,
+  field: Field,
+  value: json.Sample,
+  scribble: Text,
+) {
+  set_time_limit(2m)
+  tab = open_muted()
+  for shift in Shift.all { tear_off_column(tab, shift) }
+  expect_only_it_starts_again(tab, victim, member(field, value) + scribble)
+}
+
+test "whatever value one sheet has in an old save, the others and the album stay as they were" (
+  victim: Shift,
+  field: Field,
+  value: json.Sample,
+) {
+  set_time_limit(2m)
+  tab = open_muted()
+  store_old_save(tab, Shift.all.map(it => ("2027-03-01 {it.name}", "\{{column_torn(it)}}")))
+  expect_only_it_starts_again(tab, victim, member(field, value))
 }
