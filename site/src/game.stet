@@ -20,7 +20,7 @@ pub var date = @today
 pub var shift: Shift = @album.next_shift(@date) else :morning
 var picked_pencil = 0
 
-live drawer = storage.slot("sheets", Drawer())
+live drawer = storage.slot("sheets", Drawer(), from_text: Drawer.from_text)
 live sheet_name = "{@date} {@shift.name}"
 
 pub live puzzle = Puzzle.daily(@date, @shift)

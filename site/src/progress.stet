@@ -26,12 +26,21 @@ pub type Change =
   | show_tear
   | take_fresh_sheet(given_up: Counter)
 
-pub data Filed { name: Text, progress: Progress }
+pub data Filed is Json { name: Text, progress: Progress }
 
 pub type Drawer { pub readonly sheets: List<Filed> = [] }
 pub Drawer is Json
 
 pub fn Drawer.new() -> Drawer { Drawer {} }
+
+data Unread is Json { sheets: List<json.RawJson> = [] }
+
+// A damaged sheet is left out, and takes no other with it.
+pub fn Drawer.from_text(text: Str) -> Drawer? {
+  if json.try_decode<Drawer>(text) is some(intact) { return intact }
+  unread = try json.try_decode<Unread>(text)
+  Drawer { sheets: unread.sheets.filter_map(sheet => json.try_decode<Filed>(sheet.text())) }
+}
 
 pub fn Drawer.find(self, name: Str) -> Progress {
   @sheets.first_where(it => it.name == name)?.progress else Progress {}
