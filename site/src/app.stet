@@ -7,21 +7,22 @@ import ./advice
 import ./board { Board }
 import ./clues { TearHintButton }
 import ./counter { Counter }
+import ./drawer { Drawer }
 import ./game
 import ./grid
 import ./hand
 import ./help { Basics }
 import ./masthead { Masthead }
-import ./progress { Drawer }
 import ./prospects
 import ./puzzle { Shift }
 import ./queue { Queue }
 import ./receipt { Receipt }
+import ./saves
 import ./sound
 import ./tray { Tray }
 
 // Progress and the album each have one way into storage, whichever handler asks.
-claim never uses Storage.set except [game.change_progress, game.add_to_album, sound.toggle]
+claim never uses Storage.set except [saves.write, game.add_to_album, sound.toggle]
 
 // No handler but the "Fresh sheet" button's ever takes a fresh sheet, and it gives up the counter
 // that it asked about.
@@ -64,6 +65,11 @@ view Page() {
         </aside>
       </tabs.Panel>
     </main>
+    if game.has_unsaved_play {
+      <p class="alert warning unsaved" role="alert">
+        "Your play isn't being saved. This browser's storage is full, or turned off."
+      </p>
+    }
     <dialog.ConfirmDialog/>
     <toasts.ToastList/>
     <tooltips.Tooltips/>

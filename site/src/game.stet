@@ -4,12 +4,15 @@ import storage
 import time { Date }
 import ./album { Album }
 import ./counter { Counter, Sale }
+import ./drawer { Drawer }
 import ./grid { Cell, Corner }
 import ./layout { Layout }
+import ./old_save { OldSave }
 import ./pencil { Mark }
-import ./progress { Change, Drawer, counter_after }
+import ./progress { Change, counter_after }
 import ./prospects { Offer }
 import ./puzzle { Puzzle, Shift }
+import ./saves
 import ./sound
 
 live saved_album = storage.slot("album", Album())
@@ -20,11 +23,18 @@ pub var date = @today
 pub var shift: Shift = @album.next_shift(@date) else :morning
 var picked_pencil = 0
 
-live drawer = storage.slot("sheets", Drawer(), from_text: Drawer.from_text)
 live sheet_name = "{@date} {@shift.name}"
 
+live old_slot =
+  storage.slot("sheets", OldSave {}, from_text: OldSave.from_text, on.outside_change: read_sheet())
+
+live other_tabs = storage.watch(saves.prefix, on.outside_change: read_sheet())
+var sheets = first_drawer()
+
+pub live has_unsaved_play = not @sheets.unsaved().is_empty()
+
 pub live puzzle = Puzzle.daily(@date, @shift)
-pub live progress = @drawer.value.find(@sheet_name)
+pub live progress = @sheets.find(@sheet_name)
 pub live moves = @progress.moves
 pub live counter = counter_after(@moves, @puzzle.sheet)
 pub live layout = Layout(@counter)
@@ -67,6 +77,7 @@ pub fn go_by_days(days: Int) {
 pub fn open_shift(shift: Shift) {
   @shift = shift
   @picked_pencil = 0
+  read_sheet()
 }
 
 pub fn offer_of(stamp: Cell) -> Offer? { @offers.first_where(offer => offer.piece.has(stamp)) }
@@ -105,8 +116,16 @@ pub fn count_shown_tear() { _ = change_progress(:show_tear) }
 pub fn take_fresh_sheet(given_up: Counter) -> Bool { change_progress(:take_fresh_sheet(given_up)) }
 
 fn change_progress(change: Change) -> Bool {
-  (name, sheet) = (@sheet_name, @puzzle.sheet)
-  @drawer.change(it => it.apply(name, sheet, change))
+  @old_slot.read_again()
+  saves.play(edit @sheets, @sheet_name, @puzzle.sheet, change, @old_slot.value)
+}
+
+fn read_sheet() { saves.read(edit @sheets, @sheet_name, @old_slot.value) }
+
+fn first_drawer() -> Drawer {
+  var first = Drawer()
+  saves.read(edit first, @sheet_name, @old_slot.value)
+  first
 }
 
 fn local_today() -> Date {

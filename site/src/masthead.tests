@@ -59,7 +59,7 @@ test "a sheet that was cleared while storage was full still earns its stamp" {
   clear_morning(tab)
   tab.set_storage_full(false)
 
-  // This saves the whole drawer, with the cleared sheet in it.
+  // This saves all that's unsaved, with the cleared sheet among it.
   tab.click("Noon")
   tab.click("Show a tear")
   tab.reload()

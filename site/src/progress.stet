@@ -16,6 +16,8 @@ pub data Progress {
   sheets_spoiled: Size = 0,
 }
 
+pub Progress is Json { is_saved = true }
+
 // All that a player can do to a sheet. A mark comes with the counter that it was made on, and a
 // fresh sheet with the one that the player has given up on.
 pub type Change =
@@ -26,32 +28,9 @@ pub type Change =
   | show_tear
   | take_fresh_sheet(given_up: Counter)
 
-pub data Filed is Json { name: Text, progress: Progress }
-
-pub type Drawer { pub readonly sheets: List<Filed> = [] }
-pub Drawer is Json
-
-pub fn Drawer.new() -> Drawer { Drawer {} }
-
-data Unread is Json { sheets: List<json.RawJson> = [] }
-
-// A damaged sheet is left out, and takes no other with it.
-pub fn Drawer.from_text(text: Str) -> Drawer? {
-  if json.try_decode<Drawer>(text) is some(intact) { return intact }
-  unread = try json.try_decode<Unread>(text)
-  Drawer { sheets: unread.sheets.filter_map(sheet => json.try_decode<Filed>(sheet.text())) }
-}
-
-pub fn Drawer.find(self, name: Str) -> Progress {
-  @sheets.first_where(it => it.name == name)?.progress else Progress {}
-}
-
-// What the player sees of the sheet that's filed under this name.
-spec fn Drawer.counter(self, name: Str, sheet: Sheet) -> Counter { shown(@find(name).moves, sheet) }
-
 // A move is made exactly when it's legal, and pencils and hints leave the stamps alone. A clue is
 // given exactly when its word's stamps are still together on the counter.
-spec fn has_effect(change: Change, is_accepted: Bool, before: Counter, after: Counter) -> Bool {
+pub spec fn has_effect(change: Change, is_accepted: Bool, before: Counter, after: Counter) -> Bool {
   match change {
     :play(move) => is_accepted == before.allows(move) and after == (before.after(move) else before)
     :take_fresh_sheet(given_up) => is_accepted == (given_up == before and not before.is_cleared())
@@ -65,44 +44,10 @@ spec fn has_effect(change: Change, is_accepted: Bool, before: Counter, after: Co
   }
 }
 
-// No other sheet changes, however many there are.
-spec fn keeps_the_others(before: Drawer, after: Drawer, name: Str) -> Bool {
-  every other: Text { other == name or after.find(other) == before.find(other) }
-}
-
-// This is the only way to change a drawer. Returns false if the change was refused.
-pub fn Drawer.apply(edit self, name: Str, sheet: Sheet, change: Change) -> Bool {
-  spec before = (old self).counter(name, sheet)
-
-  // No tear or sale is lost unless the player gave up on that very counter, whatever another tab
-  // has saved meanwhile. A cleared sheet stays cleared.
-  claim change == :take_fresh_sheet(before) or @counter(name, sheet).follows(before)
-  claim if before.is_cleared() { @counter(name, sheet) == before }
-  claim has_effect(change, result, before, @counter(name, sheet))
-
-  // A change that's refused costs no hint, and rubs out no mark.
-  claim result or @find(name) == (old self).find(name)
-  claim keeps_the_others(old self, self, name)
-
-  var progress = @find(name)
-  is_accepted = progress.apply(change, sheet)
-  @file(name, progress)
-  proof counter.follows_itself(before)
-  is_accepted
-}
-
-fn Drawer.file(edit self, name: Str, take progress: Progress) {
-  claim @find(name) == progress
-  claim keeps_the_others(old self, self, name)
-
-  match @sheets.find_where(it => it.name == name) {
-    some(at) => @sheets[at].progress = progress
-    none => @sheets.push(Filed { name, progress })
-  }
-}
-
 // Moves that don't fit the sheet, which only damaged storage could hold, leave it untorn.
-spec fn shown(moves: [Move], sheet: Sheet) -> Counter { played(sheet, moves) else Counter(sheet) }
+pub spec fn shown(moves: [Move], sheet: Sheet) -> Counter {
+  played(sheet, moves) else Counter(sheet)
+}
 
 pub fn counter_after(moves: [Move], sheet: Sheet) -> Counter {
   claim result == shown(moves, sheet)
@@ -110,7 +55,7 @@ pub fn counter_after(moves: [Move], sheet: Sheet) -> Counter {
   replay(sheet, moves) else Counter(sheet)
 }
 
-fn Progress.apply(edit self, change: Change, sheet: Sheet) -> Bool {
+pub fn Progress.apply(edit self, change: Change, sheet: Sheet) -> Bool {
   claim has_effect(change, result, shown(old @moves, sheet), shown(@moves, sheet))
   claim result or self == old self
 

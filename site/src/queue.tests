@@ -3,7 +3,7 @@ import test_tabs { css, open_tab, wait }
 import time { Date }
 import ./counter { Counter }
 import ./player { advice, letters, point_at, remarks, tap, tear, tear_off_jam, tear_off_lemon }
-import ./progress { Drawer }
+import ./progress { Progress }
 import ./prospects
 import ./puzzle { Puzzle, Shift }
 
@@ -78,7 +78,7 @@ test "each piece that's for sale has a tag to tap, and a button for the keyboard
 ) {
   set_time_limit(2m)
   puzzle = Puzzle.daily(Date.parse("2027-03-01") else panic("that's a date"), shift)
-  var counter = Counter(puzzle.sheet), drawer = Drawer()
+  var counter = Counter(puzzle.sheet), played = Progress {}
 
   // Each tear makes another word, whether or not there are enough customers for them all.
   for choice in choices {
@@ -90,11 +90,11 @@ test "each piece that's for sale has a tag to tap, and a button for the keyboard
     }) else break
 
     counter.tear(path)
-    expect drawer.apply("2027-03-01 {shift.name}", puzzle.sheet, :play(:tear(path)))
+    expect played.apply(:play(:tear(path)), puzzle.sheet)
   }
 
   tab = open_tab("/")
-  tab.store(:local, "sheets", json.encode(drawer))
+  tab.store(:local, "sheet/2027-03-01 {shift.name}", json.encode(played))
   tab.click(shift.title)
   labels = words_for_sale(counter, puzzle).map(word => "Sell {word}").sorted()
   expect tab.texts(css(".tag")).sorted() == labels
@@ -143,7 +143,8 @@ test "a tab that still shows a gray piece doesn't throw away the next attempt" {
   (tab, other) = (open_tab("/"), open_tab("/", browser: "other"))
   tear(tab, [(2, 0), (2, 3)])
   tear_off_jam(other)
-  tab.store(:local, "sheets", other.stored(:local, "sheets"), is_heard: false)
+  key = "sheet/2027-03-01 morning"
+  tab.store(:local, key, other.stored(:local, key), is_heard: false)
   tab.click("Fresh sheet")
   expect tab.texts(css(".tag")) == ["Sell JAM"]
 }

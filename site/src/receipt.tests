@@ -3,7 +3,7 @@ import test_tabs { css, open_tab }
 import ./counter { Move }
 import ./helpers { cell, orchard, path }
 import ./player { clear_by_hints, clear_morning, tear }
-import ./progress { Drawer }
+import ./progress { Progress }
 import ./sheet { Sheet }
 
 with test_tabs
@@ -59,12 +59,10 @@ test "a word that's off the theme clears a sheet too, and the receipt says so" {
     :sell(2, cell(0, 0), "LEMON"),
   ]
   sheet = Sheet { ..orchard(), letters: "LENMARPOEJMA".bytes }
-  var drawer = Drawer()
-  for move in moves {
-    expect drawer.apply("2027-03-01 morning", sheet, :play(move))
-  }
+  var played = Progress {}
+  for move in moves { expect played.apply(:play(move), sheet) }
 
-  tab.store(:local, "sheets", json.encode(drawer))
+  tab.store(:local, "sheet/2027-03-01 morning", json.encode(played))
   tab.click(css(".sell"))
   expect tab.texts(css(".receipt li")) == ["1 sheet", "0 hints", "2 of 3 words on theme"]
 }
