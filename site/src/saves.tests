@@ -1,143 +1,122 @@
-import json
-import test_tabs { BrowserTab, css, open_tab }
-import ./helpers { path }
-import ./player { tear, tear_off_jam }
-import ./puzzle { Shift }
+import page { FakeStorage }
+import ./helpers { cell, orchard, path }
+import ./old_save { Filed }
+import ./pencil { Mark }
+import ./progress { Progress, counter_after }
 
-with test_tabs
+// With so few tabs and sheets, drawn steps often meet at one.
+type Tab = left | right
+type Name = intact_old | torn_old | new
+type Act = tear_off_pear | tear_the_rest | sell_pear | mark | show_tear | take_fresh_sheet
 
-test "a sale outlasts catching up on the 20 days before" {
-  set_time_limit(3m)
-  tab = open_tab("/")
-  tear_off_jam(tab)
-  tab.click(css(".sell"))
-  for _ in 0..20 {
-    tab.click("Day before")
-    for shift in ["Morning", "Noon", "Evening"] {
-      tab.click(shift)
-      tab.click("Show a tear")
-    }
+type Step =
+  | play(Tab, Name, Act)
+  | look(Tab, Name)
+  | reload(Tab)
+  | scribble(Name, Text)
+  | set_full(Bool)
+
+fn change_for(act: Act, seen: Progress) -> Change {
+  counter = counter_after(seen.moves, orchard())
+  match act {
+    :tear_off_pear => :play(:tear(path(2, 0, "DDLL")))
+    :tear_the_rest => :play(:tear(path(2, 2, "D")))
+    :sell_pear => :play(:sell(1, cell(0, 0), "PEAR"))
+    :mark => :mark(Mark { customer: 2, stamp: cell(3, 2) }, counter)
+    :show_tear => :show_tear
+    :take_fresh_sheet => :take_fresh_sheet(counter)
+  }
+}
+
+const old_copies = OldSave {
+  sheets: [
+    Filed { name: "intact_old", progress: Progress { clues: [0] } },
+    Filed { name: "torn_old", progress: Progress { moves: [:tear(path(2, 0, "DDLL"))] } },
+  ],
+}
+
+type Kept = old_copy(Progress) | own(Progress) | scribbled(step: Int)
+
+// Play that there was no room for, and what the browser had when it began.
+data Waiting { from: Kept, progress: Progress }
+
+data Model { kept: Map<Name, Kept>, waiting: Map<(Tab, Name), Waiting> = Map() }
+
+fn Model.after_reload(self, name: Name) -> Progress {
+  match @kept[name] {
+    :old_copy(progress) | :own(progress) => progress
+    :scribbled(_) => Progress {}
+  }
+}
+
+fn Model.seen(self, tab: Tab, name: Name) -> Progress {
+  if @waiting.get((tab, name)) is some(it) and it.from == @kept[name] { return it.progress }
+  @after_reload(name)
+}
+
+// A tab gives up its waiting play when it finds something else saved.
+fn Model.look(edit self, tab: Tab, name: Name) {
+  if @waiting.get((tab, name))?.from != @kept[name] { _ = @waiting.swap_remove((tab, name)) }
+}
+
+fn Model.play(edit self, tab: Tab, name: Name, change: Change, is_full: Bool) -> Bool {
+  for any_name in Name.all { @look(tab, any_name) }
+  var progress = @seen(tab, name)
+  is_accepted = progress.apply(change, orchard())
+  if progress != @after_reload(name) {
+    @waiting[(tab, name)] = Waiting { from: @kept[name], progress }
   }
 
-  tab.reload()
-  expect tab.is_visible("Mar 1, 2027") and tab.is_visible("1 of 3 served")
-  expect tab.texts(css(".customer .letter")).join("") == "JAM"
+  if is_full { return is_accepted }
+  for other in Name.all {
+    if @waiting.swap_remove((tab, other)) is some(it) { @kept[other] = :own(it.progress) }
+  }
+
+  is_accepted
 }
 
-// The field that's saved for a sheet whose only move is this tear.
-fn moves_field(x: Int, y: Int, steps: Str) -> Text {
-  corners = path(x, y, steps).map(corner => "\{\"x\":{corner.x},\"y\":{corner.y}}")
-  "\"moves\":[\{\"tear\":[{corners.join(",")}]}]"
-}
-
-const jam_torn = moves_field(1, 3, "URRR")
-const noon_torn = moves_field(2, 0, "DDDD")
-
-fn tear_noon(tab: BrowserTab) { tear(tab, [(2, 0), (2, 4)]) }
-
-// Damages the one saved text that has this part, whatever its key is.
-fn damage(tab: BrowserTab, part: Str, damaged: Str) {
-  [key] = tab.stored_keys(:local).filter(key => (tab.stored(:local, key) else "").contains(part))
-    else panic("just one text should have {part}")
-  tab.store(:local, key, tab.stored(:local, key)?.replace(part, damaged))
-}
-
-// The first release saved all of the sheets in one text. Each is a name, and its progress as JSON.
-fn store_old_save(tab: BrowserTab, sheets: [(Text, Text)]) {
-  filed = sheets.map(((name, progress)) => "\{\"name\":\"{name}\",\"progress\":{progress}}")
-  tab.store(:local, "sheets", "\{\"sheets\":[{filed.join(",")}]}")
-}
-
-test "only the sheet whose moves are damaged starts again, and it can be played again" {
-  tab = open_tab("/")
-  tear_off_jam(tab)
-  tab.click("Noon")
-  tear_noon(tab)
-  damage(tab, noon_torn, `"moves":"x"`)
-  tab.reload()
-  expect tab.texts(css(".tag")) == ["Sell JAM"]
-  tab.click("Noon")
-  expect tab.is_disabled("Fresh sheet")
-  tear_noon(tab)
-  tab.reload()
-  expect tab.texts(css(".tag")) == ["Sell JAM"]
-  tab.click("Noon")
-  expect tab.is_enabled("Fresh sheet")
-}
-
-test "an old save that has one damaged sheet keeps the other" {
-  tab = open_tab("/")
-  store_old_save(tab, [
-    ("2027-03-01 noon", `{"moves":"x"}`),
-    ("2027-03-01 morning", "\{{jam_torn}}"),
-  ])
-  tab.reload()
-  expect tab.texts(css(".tag")) == ["Sell JAM"]
-  tab.click("Noon")
-  expect tab.is_disabled("Fresh sheet")
-}
-
-// A test that makes no sound and uses no pointer needs no Chromium, so it can try more cases.
-fn open_muted() -> BrowserTab {
-  tab = open_tab("/")
-  tab.click("Turn sound off")
-  tab
-}
-
-// Any untorn sheet can be torn straight down, one stamp from its left.
-fn tear_off_column(tab: BrowserTab, shift: Shift) {
-  tab.click(shift.title)
-  keys = "down enter {"down ".repeat(shift.rows)}enter"
-  for key in keys.words() { tab.press_in(css("#board"), key) }
-}
-
-fn column_torn(shift: Shift) -> Text { moves_field(1, 0, "D".repeat(shift.rows)) }
-
-// What each of the day's sheets shows after a reload.
-fn screens(tab: BrowserTab) -> List<Text> {
-  tab.reload()
-  Shift.all.map(shift => {
-    tab.click(shift.title)
-    tab.screen()
-  })
-}
-
-// The day's sheets have each had a column torn off. Puts this text in place of one's saved moves.
-fn expect_only_it_starts_again(tab: BrowserTab, victim: Shift, damaged: Str) {
-  album = `{"entries":[{"date":"2027-02-01","shift":"noon","issue":"birds"}]}`
-  tab.store(:local, "album", album)
-  before = screens(tab)
-  damage(tab, column_torn(victim), damaged)
-  for at, screen in screens(tab) { expect (screen == before[at]) == (at != Int(victim)) }
-  tear_off_column(tab, victim)
-  for at, screen in screens(tab) { expect at == Int(victim) or screen == before[at] }
-  tab.click(victim.title)
-  expect tab.is_enabled("Fresh sheet") and tab.stored(:local, "album") == album
-}
-
-type Field = moves | marks | clues | tears_shown | sheets_spoiled
-
-fn member(field: Field, value: json.Sample) -> Text { "\"{field.name}\":{value.tree().json()}" }
-
-test "whatever is written over one sheet's play, the others and the album stay as they were" (
-  victim: Shift,
-  field: Field,
-  value: json.Sample,
-  scribble: Text,
+// Neither tab ever hears of the other's saves, so each is as stale as it can be.
+test "two tabs agree with a plain model, through reloads, damage and full storage" (
+  steps: List<Step>,
 ) {
-  set_time_limit(2m)
-  tab = open_muted()
-  for shift in Shift.all { tear_off_column(tab, shift) }
-  expect_only_it_starts_again(tab, victim, member(field, value) + scribble)
+  var storage = FakeStorage.new(), tabs = [Drawer(), Drawer()]
+  var model = Model {
+    kept: Map.of(Name.all, name => (name, Kept.old_copy(old_copies.find(name.name)))),
+  }
+
+  for at, step in steps {
+    if step is :set_full(is_now) { storage.is_full = is_now }
+    is_full = storage.is_full
+    with Storage = edit storage {
+      match step {
+        :play(tab, name, act) => {
+          change = change_for(act, model.seen(tab, name))
+          is_accepted = play(edit tabs[Int(tab)], name.name, orchard(), change, old_copies)
+          expect is_accepted == model.play(tab, name, change, is_full)
+          expect tabs[Int(tab)].unsaved().size == Name.all.count(it => model.waiting.has((tab, it)))
+        }
+        :look(tab, name) => {
+          read(edit tabs[Int(tab)], name.name, old_copies)
+          model.look(tab, name)
+        }
+        :reload(tab) => {
+          tabs[Int(tab)] = Drawer()
+          model.waiting.retain(((waiting, _), _) => waiting != tab)
+        }
+        :scribble(name, text) => if Storage.set(:local, key_of(name.name), "{at}{text}") {
+          model.kept[name] = :scribbled(at)
+        }
+        :set_full(_) => {}
+      }
+
+      for tab in Tab.all {
+        for name in Name.all { expect opened(tabs[Int(tab)], name) == model.seen(tab, name) }
+      }
+    }
+  }
 }
 
-test "whatever value one sheet has in an old save, the others and the album stay as they were" (
-  victim: Shift,
-  field: Field,
-  value: json.Sample,
-) {
-  set_time_limit(2m)
-  tab = open_muted()
-  store_old_save(tab, Shift.all.map(it => ("2027-03-01 {it.name}", "\{{column_torn(it)}}")))
-  expect_only_it_starts_again(tab, victim, member(field, value))
+fn opened(take sheets: Drawer, name: Name) -> Progress {
+  read(edit sheets, name.name, old_copies)
+  sheets.find(name.name)
 }
