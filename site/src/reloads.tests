@@ -1,7 +1,9 @@
 // What the page keeps from one visit to the next.
+import json
 import test_tabs { BrowserTab, css, open_tab }
+import time { Date }
 import ./helpers { path }
-import ./player { tear, tear_off_jam }
+import ./player { clear_morning, tear, tear_off_jam }
 import ./puzzle { Shift }
 
 with test_tabs
@@ -130,4 +132,127 @@ test "whatever value one sheet has in an old save, the others and the album stay
   tab = open_muted()
   store_old_save(tab, Shift.all.map(it => ("2027-03-01 {it.name}", "\{{column_torn(it)}}")))
   expect_only_it_starts_again(tab, victim, damaged)
+}
+
+// The names of the sheets of the days before today, from the latest back.
+fn earlier_names(days: Int) -> List<Text> {
+  today = Date.parse("2027-03-01") else panic("that's a date")
+  List
+    .filled_by(days, back => today.plus_days(-1 - back) else panic("that's in range"))
+    .flat_map(date => Shift.all.map(shift => "{date} {shift.name}"))
+}
+
+test "a cleared sheet keeps its receipt behind a year of other sheets" {
+  set_time_limit(2m)
+  tab = open_tab("/")
+  clear_morning(tab)
+  others = earlier_names(365)
+  for at, name in others {
+    tab.store(:local, "sheet/{name}", "\{{column_torn(Shift.all[at % 3])}}", is_heard: false)
+  }
+
+  tab.click("Noon")
+  tear_noon(tab)
+  tab.reload()
+  tab.click("Morning")
+  expect tab.texts(css(".receipt li")) == ["1 sheet", "0 hints", "3 of 3 words on theme"]
+  tab.click("Day before")
+  expect tab.is_enabled("Fresh sheet")
+  for at, name in others {
+    expect tab.stored(:local, "sheet/{name}") == "\{{column_torn(Shift.all[at % 3])}}"
+  }
+}
+
+test "an old save's 60 sheets open as they were left, and a fresh sheet outlasts its old copy" {
+  set_time_limit(3m)
+  tab = open_tab("/")
+  names = ["2027-03-01 morning", "2027-03-01 noon", "2027-03-01 evening"].map(it => Text(it))
+    + earlier_names(19)
+  store_old_save(tab, List.filled_by(60, at => {
+    moves = if at == 0 { jam_torn } else { column_torn(Shift.all[at % 3]) }
+    mark = json.fill(`{"customer":?,"stamp":{"column":0,"row":0}}`, at / 3 % 3)
+    (names[at], "\{{moves},\"marks\":[{mark}],\"clues\":[0]}")
+  }))
+
+  tab.reload()
+  expect tab.texts(css(".tag")) == ["Sell JAM"]
+  tab.click("Fresh sheet")
+  tab.click("Take one")
+  tab.reload()
+  expect tab.is_disabled("Fresh sheet")
+  for at in 1..60 {
+    if at % 3 == 0 { tab.click("Day before") }
+    tab.click(Shift.all[at % 3].title)
+    expect tab.is_enabled("Fresh sheet")
+    expect tab.count(css(".stamp.marked.seat-{at / 3 % 3}")) == 1
+  }
+
+  tab.reload()
+  clear_morning(tab)
+  expect tab.texts(css(".receipt li")) == ["2 sheets", "1 hint", "3 of 3 words on theme"]
+}
+
+test "an old copy replaces no later play, even if it's saved again or that play is damaged" {
+  tab = open_muted()
+  store_old_save(tab, [("2027-03-01 morning", "\{{jam_torn}}")])
+  tab.click(css(".sell"))
+  store_old_save(tab, [("2027-03-01 morning", "\{{jam_torn},\"tears_shown\":1}")])
+  expect tab.is_visible("1 of 3 served")
+  tab.reload()
+  expect tab.is_visible("1 of 3 served")
+  damage(tab, `"JAM"`, "JAM")
+  tab.reload()
+  expect tab.is_disabled("Fresh sheet")
+}
+
+test "an old save that can't be read is left as it is, and later play is kept" {
+  tab = open_muted()
+  tab.store(:local, "sheets", `{"sheets":[{"na`)
+  tear_off_column(tab, :morning)
+  tab.reload()
+  expect tab.texts(css(".tag")) == ["Sell ALE"]
+    and tab.stored(:local, "sheets") == `{"sheets":[{"na`
+}
+
+test "two tabs that tear different sheets both keep both tears" {
+  (one, other) = (open_tab("/"), open_tab("/"))
+  tear_off_jam(one)
+  other.click("Noon")
+  tear_noon(other)
+  for tab in [one, other] {
+    tab.reload()
+    expect tab.texts(css(".tag")) == ["Sell JAM"]
+    tab.click("Noon")
+    expect tab.is_enabled("Fresh sheet")
+  }
+}
+
+const not_saved = "Your play isn't being saved. This browser's storage is full, or turned off."
+
+test "with no room, play goes on and the page says so, until it has all been saved" {
+  set_time_limit(2m)
+  tab = open_muted()
+  store_old_save(tab, [("2027-03-01 morning", "\{{jam_torn}}")])
+  tear_off_column(tab, :evening)
+  expect not tab.is_visible(not_saved)
+  tab.set_storage_full(true)
+  tear_off_column(tab, :noon)
+  tab.click("Morning")
+  tab.click(css(".sell"))
+  tab.click("Noon")
+  expect tab.is_enabled("Fresh sheet") and tab.is_visible(not_saved)
+
+  finds_room = each(true, false)
+  if finds_room {
+    tab.set_storage_full(false)
+    tab.click(css(".seat-0 .clue button"))
+    expect not tab.is_visible(not_saved)
+  }
+
+  tab.reload()
+  expect tab.is_enabled("Fresh sheet") and tab.is_visible("1 of 3 served") == finds_room
+  tab.click("Noon")
+  expect tab.is_enabled("Fresh sheet") == finds_room
+  tab.click("Evening")
+  expect tab.is_enabled("Fresh sheet")
 }

@@ -120,3 +120,24 @@ fn opened(take sheets: Drawer, name: Name) -> Progress {
   read(edit sheets, name.name, old_copies)
   sheets.find(name.name)
 }
+
+test "a year of other sheets are all kept, and a move reads and writes only its own"
+    with Storage = FakeStorage.new() {
+  var sheets = Drawer()
+  for number in 0..=1095 {
+    for _ in 0..=number % 3 {
+      expect play(edit sheets, "{number}", orchard(), :show_tear, OldSave {})
+    }
+  }
+
+  sheets = Drawer()
+  for number in 0..=1095 {
+    read(edit sheets, "{number}", OldSave {})
+    expect sheets.find("{number}") == Progress { tears_shown: number % 3 + 1 }
+  }
+
+  (reads, writes) = (Storage.get.calls.size, Storage.set_if_unchanged.calls.size)
+  expect play(edit sheets, "0", orchard(), :show_tear, OldSave {})
+  expect Storage.get.calls[reads..].all(call => call.args.key == "sheet/0")
+  expect Storage.set_if_unchanged.calls[writes..].map(call => call.args.key) == ["sheet/0"]
+}
