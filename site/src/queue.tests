@@ -148,3 +148,14 @@ test "a tab that still shows a gray piece doesn't throw away the next attempt" {
   tab.click("Fresh sheet")
   expect tab.texts(css(".tag")) == ["Sell JAM"]
 }
+
+test "a word that was added to the list sells, on a sheet that's as it always was" {
+  set_time_limit(2m)
+  tab = open_tab("/")
+  for _ in 0..75 { tab.click("Day before") }
+  tab.click("Evening")
+  expect tab.is_visible("Dec 16, 2026")
+  expect tab.texts(css("#board .letter")).join("") == "AROBWIFHWIDLEABCASONNADNCUERRD"
+  tear(tab, [(4, 0), (4, 2), (5, 2), (5, 3), (6, 3)])
+  expect tab.texts(css(".tag")) == ["Sell WILDS"]
+}

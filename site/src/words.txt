@@ -36,7 +36,7 @@ blue blur boar boas boat bobs bock bode bods body bogs boil bold bole boll bolt 
 bony book boom boon boor boos boot bops bore born bosh boss both bots bout bowl bows boxy boys bozo
 brad brae brag bran bras brat bray bred brew brie brig brim bros brow brut buck buds buff bugs bulb
 bulk bull bump bums bung bunk buns buoy burg burl burn burp burr bury bush busk buss bust busy butt
-buys buzz byre byte cabs cads cafe cage cake calf call calm came camp cams cane cant cape caps carb
+buys buzz byes byre byte cabs cads cafe cage cake calf call calm came camp cams cane cant cape caps carb
 card care carp cars cart case cash cask cast cats cave cays cede cell cent chai chap char chat chaw
 chef chew chic chin chip chit chop chow chub chug chum ciao cite city clad clam clan clap claw clay
 clef clip clod clog clot cloy club clue coal coat coax cobs cock coda code cods coed cogs coho coif
@@ -90,7 +90,7 @@ mere mesa mesh mess mete mewl mews mica mice mics midi mien miff mild mile milk 
 mine mini mink mint minx mire miso miss mist mite mitt moan moat mobs mock mode mods mojo mold mole
 molt moms monk mono mood moon moor moos moot mope mops more morn mosh moss most mote moth moue move
 mown mows much muck muds muff mugs mule mull mums murk muse mush musk must mute mutt myth naan nabs
-nags nail name nana nano nape naps nary nave navy neap near neat neck need neon nerd nest nets news
+nags nail name nana nano nape naps nary nave navy nays neap near neat neck need neon nerd nest nets news
 newt next nibs nice nick nigh nine nips nits nock node nods none nook noon nope norm nose nosh nosy
 note noun nova nowt nubs nude null numb nuns nuts oafs oaks oaky oars oath oats obey obit oboe odds
 odes odor ogee ogle ogre ohms oils oily oink okay okra oleo olio omen omit once ones only onto onus
@@ -137,7 +137,7 @@ want ward ware warm warn warp wars wart wary wash wasp wast watt wave wavy waxy 
 wear webs weds weed week ween weep weft weir weld well welt wend went wept were west wets wham whap
 what whee when whet whey whim whip whir whit whiz whoa whom whop wick wide wife wigs wild wile will
 wilt wily wimp wind wine wing wink wins wipe wire wiry wise wish wisp wist with wits woes woke woks
-wold wolf womb wont wood woof wool woos word wore work worm worn wort wove wrap wren writ yaks yams
+wold wolf womb wont wood woof wool woos word wore work worm worn wort wove wows wrap wren writ yaks yams
 yang yank yaps yard yarn yawl yawn yaws yeah year yell yelp yeti yews yips yoga yogi yoke yolk yore
 your yowl yuan yuck yule yurt zany zaps zeal zeds zero zest zeta zinc zing zips ziti zits zone zoom
 zoos
@@ -234,7 +234,7 @@ forts forty forum fouls found fount fours fowls foxed foxes foyer frail frame fr
 frays freak freed freer frees fresh frets friar fried frier fries frill frisk fritz frizz frock
 frogs frond front frost froth frown froze fruit fryer fudge fuels fugue fully fumed fumes funds
 fungi funky funny furls furor furry furze fused fuses fussy fusty fuzzy gable gaffe gaffs gaily
-gains gaits galas gales galls gamer games gamma gamut gangs gaols gaped gapes garbs gases gasps
+gains gaits galas gales galls gamed gamer games gamma gamut gangs gaols gaped gapes garbs gases gasps
 gassy gated gates gator gaudy gauge gaunt gauze gauzy gavel gawks gawky gazed gazes gears gecko
 geeks geeky geese genes genet genie genii genre gents genus geode germs ghost ghoul giant gibes
 giddy gifts gilds gills girds girls girly girth given giver gives gizmo glade gland glare glass
@@ -291,7 +291,7 @@ mixes moans moats mocha mocks modal model modem modes mogul moire moist molar mo
 molly molts mommy money monks month moods moody mooed moons moors moose moots moped mopes moral
 moray morel morns moron morph mossy motel motes motet moths motif motor motto mould moult mound
 mount mourn mouse mousy mouth moved mover moves movie mowed mower mucks mucky mucus muddy muffs
-muggy mulch mules mulls mummy munch mural murky mused muses mushy music musky musty muted mutes
+muggy mulch mules mulls mummy munch mural murky mused muses mushy music musky musts musty muted mutes
 mutts myrrh myths nabob nacho nacre nadir naiad nails naive naked named names nanny naped napes
 nappy nasal nasty natal natch natty naval navel naves nears neath necks needs needy neigh nerds
 nerdy nerve nervy nests never newel newer newly newsy newts nexus nicer niche nicks niece nifty
@@ -308,7 +308,7 @@ pales palls palms palsy panda panel panes pangs panic pansy panto pants papal pa
 pared parer pares parka parks parry parse parts party pasta paste pasts pasty patch pates paths
 patio patsy patty pause paved paver paves pawed pawns payee payer peace peach peaks peaky peals
 pearl pears peats peaty pecan pecks pedal peeks peels peeps peers peeve pekoe pelts penal pence
-penne penny peons peony peppy perch peril perks perky pesky pesos pesto pests petal petty phase
+penne penny peons peony peppy perch peril perks perky perms pesky pesos pesto pests petal petty phase
 phial phlox phone phony photo piano picks picky piece piers piety piggy pikes pilaf piled piles
 pills pilot pinch pined pines piney pings pinks pinky pinto pints pious piped piper pipes pipit
 pique piste pitas pitch pithy pitta pivot pixel pixie pizza place plaid plain plait plane plank
@@ -378,7 +378,7 @@ tabby table taboo tabor tacit tacks tacky tacos taffy taiga tails taint taken ta
 talks tally talon tamed tamer tames tamps tango tangs tangy tanks tansy tapas taped taper tapes
 tapir tardy tares tarns taros tarot tarps tarry tarsi tarts taser tasks taste tasty tater tatty
 taunt taupe tawny taxed taxes taxis teach teals teams tears teary tease teats teddy teems teens
-teeny teeth tells telly tempi tempo tempt tench tends tenet tenon tenor tense tenth tents tepee
+teeny teeth tells telly tempi tempo temps tempt tench tends tenet tenon tenor tense tenth tents tepee
 tepid terms terns terra terry terse tests testy tetra texts thane thank thaws theft their theme
 there these theta thick thief thigh thine thing think thins third thong thorn those three threw
 throb throe throw thrum thuds thumb thump thyme tiara tibia ticks tidal tided tides tiers tiffs
@@ -407,7 +407,7 @@ water watts waved waver waves waxed waxen waxes weald weals weans wears weary we
 weedy weeks weeny weeps weepy weigh weird weirs welch welds wells welsh welts wench wends wetly
 whack whale wharf wheat wheel whelk whelm whelp where whets which whiff while whims whine whiny
 whips whirl whirs whisk whist white whizz whole whoop whorl whose wicks widen wider widow width
-wield wight wiles wills wilts wimps wimpy wince winch winds windy wined wines wings winks wiped
+wield wight wilds wiles wills wilts wimps wimpy wince winch winds windy wined wines wings winks wiped
 wiper wipes wired wires wiser wisps wispy witch witty wives woken wolfs woman wombs women wonky
 woods woody wooed wooer woofs wools wooly woozy words wordy works world worms wormy worry worse
 worst worth would wound woven wrack wraps wrath wreak wreck wrens wrest wring wrist write writs
@@ -492,7 +492,7 @@ chores chorus chosen chrome chubby chucks chukka chummy chumps chunks chunky chu
 chutes cicada ciders cigars cinder cinema cipher circle circus cirrus cities citing citric citron
 citrus civets civics clacks claims clammy clamor clamps clangs clanks claret clasps classy clause
 clawed clayey cleans clears cleats cleave clefts clench clergy cleric clerks clever cliche clicks
-client cliffs climax climbs climes clinch clings clingy clinic clinks clique cloaks cloche clocks
+client cliffs climax climbs climes clinch clings clingy clinic clinks clique cloaks cloche clocks cloned
 clones closed closer closes closet clothe cloths clouds cloudy clouts cloven clover cloves clowns
 clucks cluing clumps clumpy clumsy clunky clutch coarse coasts coated coaxed coaxes cobalt cobble
 cobnut cobras cobweb coccyx cocked cockle cocoas cocoon coddle coders codger codify coding coerce
