@@ -132,3 +132,13 @@ test "a bad tear outlasts a reload, and a fresh sheet is the way out" {
   tab.click("Fresh sheet")
   expect advice(tab) == untorn and letters(tab, "useless") == ""
 }
+
+test "a tear may come out on the side that it went in, and the manual says so" {
+  tab = open_tab("/")
+  drag(tab, [(1, 0), (1, 1), (3, 1), (3, 0)])
+  expect letters(tab, "lifted") == "EN"
+  tab.pointer_up()
+  expect letters(tab, "useless") == "LENMARPOEJMA" and tab.is_enabled("Fresh sheet")
+  tab.click("How to play")
+  expect tab.has_text(css(".booklet"), "it may come out on the side that it went in")
+}

@@ -22,7 +22,8 @@ pub view Manual() {
     <dt>"Tearing"</dt>
     <dd>
       "Drag from a gold dot, or tap it and then each corner in turn. Nothing tears until you let go at "
-      "another edge, and you can drag back to change your mind. A tear needn't make a word at once."
+      "another edge, and you can drag back to change your mind. A tear needn't make a word at once, "
+      "and it may come out on the side that it went in."
     </dd>
     <dt>"There's no undo"</dt>
     <dd>"Torn stamps never rejoin. If it goes wrong, take a fresh copy of the same sheet."</dd>
