@@ -178,7 +178,14 @@ body::before {
 .blotter > footer button:hover:enabled { background: rgb(255 255 255 / 0.12); }
 
 /* It comes last on the page, so that the sheet doesn't move when it appears. */
-.unsaved { position: sticky; bottom: 0.5rem; width: fit-content; margin: 0.5rem auto 0; }
+.unsaved {
+  position: sticky;
+  bottom: 0.5rem;
+  width: fit-content;
+  margin: 0.5rem auto 0;
+  background: var(--red);
+  color: var(--cream);
+}
 
 @media (max-width: 62rem) {
   .office { padding: 0 0.5rem 1rem; }

@@ -66,7 +66,7 @@ view Page() {
       </tabs.Panel>
     </main>
     if game.has_unsaved_play {
-      <p class="alert warning unsaved" role="alert">
+      <p class="alert unsaved" role="alert">
         "Your play isn't being saved. This browser's storage is full, or turned off."
       </p>
     }

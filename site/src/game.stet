@@ -15,7 +15,7 @@ import ./puzzle { Puzzle, Shift }
 import ./saves
 import ./sound
 
-live saved_album = storage.slot("album", Album())
+live saved_album = storage.slot("album", Album(), shows_notice: false)
 pub live album = @saved_album.value
 
 pub var today = local_today()
@@ -31,7 +31,7 @@ live old_slot =
 live other_tabs = storage.watch(saves.prefix, on.outside_change: read_sheet())
 var sheets = first_drawer()
 
-pub live has_unsaved_play = not @sheets.unsaved().is_empty()
+pub live has_unsaved_play = not @sheets.unsaved().is_empty() or @saved_album.has_failed
 
 pub live puzzle = Puzzle.daily(@date, @shift)
 pub live progress = @sheets.find(@sheet_name)
@@ -116,6 +116,8 @@ pub fn count_shown_tear() { _ = change_progress(:show_tear) }
 pub fn take_fresh_sheet(given_up: Counter) -> Bool { change_progress(:take_fresh_sheet(given_up)) }
 
 fn change_progress(change: Change) -> Bool {
+  // There may be room by now for stamps that couldn't be saved.
+  if @saved_album.has_failed { add_to_album() }
   @old_slot.read_again()
   saves.play(edit @sheets, @sheet_name, @puzzle.sheet, change, @old_slot.value)
 }

@@ -256,3 +256,24 @@ test "with no room, play goes on and the page says so, until it has all been sav
   tab.click("Evening")
   expect tab.is_enabled("Fresh sheet")
 }
+
+test "one warning stands for the album too, and its stamp is saved once there's room" {
+  tab = open_tab("/")
+  tab.set_storage_full(true)
+  clear_morning(tab)
+  expect tab.texts(css("[role=alert]")) == [not_saved]
+  tab.set_storage_full(false)
+  tab.click("Noon")
+  tab.click("Show a tear")
+  expect tab.count(css("[role=alert]")) == 0
+  expect tab.stored(:local, "album")
+    == `{"entries":[{"date":"2027-03-01","shift":"morning","issue":"orchard"}]}`
+}
+
+test "a cleared sheet whose stamp was never saved earns it when it's next opened" {
+  tab = open_tab("/")
+  clear_morning(tab)
+  tab.store(:local, "album", none, is_heard: false)
+  tab.reload()
+  expect tab.count(css("[role=tab] svg")) == 1 and tab.stored(:local, "album") is not none
+}
