@@ -3,12 +3,16 @@
 import json
 import ./drawer { Drawer }
 import ./old_save { OldSave }
-import ./progress { Change }
+import ./progress { Change, Progress }
 import ./sheet { Sheet }
 
 pub const prefix = "sheet/"
 
 fn key_of(name: Str) -> Text { "{prefix}{name}" }
+
+pub proof fn no_key_is_shared(name: Str, other: Str) {
+  claim name == other or key_of(name) != key_of(other)
+}
 
 pub fn read(edit sheets: Drawer, name: Str, old_copies: OldSave) {
   sheets.take_in(name, Storage.get(:local, key_of(name)), old_copies)
@@ -34,7 +38,14 @@ pub fn play(
 }
 
 // Nothing is written if there's no room, or if another tab has saved the sheet since it was read.
+// `set_if_unchanged` won't do, as it never matches a damaged text that has half a character in it.
 fn write(sheets: Drawer, name: Str) {
+  // It only ever writes this sheet's play under this sheet's key, and removes nothing.
+  claim before Storage.set(_, key, text) {
+    key == key_of(name) and text is some(it) and json.try_decode<Progress>(it) == sheets.find(name)
+  }
+
   folder = sheets.folder(name)
-  _ = Storage.set_if_unchanged(:local, key_of(name), folder.text, json.encode(folder.now))
+  if Storage.get(:local, key_of(name)) != folder.text { return }
+  _ = Storage.set(:local, key_of(name), json.encode(folder.now))
 }

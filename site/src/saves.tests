@@ -2,7 +2,7 @@ import page { FakeStorage }
 import ./helpers { cell, orchard, path }
 import ./old_save { Filed }
 import ./pencil { Mark }
-import ./progress { Progress, counter_after }
+import ./progress { counter_after }
 
 // With so few tabs and sheets, drawn steps often meet at one.
 type Tab = left | right
@@ -136,8 +136,8 @@ test "a year of other sheets are all kept, and a move reads and writes only its 
     expect sheets.find("{number}") == Progress { tears_shown: number % 3 + 1 }
   }
 
-  (reads, writes) = (Storage.get.calls.size, Storage.set_if_unchanged.calls.size)
+  (reads, writes) = (Storage.get.calls.size, Storage.set.calls.size)
   expect play(edit sheets, "0", orchard(), :show_tear, OldSave {})
   expect Storage.get.calls[reads..].all(call => call.args.key == "sheet/0")
-  expect Storage.set_if_unchanged.calls[writes..].map(call => call.args.key) == ["sheet/0"]
+  expect Storage.set.calls[writes..].map(call => call.args.key) == ["sheet/0"]
 }
