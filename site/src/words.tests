@@ -18,7 +18,9 @@ test "the list has words of three to six capitals, each of them once" {
 }
 
 // When you add a word to words.txt, put it here too, in capitals.
-const added_since_release: List<Text> = ["BYES", "NAYS", "WOWS", "GAMED", "MUSTS", "PERMS", "TEMPS", "WILDS", "CLONED"]
+const added_since_release: List<Text> = [
+  "BYES", "NAYS", "WOWS", "GAMED", "MUSTS", "PERMS", "TEMPS", "WILDS", "CLONED",
+]
 
 // A saved game in which a word was sold comes back untorn once that word is gone. So if this fails,
 // put the word back, and don't paste in the new value.
