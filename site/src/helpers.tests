@@ -1,5 +1,7 @@
+import time { Date }
 import ./grid { Cell, Corner, Direction }
 import ./piece { Piece }
+import ./puzzle { Puzzle, Shift }
 import ./sheet { Sheet }
 
 // A path from a corner, with a letter for each step: U, R, D or L.
@@ -42,3 +44,7 @@ pub fn orchard() -> Sheet {
 }
 
 pub fn cell(column: Int, row: Int) -> Cell { Cell { column, row } }
+
+pub fn puzzle_on(date: Str, shift: Shift) -> Puzzle {
+  Puzzle.daily(Date.parse(date) else panic("that isn't a date"), shift)
+}
