@@ -1,4 +1,4 @@
-import ./helpers { cell, path, puzzle_on }
+import ./helpers { path, puzzle_on }
 import ./prospects { best_word }
 import ./puzzle { Shift }
 
