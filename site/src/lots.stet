@@ -15,7 +15,7 @@ pub fn on(counter: Counter, issue: Issue) -> List<Lot> {
   sheet = counter.sheet
   lengths = counter.waiting().map(customer => sheet.orders[customer])
   favorites = issue.words()
-  spellings = words_by_letters(favorites + words.listed, sheet, lengths)
+  spellings = words_by_letters(favorites, sheet, lengths)
   groups = counter.pieces.flat_map(piece => groups_in(piece, sheet, lengths))
   groups.filter_map(stamps => {
     letters = stamp_set.places_in(stamps).map(at => sheet.letters[at])
@@ -24,10 +24,11 @@ pub fn on(counter: Counter, issue: Issue) -> List<Lot> {
   })
 }
 
-// Files the words under their sorted letters. Of several with the same letters, it keeps the first.
-fn words_by_letters(choices: [Text], sheet: Sheet, lengths: [Int]) -> Map<List<u8>, Text> {
-  var filed = Map<List<u8>, Text>()
-  for word in choices {
+// Files the words under their sorted letters. Of several with the same letters, a favorite is kept,
+// or else the first that's listed.
+fn words_by_letters(favorites: [Text], sheet: Sheet, lengths: [Int]) -> Map<List<u8>, Text> {
+  var filed = Map.of(favorites, word => (word.bytes.sorted(), word))
+  for word in words.listed {
     if lengths.has(word.size) and word.bytes.all(letter => sheet.letters.has(letter)) {
       _ = filed.get_or_insert(word.bytes.sorted(), word)
     }
