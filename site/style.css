@@ -157,15 +157,20 @@ body::before {
 /* The advice keeps room for its longest line, so that the sheet never moves under the pointer. */
 .blotter > footer {
   display: flex;
+  flex-wrap: wrap;
   align-items: center;
-  gap: 0.5rem;
-  height: 3.2rem;
+  justify-content: center;
+  gap: 0.25rem 0.5rem;
 }
 
 .blotter [role="status"] {
-  flex: 1;
+  display: grid;
+  flex-basis: 100%;
+  place-items: center;
+  min-height: 2.5em;
   margin: 0;
   font: 1.05rem/1.25 var(--font-heading);
+  text-align: center;
 }
 
 .blotter > footer button {
@@ -200,8 +205,8 @@ body::before {
   .turns { flex-wrap: wrap; justify-content: end; gap: 0.1rem 0.3rem; width: 6.5rem; font-size: 0.8rem; }
   .turn { width: 1.35rem; height: 1.35rem; }
   #issue { font-size: 1.2rem; }
-  .blotter > footer { flex-wrap: wrap; justify-content: center; height: auto; }
-  .blotter [role="status"] { flex-basis: 100%; min-height: 2.5em; font-size: 0.95rem; text-align: center; }
+  .blotter > footer { gap: 0.5rem; }
+  .blotter [role="status"] { font-size: 0.95rem; }
 }
 
 @media (prefers-reduced-motion: reduce) {

@@ -15,6 +15,7 @@ pub fn now() -> Text {
     return "That order is full. Pick another pencil, or tap a marked stamp to rub it out."
   }
 
+  if clues.answer is some(answer) { return answer.text() }
   if clues.tear_hint is some(hint) { return about_hint(hint) }
   if game.prospects.has(:useless) {
     return "A gray piece would leave stamps over. Take a fresh sheet to serve everyone."

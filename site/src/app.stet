@@ -5,7 +5,7 @@ import widgets/toasts
 import widgets/tooltips
 import ./advice
 import ./board { Board }
-import ./clues { TearHintButton }
+import ./clues { CheckButton, TearHintButton }
 import ./counter { Counter }
 import ./drawer { Drawer }
 import ./game
@@ -32,10 +32,12 @@ claim before Drawer.apply(_, _, _, change) {
 
 claim never uses wants_fresh_sheet except [FreshSheetButton]
 
-// A sheet that may still be cleared is never thrown away without asking.
+// A sheet is never thrown away without asking, unless the page shows that it's spoiled.
 claim before Drawer.apply(_, _, _, change) {
   if change is :take_fresh_sheet(given_up) {
-    prospects.is_spoiled(given_up, _) returned true or dialog.confirm returned true
+    prospects.is_spoiled(given_up, _) returned true
+      or clues.says_spoiled(given_up) returned true
+      or dialog.confirm returned true
   }
 }
 
@@ -89,6 +91,7 @@ view Blotter() {
     </div>
     <footer>
       <p role="status">{advice.now()}</p>
+      <CheckButton/>
       <TearHintButton/>
       <FreshSheetButton/>
     </footer>
@@ -129,9 +132,10 @@ view FreshSheetButton() {
   </button>
 }
 
-// There's no need to ask if the sheet is already spoiled.
+// There's no need to ask if the player can see that the sheet is spoiled.
 fn wants_fresh_sheet(counter: Counter) -> Bool {
   prospects.is_spoiled(counter, game.puzzle.issue)
+    or clues.says_spoiled(counter)
     or await dialog.confirm(
       "Take a fresh sheet?",
       detail: "You'll get an untorn copy of this one, and everyone will queue again.",

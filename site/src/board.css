@@ -1,7 +1,7 @@
 /* The pointer's place is worked out from the width, so only that is set. */
 #board {
   display: block;
-  width: min(100%, max(21rem, 100dvh - 17.5rem) * var(--aspect));
+  width: min(100%, max(21rem, 100dvh - 19.5rem) * var(--aspect));
   margin: auto;
   touch-action: none;
   user-select: none;
@@ -61,6 +61,11 @@
   pointer-events: none;
   animation: march 0.8s linear infinite;
 }
+
+/* It's solid, still and violet, so that it can't be taken for a suggestion. */
+.spoiler { fill: none; stroke-linecap: round; stroke-linejoin: round; pointer-events: none; }
+.spoiler .edging { stroke: white; stroke-width: 17; }
+.spoiler .line { stroke: #5b21a8; stroke-width: 11; }
 
 .cursor { fill: none; stroke: #e0231a; stroke-width: 5; }
 .cursor rect { stroke-width: 2; stroke-dasharray: 5 4; }

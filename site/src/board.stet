@@ -47,6 +47,7 @@ pub view Board() {
     if clues.tear_hint is some(:try_this(path)) {
       <polyline class="suggestion" points={points(game.layout.route(path, game.counter))}/>
     }
+    if clues.answer is some(:spoiled_by(_, path)) { <SpoilingTear path={path}/> }
     <g class="starts" class.dimmed={hand.draft is not none} key={game.moves.size}>
       for at, piece in game.counter.pieces key at {
         if game.prospects[at] is not :sellable(_) { <Starts piece={piece}/> }
@@ -129,6 +130,16 @@ view PriceTag(offer: Offer) {
   >
     <rect x={-@half_width} y="-15" width={2.0 * @half_width} height="30" rx="15"/>
     <text y="6">"Sell {offer.word}"</text>
+  </g>
+}
+
+// It runs down the gap that it left.
+view SpoilingTear(path: [Corner]) {
+  live route = points(game.layout.route(path, game.counter))
+
+  <g class="spoiler">
+    <polyline class="edging" points={@route}/>
+    <polyline class="line" points={@route}/>
   </g>
 }
 

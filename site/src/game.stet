@@ -13,7 +13,9 @@ import ./progress { Change, counter_after }
 import ./prospects { Offer }
 import ./puzzle { Puzzle, Shift }
 import ./saves
+import ./search { Choice }
 import ./sound
+import ./wishes { Wish }
 
 live saved_album = storage.slot("album", Album(), shows_notice: false)
 pub live album = @saved_album.value
@@ -106,6 +108,22 @@ pub fn mark(stamp: Cell) -> Bool {
 }
 
 pub fn rub_out(stamp: Cell) { _ = change_progress(:rub_out(stamp)) }
+
+// The way that hints follow, or none if the sheet is spoiled. It's chosen for the latest save, even
+// if this tab had missed that.
+pub fn choose_way() -> Choice? {
+  @old_slot.read_again()
+  read_sheet()
+  search.choose(
+    @puzzle,
+    @counter,
+    @marks,
+    @puzzle.answers.map(it => Wish.for_sale(it, @puzzle.sheet)),
+  )
+}
+
+// Returns false if another tab has just played on.
+pub fn count_check(is_spoiled: Bool) -> Bool { change_progress(:check(@counter, is_spoiled)) }
 
 // Returns false if the word's stamps are no longer together on the counter.
 pub fn ask(customer: Int, wish: Sale) -> Bool { change_progress(:ask(customer, wish)) }

@@ -1,5 +1,5 @@
-// A slow, plain model of ways, written from the ticket's words. It tries every legal tear, and shares
-// nothing with the search.
+// A slow, plain model of ways, written from the ticket's words. It tries every legal tear, and
+// shares nothing with the search.
 import ./counter { Counter }
 import ./grid { Cell }
 import ./issues { Issue }
@@ -48,7 +48,10 @@ fn Model.endings_of(edit self, piece: Piece) -> List<List<Group>> {
   // No customer wants fewer than three letters.
   tears = if whole.size < 6 { [] } else { piece.tears(@sheet.max_turns) }
   for path in tears {
-    (first, second) = piece.tear(path, @sheet.max_turns) catch _ { panic("a listed tear was refused") }
+    (first, second) = piece.tear(path, @sheet.max_turns) catch _ {
+      panic("a listed tear was refused")
+    }
+
     (smaller, larger) = if first.size() < second.size() { (first, second) } else { (second, first) }
     of_smaller = @endings_of(smaller)
     if of_smaller.is_empty() { continue }
@@ -63,7 +66,10 @@ fn Model.endings_of(edit self, piece: Piece) -> List<List<Group>> {
 // One of each, so long as the queue has orders for them all.
 fn Model.joined(self, these: [List<Group>], those: [List<Group>]) -> List<List<Group>> {
   these.flat_map(one => those.map(other => (one + other).sorted())).filter(groups => {
-    groups.all(group => groups.count(it => it.size == group.size) <= @sheet.orders.count(it => it == group.size))
+    groups.all(
+      group => groups.count(it => it.size == group.size)
+        <= @sheet.orders.count(it => it == group.size)
+    )
   })
 }
 
@@ -98,7 +104,8 @@ pub fn Model.can_share(edit self, counter: Counter, plan: Map<Int, List<Cell>>) 
 fn Model.can_share_rest(edit self, loose: [Cell], waiting: [Int], counter: Counter) -> Bool {
   customer = waiting.first() else return loose.is_empty()
   for cells in choices(loose, @sheet.orders[customer]) {
-    if @is_word(cells, counter) and @can_share_rest(loose.filter(it => not cells.has(it)), waiting[1..], counter) {
+    if @is_word(cells, counter)
+        and @can_share_rest(loose.filter(it => not cells.has(it)), waiting[1..], counter) {
       return true
     }
   }

@@ -11,6 +11,12 @@ pub fn showing(marks: [Mark], counter: Counter) -> List<Mark> {
   )
 }
 
+// Whether the same marks are in sight, in whatever order they were made.
+pub fn look_alike(these: [Mark], those: [Mark], counter: Counter) -> Bool {
+  showing(these, counter).all(mark => those.has(mark))
+    and showing(those, counter).all(mark => these.has(mark))
+}
+
 pub fn stamps_for(marks: [Mark], customer: Int) -> List<Cell> {
   marks.filter(mark => mark.customer == customer).map(mark => mark.stamp)
 }

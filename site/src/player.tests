@@ -70,3 +70,17 @@ pub fn clear_by_hints(tab: BrowserTab) {
 
   for seat in 0..tab.count(css(".customer")) { tab.click(css(".seat-{seat} .sell")) }
 }
+
+// Returns the answer.
+pub fn check_work(tab: BrowserTab) -> Text {
+  tab.click("Check my work")
+  advice(tab)
+}
+
+// Picks up a customer's pencil, and taps these stamps, which are given by their top left corners.
+pub fn mark_for(tab: BrowserTab, seat: Int, stamps: [(Int, Int)]) {
+  tab.click(css(".tray .seat-{seat}"))
+  for (x, y) in stamps { tap(tab, F64(x) + 0.5, F64(y) + 0.5) }
+}
+
+pub fn receipt(tab: BrowserTab) -> List<Text> { tab.texts(css(".receipt li")) }

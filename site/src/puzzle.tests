@@ -18,6 +18,14 @@ test "every queue of every shift can be cut from its sheet, in every issue" {
   }
 }
 
+// check.stet relies on this, to blame a tear for each spoiled sheet and never a sale.
+test "no order is as long as two others" {
+  for orders in each(Shift.all).queues() {
+    [shortest, next, .., longest] = orders.sorted() else panic("a queue has three orders or more")
+    expect shortest + next > longest
+  }
+}
+
 test "a plan is refused unless its answers are the torn pieces, in the queue's order" {
   puzzle = Puzzle.daily(day("2027-03-01"), :morning)
   (sheet, tears) = (puzzle.sheet, puzzle.tears)

@@ -1,5 +1,4 @@
 import random { Rng }
-import ./grid { Cell }
 import ./helpers { cell, path, puzzle_on }
 import ./model { Group, Model, group_of }
 import ./puzzle { Shift }

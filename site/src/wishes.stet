@@ -13,7 +13,8 @@ pub fn Wish.for_sale(sale: Sale, sheet: Sheet) -> Wish {
   Wish { word: sale.word, stamps: stamp_set.of(sale.piece.cells, sheet) }
 }
 
-// Whether a clue has been given, and would still be true if the customer had these stamps as this word.
+// Whether a clue has been given, and would still be true if the customer had these stamps as this
+// word.
 pub fn Wish.is_kept_by(self, word: Str, stamps: StampSet) -> Bool {
   match @told {
     :nothing => false
