@@ -16,7 +16,7 @@ pub fn now() -> Text {
   }
 
   if clues.answer is some(answer) { return answer.text() }
-  if clues.tear_hint is some(hint) { return about_hint(hint) }
+  if clues.shown_tear is not none { return "Try tearing along the red line." }
   if game.prospects.has(:useless) {
     return "A gray piece would leave stamps over. Take a fresh sheet to serve everyone."
   }
@@ -40,11 +40,6 @@ pub fn verdict_of(customer: Int) -> Text? {
   word = prospects.best_word(game.puzzle.sheet.letters_at(marked), game.puzzle.issue)
     else return "That's no word I know."
   if piece.hang_together(marked) { "{word} would do!" } else { "{word}, but not in one piece." }
-}
-
-table about_hint(hint: clues.TearHint) -> Str {
-  :try_this(_) => "Try tearing along the red line."
-  :off_plan    => "You've left the sheet's own words. Find others, or take a fresh sheet."
 }
 
 fn about_draft(draft: Draft) -> Text {

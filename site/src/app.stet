@@ -90,7 +90,7 @@ view Blotter() {
       if game.counter.is_cleared() { <Receipt key={(game.date, game.shift)}/> }
     </div>
     <footer>
-      <p role="status">{advice.now()}</p>
+      <p id="advice" role="status" tabindex="-1">{advice.now()}</p>
       <CheckButton/>
       <TearHintButton/>
       <FreshSheetButton/>

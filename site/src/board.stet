@@ -44,7 +44,7 @@ pub view Board() {
         <PlacedStamp cell={cell}/>
       }
     </g>
-    if clues.tear_hint is some(:try_this(path)) {
+    if clues.shown_tear is some(path) {
       <polyline class="suggestion" points={points(game.layout.route(path, game.counter))}/>
     }
     if clues.answer is some(:spoiled_by(_, path)) { <SpoilingTear path={path}/> }

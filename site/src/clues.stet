@@ -1,22 +1,33 @@
 // The hints that the player has asked for, and the controls that ask.
 import icons { Icon }
-import widgets/toasts
 import ./check { Answer }
 import ./counter { Counter }
 import ./game
 import ./grid { Corner }
 import ./hand
-import ./hints
 import ./pencil { Mark }
+import ./search { Planned }
+import ./stamp_set
+import ./way
 
-pub type TearHint = try_this(path: List<Corner>) | off_plan
+// A tear that's drawn on this counter, with the pencil plan that it took into account.
+data Shown { path: List<Corner>, counter: Counter, plan: List<Planned> }
 
-pub var tear_hint: TearHint? = none
+var shown: Shown? = none
+pub live shown_tear = @shown?.path
 
-task forget_old_hint {
-  restart on game.counter
+live plan = search.plan_in(game.marks, game.counter)
 
-  @tear_hint = none
+// A tear goes when the pieces change, or when a later hint follows a way that it would spoil.
+task forget_old_tear {
+  restart on game.counter, game.wishes
+
+  it = @shown else return
+  wished_for = game.counter.waiting()
+    .map(customer => stamp_set.cells_in(game.wishes[customer].stamps, game.counter.sheet))
+  if it.counter != game.counter or wished_for.any(cells => way.cuts(it.path, cells)) {
+    @shown = none
+  }
 }
 
 // An answer is about these pieces and marks, and goes when they change.
@@ -39,7 +50,7 @@ pub fn says_spoiled(counter: Counter) -> Bool {
   @checked is some(it) and it.counter == counter and it.answer is :spoiled_by(_, _)
 }
 
-fn check_work() {
+fn answer_check() {
   choice = game.choose_way() else return tell_spoiled()
   if not game.counter.is_cleared() { tell(:can_be_cleared(choice.verdict)) }
 }
@@ -56,47 +67,63 @@ fn tell(answer: Answer) {
 
 pub view CheckButton() {
   if not game.counter.is_cleared() {
-    <button on.click={check_work()}><Icon name={icons.clipboard_check}/>"Check my work"</button>
+    <button on.click={answer_check()}><Icon name={icons.clipboard_check}/>"Check my work"</button>
   }
 }
 
 fn show_tear() {
+  choice = game.choose_way() else return tell_spoiled()
+  path = choice.way.first_tear() else return
+  if not game.count_shown_tear(choice.way) { return }
+  @shown = Shown { path, counter: game.counter, plan: @plan }
   @checked = none
-  @tear_hint =
-    hints.next_tear(game.puzzle, game.counter).map(path => TearHint.try_this(path)) else :off_plan
-  game.count_shown_tear()
 }
 
 pub view TearHintButton() {
+  // A new pencil plan may call for another tear than the one that's drawn.
+  live is_shown = @shown is some(it) and it.plan == @plan
   live can_help =
-    @tear_hint is none and game.prospects.has(:divisible) and not game.prospects.has(:useless)
+    not @is_shown and game.prospects.has(:divisible) and not game.prospects.has(:useless)
 
   <button disabled={not @can_help} on.click={show_tear()}>
     <Icon name={icons.lightbulb}/>"Show a tear"
   </button>
 }
 
-pub view WordClue(customer: Int, name: Str) {
-  live wish = hints.wish_of(customer, game.puzzle, game.counter)
-  live clues = game.progress.clues_about(@wish)
-  live next = if @clues == 0 { "first letter" } else if @clues == 1 { "word" } else { "stamps" }
+fn ask(customer: Int) {
+  if game.choose_way() is some(choice) {
+    if not game.ask(customer, choice.way) { return }
+    plan_now = @plan
+    if edit @shown is some(it) { it.plan = plan_now }
+  } else {
+    tell_spoiled()
 
-  fn ask() {
-    if game.ask(customer, @wish) { return }
-    toasts.show(
-      "The stamps for {name}'s word have been parted or sold. Find another, or take a fresh sheet."
-    )
+    // On a phone the advice is far above the queue.
+    Window.focus("advice")
+  }
+}
+
+pub view WordClue(customer: Int, name: Str) {
+  live wish = game.wishes[customer]
+  live next = match @wish.told {
+    :nothing => "first letter"
+    :letter => "word"
+    :word | :stamps => "stamps"
   }
 
   <div class="clue">
     <span class="wish" aria-live="polite">
-      if @clues == 1 { "{@wish.word[..1]}…" } else if @clues > 1 { {@wish.word} }
+      if @wish.told == :letter {
+        "{@wish.word.first_bytes(1)}…"
+      } else if @wish.told != :nothing {
+        {@wish.word}
+      }
     </span>
     <button
       class="ghost icon small"
       aria-label="Ask {name} for the {@next}"
       data-tip="Ask for the {@next}"
-      on.click={ask()}
+      on.click={ask(customer)}
     >
       <Icon name={icons.lightbulb}/>
     </button>

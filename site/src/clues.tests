@@ -1,5 +1,9 @@
 import test_tabs { css, open_tab }
-import ./player { advice, letters, remarks, tap, tear, tear_off_jam }
+import ./helpers
+import ./player {
+  advice, check_work, clear_by_hints, clear_morning, letters, mark_for, receipt, remarks, tap, tear,
+  tear_off_jam,
+}
 
 with test_tabs
 
@@ -23,25 +27,102 @@ test "the shown tear is drawn on the sheet until the pieces change" {
   expect tab.count(css(".suggestion")) == 0 and tab.is_enabled("Show a tear")
 }
 
-test "asking for a tear says so if the sheet's own words have been broken up" {
+test "every hint gives the check's answer on a spoiled sheet, and that counts once" {
+  set_time_limit(2m)
+  spoiled = "Tear 1 spoiled this sheet."
   tab = open_tab("/")
   tear(tab, [(1, 0), (1, 3)])
+  expect letters(tab, "useless") == "" and not tab.has_text(css("body"), "spoiled")
+  tab.click("Fresh sheet")
+  tab.click("Cancel")
+  tab.click(css(".sell"))
   tab.click("Show a tear")
-  expect advice(tab) == "You've left the sheet's own words. Find others, or take a fresh sheet."
+  expect advice(tab) == spoiled and tab.count(css(".suggestion")) == 0
+  tap(tab, 1.5, 0.5)
+  expect advice(tab) != spoiled
+  for _ in 0..3 { tab.click("Ask Dr. Okafor for the first letter") }
+  expect advice(tab) == spoiled and tab.is_focused(css("#advice"))
+  expect tab.texts(css(".seat-1 .wish")) == [""] and letters(tab, "marked") == "E"
+  expect check_work(tab) == spoiled
+  tab.reload()
+  expect not tab.has_text(css("body"), "spoiled") and check_work(tab) == spoiled
+  tab.click("Fresh sheet")
+  clear_morning(tab)
+  expect receipt(tab)[..2] == ["2 sheets", "1 hint"]
 }
 
-test "no clue is given, or counted, to a word whose stamps are gone" {
+test "a clue outlasts the tear that rules it out, until the next hint follows another way" {
+  set_time_limit(2m)
   tab = open_tab("/")
+  tab.click("Noon")
+  for _ in 0..2 { tab.click(css(".seat-0 .clue button")) }
+  tear(tab, [(0, 2), (1, 2), (1, 3), (5, 3)])
+  tab.click(css(".seat-2 .sell", text: "Sell HEIFER"))
+  expect tab.texts(css(".wish")) == ["FIRE", "", ""]
+  tab.click(css(".seat-3 .clue button"))
+  expect tab.texts(css(".wish")) == ["", "", "G…"]
+  tab.click(css(".seat-0 .clue button"))
+  expect tab.texts(css(".wish")) is ["C…" | "M…", "", "G…"]
+  clear_by_hints(tab)
+  expect tab.texts(css(".customer .letter")).join("") == "CLOTMINTHEIFERGLIDES"
+  expect receipt(tab)[1] == "6 hints"
+}
 
-  // PEAR loses its A and its E to ALE.
-  tear(tab, [(1, 0), (1, 3)])
-  tab.click(css(".sell"))
-  tap(tab, 1.5, 0.5)
-  for _ in 0..3 { tab.click(css(".seat-1 .clue button")) }
-  expect tab.texts(css(".seat-1 .wish")) == [""] and letters(tab, "marked") == "E"
-  expect tab.has_text(css("body"), "The stamps for Dr. Okafor's word have been parted or sold.")
-  tab.click("Fresh sheet")
-  tab.click("Take one")
-  tab.click("Ask Dr. Okafor for the first letter")
-  expect tab.texts(css(".seat-1 .wish")) == ["P…"]
+const omen = [(1, 0), (2, 0), (3, 0), (3, 1)]
+
+test "hints follow a pencil plan that works, even if that withdraws a clue" {
+  set_time_limit(2m)
+  tab = open_tab("/")
+  for _ in 0..2 { tab.click(css(".seat-2 .clue button")) }
+  mark_for(tab, 1, omen)
+  expect check_work(tab) == "This sheet can still be cleared. Your pencil plan works."
+  expect tab.texts(css(".seat-2 .wish")) == ["LEMON"]
+  tab.click(css(".seat-2 .clue button"))
+  expect tab.texts(css(".seat-2 .wish")) == ["P…"]
+  clear_by_hints(tab)
+  expect tab.texts(css(".customer .letter")).join("") == "JAMOMENPALER"
+}
+
+test "a shown tear stays through a clue that it agrees with, and goes with one that it doesn't" {
+  set_time_limit(2m)
+  tab = open_tab("/")
+  tear_off_jam(tab)
+  tab.click("Show a tear")
+  for _ in 0..3 { tab.click(css(".seat-2 .clue button")) }
+  expect tab.count(css(".suggestion")) == 1 and tab.is_disabled("Show a tear")
+
+  // These rub out four of LEMON's marks, and then mark those stamps for OMEN.
+  mark_for(tab, 1, omen)
+  mark_for(tab, 1, omen)
+  expect tab.count(css(".suggestion")) == 1 and tab.is_enabled("Show a tear")
+  expect letters(tab, "seat-2") == "L" and tab.texts(css(".seat-2 .wish")) == ["LEMON"]
+  tab.click(css(".seat-1 .clue button"))
+  expect tab.texts(css(".wish")) == ["O…", ""] and letters(tab, "marked") == "ENMO"
+  expect tab.count(css(".suggestion")) == 0
+}
+
+test "an earlier release's save opens with its clues and its count" {
+  tab = open_tab("/")
+  saved = `{"moves":[],"marks":[],"clues":[2,2],"tears_shown":1,"sheets_spoiled":0}`
+  tab.store(:local, "sheet/2027-03-01 morning", saved)
+  tab.reload()
+  expect tab.texts(css(".wish")) == ["", "", "LEMON"]
+  tab.click("Ask Miss Tanaka for the stamps")
+  expect letters(tab, "seat-2") == "LENMO"
+  clear_morning(tab)
+  expect receipt(tab)[1] == "4 hints"
+}
+
+test "the richest sheet of the ticket gives each kind of hint, and its own word" {
+  set_time_limit(2m)
+  tab = open_tab("/")
+  for _ in 0..37 { tab.click("Day before") }
+  tab.click("Evening")
+  expect tab.texts(css("#board .letter")).join("") == "ERAROTUDDROPRISARLCRAHTOSSELVE"
+  expect check_work(tab) == "This sheet can still be cleared."
+  for _ in 0..2 { tab.click(css(".seat-5 .clue button")) }
+  expect tab.texts(css(".seat-5 .wish"))
+    == [helpers.puzzle_on("2027-01-23", :evening).answers[5].word]
+  tab.click("Show a tear")
+  expect tab.count(css(".suggestion")) == 1
 }

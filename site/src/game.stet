@@ -3,7 +3,7 @@ import locale
 import storage
 import time { Date }
 import ./album { Album }
-import ./counter { Counter, Sale }
+import ./counter { Counter }
 import ./drawer { Drawer }
 import ./grid { Cell, Corner }
 import ./layout { Layout }
@@ -15,7 +15,7 @@ import ./puzzle { Puzzle, Shift }
 import ./saves
 import ./search { Choice }
 import ./sound
-import ./wishes { Wish }
+import ./way { Way }
 
 live saved_album = storage.slot("album", Album(), shows_notice: false)
 pub live album = @saved_album.value
@@ -44,6 +44,7 @@ pub live layout = Layout(@counter)
 // There's one for each of the counter's pieces.
 pub live prospects = @counter.pieces.map(piece => prospects.of(piece, @counter, @puzzle.issue))
 pub live marks = pencil.showing(@progress.marks, @counter)
+pub live wishes = @progress.wishes_on(@counter, @puzzle.answers)
 pub live offers = prospects.offers(@counter, @prospects, @marks)
 
 // The customer whom the pencil marks stamps for.
@@ -114,21 +115,15 @@ pub fn rub_out(stamp: Cell) { _ = change_progress(:rub_out(stamp)) }
 pub fn choose_way() -> Choice? {
   @old_slot.read_again()
   read_sheet()
-  search.choose(
-    @puzzle,
-    @counter,
-    @marks,
-    @puzzle.answers.map(it => Wish.for_sale(it, @puzzle.sheet)),
-  )
+  search.choose(@puzzle, @counter, @marks, @wishes)
 }
 
-// Returns false if another tab has just played on.
+// These three return false if another tab has just played on.
 pub fn count_check(is_spoiled: Bool) -> Bool { change_progress(:check(@counter, is_spoiled)) }
 
-// Returns false if the word's stamps are no longer together on the counter.
-pub fn ask(customer: Int, wish: Sale) -> Bool { change_progress(:ask(customer, wish)) }
+pub fn ask(customer: Int, way: Way) -> Bool { change_progress(:ask(customer, way, @puzzle.answers)) }
 
-pub fn count_shown_tear() { _ = change_progress(:show_tear) }
+pub fn count_shown_tear(way: Way) -> Bool { change_progress(:show_tear(way, @puzzle.answers)) }
 
 // Returns false if the saved sheet is no longer the one that the player gave up on.
 pub fn take_fresh_sheet(given_up: Counter) -> Bool { change_progress(:take_fresh_sheet(given_up)) }

@@ -1,8 +1,11 @@
 import time { Date }
+import ./counter { Counter, Sale }
 import ./grid { Cell, Corner, Direction }
 import ./piece { Piece }
+import ./progress { Change }
 import ./puzzle { Puzzle, Shift }
 import ./sheet { Sheet }
+import ./way { Part, Way }
 
 // A path from a corner, with a letter for each step: U, R, D or L.
 pub fn path(x: Int, y: Int, steps: Str) -> List<Corner> {
@@ -47,4 +50,24 @@ pub fn cell(column: Int, row: Int) -> Cell { Cell { column, row } }
 
 pub fn puzzle_on(date: Str, shift: Shift) -> Puzzle {
   Puzzle.daily(Date.parse(date) else panic("that isn't a date"), shift)
+}
+
+// What pressing "Show a tear" comes to on the orchard.
+pub fn tear_hint(counter: Counter) -> Change {
+  way = way_through_orchard(counter) else return :check(counter, true)
+  :show_tear(way, orchard_answers())
+}
+
+pub fn orchard_answers() -> List<Sale> {
+  way = way_through_orchard(Counter(orchard())) else panic("it can be cleared")
+  way.end.sales
+}
+
+pub fn way_through_orchard(counter: Counter) -> Way? {
+  parts = [
+    Part { customer: 0, cells: [cell(2, 0), cell(3, 0), cell(2, 1)] },
+    Part { customer: 1, cells: [cell(0, 0), cell(1, 0), cell(0, 1), cell(1, 1)] },
+    Part { customer: 2, cells: [cell(3, 1), cell(3, 2), cell(2, 2), cell(1, 2), cell(0, 2)] },
+  ]
+  Way.through(parts.filter(part => counter.is_waiting(part.customer)), counter, :orchard)
 }

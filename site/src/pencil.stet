@@ -27,6 +27,13 @@ pub fn customer_of(marks: [Mark], stamp: Cell) -> Int? {
 
 pub fn rub_out(edit marks: List<Mark>, stamp: Cell) { marks.retain(mark => mark.stamp != stamp) }
 
+// Rubs out what a clue marked for a customer, unless the player has built on it with marks of their own.
+pub fn withdraw(edit marks: List<Mark>, customer: Int, clue: [Cell]) {
+  if stamps_for(marks, customer).all(stamp => clue.has(stamp)) {
+    marks.retain(mark => mark.customer != customer)
+  }
+}
+
 // Returns false, and changes nothing, if the customer has as many stamps as they want.
 pub fn add(edit marks: List<Mark>, added: Mark, counter: Counter) -> Bool {
   in_sight = showing(marks, counter)

@@ -54,7 +54,7 @@ pub fn clear_morning(tab: BrowserTab) {
   for seat in 0..3 { tab.click(css(".seat-{seat} .sell")) }
 }
 
-// Clears any untorn sheet, by following the hints.
+// Clears any sheet that isn't spoiled, by following the hints.
 pub fn clear_by_hints(tab: BrowserTab) {
   while tab.is_enabled("Show a tear") {
     tab.click("Show a tear")
@@ -68,7 +68,9 @@ pub fn clear_by_hints(tab: BrowserTab) {
     tab.pointer_up()
   }
 
-  for seat in 0..tab.count(css(".customer")) { tab.click(css(".seat-{seat} .sell")) }
+  for seat in 0..tab.count(css(".customer")) {
+    if tab.count(css(".seat-{seat}.served")) == 0 { tab.click(css(".seat-{seat} .sell")) }
+  }
 }
 
 // Returns the answer.

@@ -1,16 +1,19 @@
 // What's saved for one sheet. Only the moves are kept, and the counter is rebuilt from them by the
 // rules, so nothing in a browser's storage can put it in a state that the rules don't allow.
 import json { Json }
-import ./counter { Counter, Move, Sale, lies_within, played, replay }
+import ./counter { Counter, Move, Sale, played, replay }
 import ./grid { Cell }
-import ./hints { can_be_had, last_clue }
 import ./pencil { Mark }
 import ./sheet { Sheet }
+import ./stamp_set
+import ./way { Way }
+import ./wishes { Told, Wish, pass_on }
 
 // What a check has told the player that still stands, and so is free to hear again.
 pub type Known = nothing | can_be_cleared | spoiled
 
-// `clues` has an answer's number for each time that the player asked about it.
+// `clues` has a customer's number for each clue that was given. `wishes` are from the way that a hint
+// last followed, when this copy had had `sales_at_last_hint` sales. Earlier releases saved none.
 pub data Progress {
   moves: List<Move> = [],
   marks: List<Mark> = [],
@@ -19,6 +22,8 @@ pub data Progress {
   sheets_spoiled: Size = 0,
   checks: Size = 0,
   known: Known = :nothing,
+  wishes: List<Wish> = [],
+  sales_at_last_hint: Size = 0,
 }
 
 pub Progress is Json {
@@ -27,18 +32,18 @@ pub Progress is Json {
 }
 
 // All that a player can do to a sheet. A mark or a check comes with the counter that it was made
-// on, and a fresh sheet with the one that the player has given up on.
+// on, and a fresh sheet with the one that the player has given up on. A clue or a tear comes with the way that it follows, and the sheet's own answers.
 pub type Change =
   | play(Move)
   | mark(Mark, Counter)
   | rub_out(Cell)
-  | ask(customer: Int, wish: Sale)
-  | show_tear
+  | ask(customer: Int, way: Way, answers: List<Sale>)
+  | show_tear(way: Way, answers: List<Sale>)
   | check(seen: Counter, is_spoiled: Bool)
   | take_fresh_sheet(given_up: Counter)
 
-// A move is made exactly when it's legal, and pencils and hints leave the stamps alone. A clue is
-// given exactly when its word's stamps are still together on the counter.
+// A move is made exactly when it's legal, and pencils and hints leave the stamps alone. A hint is
+// given exactly when it's about the counter that's saved.
 pub spec fn has_effect(change: Change, is_accepted: Bool, before: Counter, after: Counter) -> Bool {
   match change {
     :play(move) => is_accepted == before.allows(move) and after == (before.after(move) else before)
@@ -48,7 +53,8 @@ pub spec fn has_effect(change: Change, is_accepted: Bool, before: Counter, after
       } else {
         after == before
       }
-    :ask(_, wish) => is_accepted == lies_within(wish.piece, before.pieces) and after == before
+    :ask(customer, way, _) => is_accepted == (way.start == before and before.is_waiting(customer)) and after == before
+    :show_tear(way, _) => is_accepted == (way.start == before) and after == before
     :check(seen, _) => is_accepted == (seen == before) and after == before
     else => after == before
   }
@@ -85,8 +91,8 @@ fn Progress.make(edit self, change: Change, sheet: Sheet) -> Bool {
     :play(move) => return @play(move, sheet)
     :mark(added, counter) => return pencil.add(edit @marks, added, counter)
     :rub_out(stamp) => pencil.rub_out(edit @marks, stamp)
-    :ask(customer, wish) => return @ask(customer, wish, sheet)
-    :show_tear => @tears_shown += 1
+    :ask(customer, way, answers) => return @ask(customer, way, answers, sheet)
+    :show_tear(way, answers) => return @show_tear(way, answers, sheet)
     :check(seen, is_spoiled) => return @check(seen, is_spoiled, sheet)
     :take_fresh_sheet(given_up) => return @take_fresh_sheet(given_up, sheet)
   }
@@ -119,6 +125,7 @@ fn Progress.take_fresh_sheet(edit self, given_up: Counter, sheet: Sheet) -> Bool
 fn Progress.start_again(edit self) {
   @moves.clear()
   @known = :nothing
+  @sales_at_last_hint = 0
 }
 
 fn Progress.check(edit self, seen: Counter, is_spoiled: Bool, sheet: Sheet) -> Bool {
@@ -131,15 +138,55 @@ fn Progress.check(edit self, seen: Counter, is_spoiled: Bool, sheet: Sheet) -> B
 
 pub fn Progress.hint_count(self) -> Int { @clues.size + @tears_shown + @checks }
 
-pub fn Progress.clues_about(self, answer: Sale) -> Int { @clues.count(it => it == answer.customer) }
+// Until a hint has followed some way, each customer wishes for their own answer. That's what every clue
+// in an earlier release's save is about.
+pub fn Progress.wishes_on(self, counter: Counter, answers: [Sale]) -> List<Wish> {
+  var held = if @wishes.size == answers.size { @wishes } else {
+    answers.map(answer => Wish {
+      ..Wish.for_sale(answer, counter.sheet),
+      told: Told.after(@clues.count(it => it == answer.customer)),
+    })
+  }
 
-// Takes the next clue to the answer that a customer hopes for. The last one can be had again for
-// nothing, in case its marks have been rubbed out.
-fn Progress.ask(edit self, customer: Int, wish: Sale, sheet: Sheet) -> Bool {
-  if not can_be_had(wish, counter_after(@moves, sheet)) { return false }
-  if @clues_about(wish) < last_clue { @clues.push(wish.customer) }
-  if @clues_about(wish) < last_clue { return true }
-  @marks.retain(mark => mark.customer != customer and not wish.piece.has(mark.stamp))
-  @marks.append(wish.piece.cells.map(stamp => Mark { customer, stamp }))
+  for at, sale in counter.sales {
+    if at >= @sales_at_last_hint { pass_on(edit held, sale, counter.sheet) }
+  }
+
+  held
+}
+
+// Withdraws each clue that the way doesn't keep. A served customer's stays out of sight, as their marks do.
+fn Progress.follow(edit self, way: Way, answers: [Sale]) {
+  sheet = way.start.sheet
+  @wishes = @wishes_on(way.start, answers)
+  @sales_at_last_hint = way.start.sales.size
+  for customer in way.start.waiting() {
+    before = @wishes[customer]
+    @wishes[customer] = before.led_to(way.sale_to(customer), sheet)
+    if before.told == :stamps and @wishes[customer].told == :nothing {
+      pencil.withdraw(edit @marks, customer, stamp_set.cells_in(before.stamps, sheet))
+    }
+  }
+}
+
+fn Progress.show_tear(edit self, way: Way, answers: [Sale], sheet: Sheet) -> Bool {
+  if way.start != counter_after(@moves, sheet) { return false }
+  @follow(way, answers)
+  @tears_shown += 1
+  true
+}
+
+// Takes a customer's next clue. The last one can be had again for nothing, in case its marks have
+// been rubbed out.
+fn Progress.ask(edit self, customer: Int, way: Way, answers: [Sale], sheet: Sheet) -> Bool {
+  if way.start != counter_after(@moves, sheet) or not way.start.is_waiting(customer) { return false }
+  @follow(way, answers)
+  edit wish = @wishes[customer]
+  if wish.told != :stamps { @clues.push(customer) }
+  wish.told = Told.after(Int(wish.told) + 1)
+  if wish.told != :stamps { return true }
+  piece = way.sale_to(customer).piece
+  @marks.retain(mark => mark.customer != customer and not piece.has(mark.stamp))
+  @marks.append(piece.cells.map(stamp => Mark { customer, stamp }))
   true
 }

@@ -1,5 +1,6 @@
 import page { FakeStorage }
-import ./helpers { cell, orchard, path }
+import ./counter { Counter }
+import ./helpers { cell, orchard, path, tear_hint }
 import ./old_save { Filed }
 import ./pencil { Mark }
 import ./progress { counter_after }
@@ -23,7 +24,7 @@ fn change_for(act: Act, seen: Progress) -> Change {
     :tear_the_rest => :play(:tear(path(2, 2, "D")))
     :sell_pear => :play(:sell(1, cell(0, 0), "PEAR"))
     :mark => :mark(Mark { customer: 2, stamp: cell(3, 2) }, counter)
-    :show_tear => :show_tear
+    :show_tear => tear_hint(counter)
     :take_fresh_sheet => :take_fresh_sheet(counter)
   }
 }
@@ -123,21 +124,23 @@ fn opened(take sheets: Drawer, name: Name) -> Progress {
 
 test "a year of other sheets are all kept, and a move reads and writes only its own"
     with Storage = FakeStorage.new() {
-  var sheets = Drawer()
+  hint = tear_hint(Counter(orchard()))
+  var sheets = Drawer(), hinted = Progress {}
+  expect hinted.apply(hint, orchard())
   for number in 0..=1095 {
     for _ in 0..=number % 3 {
-      expect play(edit sheets, "{number}", orchard(), :show_tear, OldSave {})
+      expect play(edit sheets, "{number}", orchard(), hint, OldSave {})
     }
   }
 
   sheets = Drawer()
   for number in 0..=1095 {
     read(edit sheets, "{number}", OldSave {})
-    expect sheets.find("{number}") == Progress { tears_shown: number % 3 + 1 }
+    expect sheets.find("{number}") == Progress { ..hinted, tears_shown: number % 3 + 1 }
   }
 
   (reads, writes) = (Storage.get.calls.size, Storage.set.calls.size)
-  expect play(edit sheets, "0", orchard(), :show_tear, OldSave {})
+  expect play(edit sheets, "0", orchard(), hint, OldSave {})
   expect Storage.get.calls[reads..].all(call => call.args.key == "sheet/0")
   expect Storage.set.calls[writes..].map(call => call.args.key) == ["sheet/0"]
 }

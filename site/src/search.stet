@@ -16,7 +16,7 @@ pub type PlanVerdict = works | too_many_turns | leaves_someone_out
 pub data Choice { way: Way, verdict: PlanVerdict? }
 
 // An order that's marked in full.
-data Planned { customer: Int, stamps: StampSet }
+pub data Planned { customer: Int, stamps: StampSet }
 
 data Preferences { plan: List<Planned>, wishes: List<Wish>, own_pieces: List<StampSet> }
 
@@ -53,7 +53,7 @@ fn tried(parts: [Part], counter: Counter, issue: Issue) -> Way {
   Way.through(parts, counter, issue) else panic("the parts that were found don't clear the sheet")
 }
 
-fn plan_in(marks: [Mark], counter: Counter) -> List<Planned> {
+pub fn plan_in(marks: [Mark], counter: Counter) -> List<Planned> {
   in_sight = pencil.showing(marks, counter)
   counter.waiting()
     .map(customer => Planned {

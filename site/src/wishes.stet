@@ -7,6 +7,9 @@ import ./stamp_set { StampSet }
 // A customer gives their word's first letter, then the word, and then its stamps.
 pub type Told = nothing | letter | word | stamps
 
+// What's been told after so many clues.
+pub fn Told.after(clues: Int) -> Told { Told.all[min(clues, Told.all.size - 1)] }
+
 pub data Wish { word: Text, stamps: StampSet, told: Told = :nothing }
 
 pub fn Wish.for_sale(sale: Sale, sheet: Sheet) -> Wish {
@@ -22,4 +25,20 @@ pub fn Wish.is_kept_by(self, word: Str, stamps: StampSet) -> Bool {
     :word => word == @word
     :stamps => stamps == @stamps
   }
+}
+
+// What the customer wishes for once hints follow a way that makes this sale to them.
+pub fn Wish.led_to(self, sale: Sale, sheet: Sheet) -> Wish {
+  next = Wish.for_sale(sale, sheet)
+  if @is_kept_by(next.word, next.stamps) { Wish { ..next, told: @told } } else { next }
+}
+
+// Someone whose wish is sold to another customer takes over that buyer's, with its clues.
+pub fn pass_on(edit wishes: List<Wish>, sale: Sale, sheet: Sheet) {
+  sold = Wish.for_sale(sale, sheet)
+  is_buyers_word = wishes[sale.customer].word == sold.word
+  owner = wishes.find_where(wish => wish.stamps == sold.stamps)
+    else wishes.find_where(wish => wish.word == sold.word and not is_buyers_word)
+    else return
+  wishes.swap(owner, sale.customer)
 }
