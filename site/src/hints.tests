@@ -1,12 +1,19 @@
 // The hints as a whole, without a page.
-import ./counter { Counter, Move }
-import ./helpers { puzzle_on }
-import ./progress { Progress, counter_after }
+import json
+import random { Rng }
+import ./check
+import ./counter { Counter, Move, Sale }
+import ./helpers { path, puzzle_on }
+import ./lots
+import ./model
+import ./pencil { Mark }
+import ./prospects
+import ./progress { Change, Progress, counter_after }
 import ./puzzle { Puzzle, Shift }
 import ./search { Choice }
 import ./wishes { Wish }
 import ./stamp_set
-import ./way
+import ./way { Way }
 
 data Play { puzzle: Puzzle, progress: Progress = Progress {} }
 
@@ -105,4 +112,135 @@ test "old clues show as they did, and the hints lead on from any good start, who
   expect play.progress.hint_count() == clues.size
   play.follow_hints()
   expect play.counter().is_cleared()
+}
+
+fn Play.change(edit self, change: Change) { _ = @progress.apply(change, @puzzle.sheet) }
+
+// A tear of the chosen way, or one that tears off some other word.
+fn Play.tear_something(edit self, edit rng: Rng) {
+  if rng.below(2) == 0 and @choice()?.way.first_tear() is some(corners) {
+    return @make(:tear(corners))
+  }
+
+  counter = @counter()
+  found = lots.on(counter, @puzzle.issue).map(lot => lot.stamps)
+  tears = counter.pieces.flat_map(piece => piece.tears(@puzzle.sheet.max_turns)).filter(corners => {
+    counter.halves_after(corners) is some((half, _))
+      and found.has(stamp_set.of(half.cells, counter.sheet))
+  })
+
+  if not tears.is_empty() { @make(:tear(tears[rng.below(tears.size)])) }
+}
+
+fn Play.sell_something(edit self, customer: Int) {
+  for piece in @counter().pieces {
+    word = prospects.best_word(@puzzle.sheet.letters_at(piece.cells), @puzzle.issue) else continue
+    @change(:play(:sell(customer, piece.cells[0], word)))
+  }
+}
+
+// Marks a word for the customer, in place of whatever they had.
+fn Play.mark_something(edit self, customer: Int, edit rng: Rng) {
+  counter = @counter()
+  fitting =
+    lots.on(counter, @puzzle.issue).filter(it => it.word.size == counter.sheet.orders[customer])
+  if fitting.is_empty() { return }
+  for stamp in pencil.stamps_for(@progress.marks, customer) { @change(:rub_out(stamp)) }
+  for stamp in stamp_set.cells_in(fitting[rng.below(fitting.size)].stamps, counter.sheet) {
+    @change(:mark(Mark { customer, stamp }, counter))
+  }
+}
+
+// What each clue gives away, whoever holds it.
+fn Play.clues(self) -> List<Text> {
+  @wishes()
+    .filter(wish => wish.told != :nothing)
+    .map(wish => "{wish.told.name} {wish.word}")
+    .sorted()
+}
+
+// Takes a clue. Every clue that's left on show has to be true of one way, and none that's true of
+// it may go.
+fn Play.ask(edit self, customer: Int, way: Way) {
+  (before, count) = (@wishes(), @progress.hint_count())
+  expect @progress.apply(:ask(customer, way, @puzzle.answers), @puzzle.sheet)
+  for waiting in @counter().waiting() {
+    (earlier, wish, sale) = (before[waiting], @wishes()[waiting], way.sale_to(waiting))
+    expect wish.word == sale.word and is_same_group(wish, sale, @puzzle)
+    is_kept = earlier.told == :letter and earlier.word[0] == sale.word[0]
+      or earlier.told == :word and earlier.word == sale.word
+      or earlier.told == :stamps and is_same_group(earlier, sale, @puzzle)
+    kept = if is_kept { Int(earlier.told) } else { 0 }
+    expect Int(wish.told) == if waiting == customer { min(kept + 1, 3) } else { kept }
+    if waiting != customer { continue }
+    expect @progress.hint_count() == count + Int(wish.told) - kept
+    if kept >= 2 {
+      expect pencil.stamps_for(@progress.marks, customer) == sale.piece.cells
+    }
+  }
+}
+
+fn is_same_group(wish: Wish, sale: Sale, puzzle: Puzzle) -> Bool {
+  stamp_set.places_in(wish.stamps) == model.group_of(sale.piece.cells, puzzle.sheet)
+}
+
+test "in any play, clues agree and are only lost by asking, and the hints clear what isn't spoiled" (
+  seed: u32,
+) {
+  set_time_limit(2m)
+  var rng = random.new(seed)
+  date = "2027-03-{(1 + rng.below(28)).zero_pad(2)}"
+  var play = Play { puzzle: puzzle_on(date, Shift.all[rng.below(3)]) }
+  for _ in 0..24 {
+    waiting = play.counter().waiting()
+    if waiting.is_empty() { break }
+    (customer, clues) = (waiting[rng.below(waiting.size)], play.clues())
+    match rng.below(10) {
+      0..=1 => play.tear_something(edit rng)
+      2..=3 => play.sell_something(customer)
+      4 => play.mark_something(customer, edit rng)
+      else => if play.choice() is some(choice) {
+        play.ask(customer, choice.way)
+        continue
+      } else {
+        expect check.blame(play.puzzle, play.progress.moves) is :spoiled_by(_, _)
+        play.change(:take_fresh_sheet(play.counter()))
+      }
+    }
+
+    expect play.clues() == clues
+    expect json.try_decode<Progress>(json.encode(play.progress)) == play.progress
+  }
+
+  if play.choice() is none { play.change(:take_fresh_sheet(play.counter())) }
+  play.follow_hints()
+  expect play.counter().is_cleared()
+}
+
+test "a clue passes to whoever is still waiting, off the sheet's own words too, and back on a fresh sheet" {
+  var play = Play { puzzle: puzzle_on("2027-03-01", :noon) }
+  play.make(:tear(path(0, 2, "RDRRRR")))
+  play.ask(0, play.choice()?.way else panic("it can be cleared"))
+  [told, untold, ..] = play.wishes() else panic("there are four")
+  while play.choice()?.way.first_tear() is some(corners) { play.make(:tear(corners)) }
+
+  play.make(:sell(0, stamp_set.cells_in(untold.stamps, play.puzzle.sheet)[0], untold.word))
+  expect told.told == :letter and play.wishes()[1] == told
+  play.change(:take_fresh_sheet(play.counter()))
+  expect play.wishes()[0] == told
+}
+
+test "the same stamps again leave a check free to repeat, unless they put marks back" {
+  var play = Play { puzzle: puzzle_on("2027-03-01", :morning) }
+  way = play.choice()?.way else panic("it can be cleared")
+  for customer in [0, 0, 0, 1, 1, 1] { play.ask(customer, way) }
+  play.change(:check(play.counter(), false))
+  play.ask(0, way)
+  play.change(:check(play.counter(), false))
+  expect play.progress.hint_count() == 7
+  play.change(:rub_out(way.sale_to(0).piece.cells[0]))
+  play.change(:check(play.counter(), false))
+  play.ask(0, way)
+  play.change(:check(play.counter(), false))
+  expect play.progress.hint_count() == 9
 }

@@ -27,7 +27,8 @@ pub fn customer_of(marks: [Mark], stamp: Cell) -> Int? {
 
 pub fn rub_out(edit marks: List<Mark>, stamp: Cell) { marks.retain(mark => mark.stamp != stamp) }
 
-// Rubs out what a clue marked for a customer, unless the player has built on it with marks of their own.
+// Rubs out what a clue marked for a customer, unless the player has built on it with marks of their
+// own.
 pub fn withdraw(edit marks: List<Mark>, customer: Int, clue: [Cell]) {
   if stamps_for(marks, customer).all(stamp => clue.has(stamp)) {
     marks.retain(mark => mark.customer != customer)

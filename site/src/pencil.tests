@@ -22,3 +22,13 @@ test "marks on sold stamps are hidden, and give way to new ones" {
   expect add(edit marks, mark(0, 3, 0), counter)
   expect marks == [mark(0, 2, 0), mark(0, 3, 0)]
 }
+
+test "a withdrawn clue's marks are rubbed out, unless the player has added to them" {
+  clue = [cell(0, 0), cell(1, 0), cell(2, 0)]
+  var marks: List<Mark> = [mark(0, 0, 0), mark(0, 0, 1), mark(1, 1, 0)]
+  withdraw(edit marks, 0, clue)
+  expect marks.size == 3
+  rub_out(edit marks, cell(0, 1))
+  withdraw(edit marks, 0, clue)
+  expect marks == [mark(1, 1, 0)]
+}
