@@ -36,6 +36,22 @@ pub view Manual() {
       "Every sheet can be cleared with words that suit its title, but customers take any word on the "
       "built-in list that's the right length."
     </dd>
+    <dt>"Checking"</dt>
+    <dd>
+      "“Check my work” says whether the sheet can still be cleared, and whether the orders that "
+      "you've marked in full would work. If it can't be, you're shown the tear that spoiled it."
+    </dd>
+    <dt>"Hints"</dt>
+    <dd>
+      "A customer's light bulb gives a first letter, then the word, and then its stamps. “Show a "
+      "tear” draws a good one. They follow your pencil plan if it works, and keep to earlier clues "
+      "where they can. A clue that no longer fits is withdrawn when you next ask."
+    </dd>
+    <dt>"The count"</dt>
+    <dd>
+      "The receipt counts each clue, shown tear and check as a hint. A check is free to repeat until "
+      "your pieces or marks change, and hearing that a copy is spoiled counts once."
+    </dd>
     <dt>"Keys"</dt>
     <dd>
       "On the sheet, the arrows move, " <KeyCaps keys="enter"/> " starts and finishes a tear, "

@@ -84,6 +84,9 @@ test "the basics stand beside the first sheet, and the rest is behind a button" 
   expect tab.count(css(".basics")) == 0
   tab.click("How to play")
   expect tab.count(css(".basics")) == 1 and tab.is_visible("There's no undo")
+  for hint in ["Check my work", "Show a tear", "light bulb"] {
+    expect tab.has_text(css(".booklet dl"), hint)
+  }
 }
 
 test "sound stays off once it's been turned off" {
