@@ -38,8 +38,9 @@ pub fn Drawer.apply(edit self, name: Str, sheet: Sheet, change: Change) -> Bool 
   claim if before.is_cleared() { @counter(name, sheet) == before }
   claim has_effect(change, result, before, @counter(name, sheet))
 
-  // A change that's refused costs no hint, and rubs out no mark.
+  // A change that's refused costs no hint, and rubs out no mark. None lowers the count of hints.
   claim result or @folder(name) == (old self).folder(name)
+  claim @find(name).hint_count() >= (old self).find(name).hint_count()
   claim @folder(name) == Folder { ..(old self).folder(name), now: @find(name) }
   claim keeps_the_others(old self, self, name)
 

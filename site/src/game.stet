@@ -121,7 +121,9 @@ pub fn choose_way() -> Choice? {
 // These three return false if another tab has just played on.
 pub fn count_check(is_spoiled: Bool) -> Bool { change_progress(:check(@counter, is_spoiled)) }
 
-pub fn ask(customer: Int, way: Way) -> Bool { change_progress(:ask(customer, way, @puzzle.answers)) }
+pub fn ask(customer: Int, way: Way) -> Bool {
+  change_progress(:ask(customer, way, @puzzle.answers))
+}
 
 pub fn count_shown_tear(way: Way) -> Bool { change_progress(:show_tear(way, @puzzle.answers)) }
 

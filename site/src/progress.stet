@@ -12,8 +12,9 @@ import ./wishes { Told, Wish, pass_on }
 // What a check has told the player that still stands, and so is free to hear again.
 pub type Known = nothing | can_be_cleared | spoiled
 
-// `clues` has a customer's number for each clue that was given. `wishes` are from the way that a hint
-// last followed, when this copy had had `sales_at_last_hint` sales. Earlier releases saved none.
+// `clues` has a customer's number for each clue that was given. `wishes` are from the way that a
+// hint last followed, when this copy had had `sales_at_last_hint` sales. Earlier releases saved
+// none.
 pub data Progress {
   moves: List<Move> = [],
   marks: List<Mark> = [],
@@ -32,7 +33,8 @@ pub Progress is Json {
 }
 
 // All that a player can do to a sheet. A mark or a check comes with the counter that it was made
-// on, and a fresh sheet with the one that the player has given up on. A clue or a tear comes with the way that it follows, and the sheet's own answers.
+// on, and a fresh sheet with the one that the player has given up on. A clue or a tear comes with
+// the way that it follows, and the sheet's own answers.
 pub type Change =
   | play(Move)
   | mark(Mark, Counter)
@@ -53,10 +55,21 @@ pub spec fn has_effect(change: Change, is_accepted: Bool, before: Counter, after
       } else {
         after == before
       }
-    :ask(customer, way, _) => is_accepted == (way.start == before and before.is_waiting(customer)) and after == before
+    :ask(customer, way, _) =>
+      is_accepted == (way.start == before and before.is_waiting(customer)) and after == before
     :show_tear(way, _) => is_accepted == (way.start == before) and after == before
     :check(seen, _) => is_accepted == (seen == before) and after == before
     else => after == before
+  }
+}
+
+spec fn agree_with(wishes: [Wish], way: Way) -> Bool {
+  every customer, wish in wishes {
+    if way.start.is_waiting(customer) {
+      any sale in way.end.sales {
+        sale.customer == customer and wish.is_for(sale, way.start.sheet)
+      }
+    }
   }
 }
 
@@ -74,7 +87,20 @@ pub fn counter_after(moves: [Move], sheet: Sheet) -> Counter {
 pub fn Progress.apply(edit self, change: Change, sheet: Sheet) -> Bool {
   claim has_effect(change, result, shown(old @moves, sheet), shown(@moves, sheet))
   claim result or self == old self
-  claim @hint_count() >= (old self).hint_count()
+
+  // Nothing lowers the count of hints, and only a hint raises it, by one at most.
+  spec is_hint = change is :ask(_, _, _) | :show_tear(_, _) | :check(_, _)
+  claim 0 <= @hint_count() - (old self).hint_count() <= if is_hint { 1 } else { 0 }
+
+  // Only asking for a clue or a tear changes the saved clues, and a check changes no mark either.
+  claim change is :ask(_, _, _) | :show_tear(_, _)
+    or @wishes == old @wishes and @clues == old @clues
+  claim if change is :check(_, _) { @marks == old @marks }
+
+  // After a clue or a tear, each waiting customer wishes for just what its way sells them.
+  claim if result and change is :ask(_, way, answers) | :show_tear(way, answers) {
+    @wishes.size == answers.size and agree_with(@wishes, way)
+  }
 
   (moves, marks) = (@moves, @marks)
   if not @make(change, sheet) { return false }
@@ -138,10 +164,12 @@ fn Progress.check(edit self, seen: Counter, is_spoiled: Bool, sheet: Sheet) -> B
 
 pub fn Progress.hint_count(self) -> Int { @clues.size + @tears_shown + @checks }
 
-// Until a hint has followed some way, each customer wishes for their own answer. That's what every clue
-// in an earlier release's save is about.
+// Until a hint has followed some way, each customer wishes for their own answer. That's what every
+// clue in an earlier release's save is about.
 pub fn Progress.wishes_on(self, counter: Counter, answers: [Sale]) -> List<Wish> {
-  var held = if @wishes.size == answers.size { @wishes } else {
+  var held = if @wishes.size == answers.size {
+    @wishes
+  } else {
     answers.map(answer => Wish {
       ..Wish.for_sale(answer, counter.sheet),
       told: Told.after(@clues.count(it => it == answer.customer)),
@@ -155,16 +183,21 @@ pub fn Progress.wishes_on(self, counter: Counter, answers: [Sale]) -> List<Wish>
   held
 }
 
-// Withdraws each clue that the way doesn't keep. A served customer's stays out of sight, as their marks do.
+// Withdraws each clue that the way doesn't keep. A served customer's stays out of sight, as their
+// marks do.
 fn Progress.follow(edit self, way: Way, answers: [Sale]) {
   sheet = way.start.sheet
-  @wishes = @wishes_on(way.start, answers)
+  held = @wishes_on(way.start, answers)
+  @wishes = List.filled_by(held.size, customer => if way.start.is_waiting(customer) {
+    held[customer].led_to(way.sale_to(customer), sheet)
+  } else {
+    held[customer]
+  })
+
   @sales_at_last_hint = way.start.sales.size
-  for customer in way.start.waiting() {
-    before = @wishes[customer]
-    @wishes[customer] = before.led_to(way.sale_to(customer), sheet)
-    if before.told == :stamps and @wishes[customer].told == :nothing {
-      pencil.withdraw(edit @marks, customer, stamp_set.cells_in(before.stamps, sheet))
+  for customer, wish in held {
+    if wish.told == :stamps and @wishes[customer].told == :nothing {
+      pencil.withdraw(edit @marks, customer, stamp_set.cells_in(wish.stamps, sheet))
     }
   }
 }
@@ -179,7 +212,10 @@ fn Progress.show_tear(edit self, way: Way, answers: [Sale], sheet: Sheet) -> Boo
 // Takes a customer's next clue. The last one can be had again for nothing, in case its marks have
 // been rubbed out.
 fn Progress.ask(edit self, customer: Int, way: Way, answers: [Sale], sheet: Sheet) -> Bool {
-  if way.start != counter_after(@moves, sheet) or not way.start.is_waiting(customer) { return false }
+  if way.start != counter_after(@moves, sheet) or not way.start.is_waiting(customer) {
+    return false
+  }
+
   @follow(way, answers)
   edit wish = @wishes[customer]
   if wish.told != :stamps { @clues.push(customer) }

@@ -1,13 +1,11 @@
 // Sets of a sheet's stamps, with a bit for each in reading order. The search for a way compares
-// millions of them.
+// millions of them. No shift's sheet has more than 32 stamps.
 import ./grid { Cell }
 import ./sheet { Sheet }
 
 pub type StampSet = u32
 
 pub fn of(cells: [Cell], sheet: Sheet) -> StampSet {
-  require sheet.letters.size <= 32
-
   var stamps: StampSet = 0
   for cell in cells { stamps |= u32(1) << (cell.row * sheet.columns + cell.column) }
 

@@ -49,12 +49,29 @@ pub fn Way.through(parts: [Part], start: Counter, issue: Issue) -> Way? {
 
 // There's none if each piece is ready to sell.
 pub fn Way.first_tear(self) -> List<Corner>? {
-  claim if result is some(path) { @moves.first() == :tear(path) }
+  // It's legal, and the rest of the way clears what it leaves, with the very same sales.
+  claim if result is some(path) {
+    @start.after(:tear(path)) is some(torn) and played_on(torn, @moves[1..]) == @end
+  }
 
-  if @moves.first() is some(:tear(path)) { path } else { none }
+  some(:tear(path)) = @moves.first() else return none
+  proof starts_with_its_first_move(@start, @moves)
+  path
+}
+
+proof fn starts_with_its_first_move(start: Counter, moves: [Move]) {
+  require moves.size > 0
+  claim match start.after(moves[0]) {
+    some(next) => played_on(start, moves) == played_on(next, moves[1..])
+    none => played_on(start, moves) is none
+  }
+
+  if moves.size > 1 { starts_with_its_first_move(start, moves[..moves.size - 1]) }
 }
 
 pub fn Way.sale_to(self, customer: Int) -> Sale {
+  claim @end.sales.has(result) and result.customer == customer
+
   @end.sale_to(customer) else panic("a way serves everyone")
 }
 

@@ -16,6 +16,10 @@ pub fn Wish.for_sale(sale: Sale, sheet: Sheet) -> Wish {
   Wish { word: sale.word, stamps: stamp_set.of(sale.piece.cells, sheet) }
 }
 
+pub spec fn Wish.is_for(self, sale: Sale, sheet: Sheet) -> Bool {
+  @word == sale.word and @stamps == stamp_set.of(sale.piece.cells, sheet)
+}
+
 // Whether a clue has been given, and would still be true if the customer had these stamps as this
 // word.
 pub fn Wish.is_kept_by(self, word: Str, stamps: StampSet) -> Bool {
@@ -29,6 +33,11 @@ pub fn Wish.is_kept_by(self, word: Str, stamps: StampSet) -> Bool {
 
 // What the customer wishes for once hints follow a way that makes this sale to them.
 pub fn Wish.led_to(self, sale: Sale, sheet: Sheet) -> Wish {
+  claim result.is_for(sale, sheet)
+
+  // A clue is withdrawn exactly when it would no longer be true.
+  claim result.told == if @is_kept_by(result.word, result.stamps) { @told } else { :nothing }
+
   next = Wish.for_sale(sale, sheet)
   if @is_kept_by(next.word, next.stamps) { Wish { ..next, told: @told } } else { next }
 }
