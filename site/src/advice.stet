@@ -7,6 +7,7 @@ import ./pencil
 import ./people { Person }
 import ./piece { Piece }
 import ./prospects
+import ./remark
 
 pub fn now() -> Text {
   if hand.draft is some(draft) { return about_draft(draft) }
@@ -36,10 +37,7 @@ pub fn now() -> Text {
 // What a customer makes of the stamps that are marked for them, once there are enough.
 pub fn verdict_of(customer: Int) -> Text? {
   marked = pencil.stamps_for(game.marks, customer)
-  if marked.size < game.puzzle.sheet.orders[customer] { return none }
-  word = prospects.best_word(game.puzzle.sheet.letters_at(marked), game.puzzle.issue)
-    else return "That's no word I know."
-  if piece.hang_together(marked) { "{word} would do!" } else { "{word}, but not in one piece." }
+  remark.on(marked, customer, game.counter, game.puzzle.issue)?.text()
 }
 
 fn about_draft(draft: Draft) -> Text {

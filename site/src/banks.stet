@@ -53,7 +53,7 @@ pub proof fn reaches_a_bank(
   }
 }
 
-proof fn has_all_or_none(part: [Cell], cells: [Cell], count: Int) {
+pub proof fn has_all_or_none(part: [Cell], cells: [Cell], count: Int) {
   require is_connected(cells), 0 <= count <= cells.size
   require every a in part {
     every b in cells {

@@ -58,10 +58,43 @@ spec fn holds_rows(cells: [Cell], columns: Int, rows: Int, extra: Int) -> Bool {
     }
 }
 
-// Whether these stamps could make one piece.
+// The cells are connected, in whatever order they're listed.
+pub spec fn can_be_connected(cells: [Cell]) -> Bool {
+  any order: List<Cell> { is_permutation(order, cells) and is_connected(order) }
+}
+
+// Whether these stamps would be joined to one another on an untorn sheet.
 pub fn hang_together(cells: [Cell]) -> Bool {
+  claim result == can_be_connected(cells)
+
+  if cells.is_empty() { return false }
   var loose = cells.list()
-  not loose.is_empty() and lift(edit loose, []).size == cells.size
+  lifted = lift(edit loose, [])
+  prove if loose.is_empty() { is_permutation(lifted, cells) }
+  prove every order: List<Cell> {
+    if is_permutation(order, cells) and is_connected(order) { loose.is_empty() }
+  } by {
+    leaves_none_loose(lifted, loose, order)
+  }
+
+  loose.is_empty()
+}
+
+// Connected cells can't be shared between two groups that don't touch.
+proof fn leaves_none_loose(lifted: [Cell], loose: [Cell], cells: [Cell]) {
+  require is_connected(cells), lifted.size > 0, are_apart(lifted, loose, [])
+  require every cell: Cell {
+    lifted.count_of(cell) + loose.count_of(cell) == cells.count_of(cell)
+  }
+
+  claim loose.is_empty()
+
+  banks.has_all_or_none(lifted, cells, cells.size)
+  if loose.size > 0 {
+    prove every cell in cells { lifted.has(cell) }
+    prove cells.count_of(loose[0]) >= 2
+    prove any other in cells { other.touches(loose[0]) }
+  }
 }
 
 pub fn Piece.size(self) -> Size { @cells.size }
