@@ -1,5 +1,15 @@
 // What customers say of marked stamps, on their cards and under the sheet.
+import json
+import random
 import test_tabs { BrowserTab, css, open_tab }
+import ./counter { Counter }
+import ./helpers { puzzle_on }
+import ./lots
+import ./pencil { Mark }
+import ./progress { Progress }
+import ./puzzle { Shift }
+import ./stamp_set
+import ./way
 import ./player { advice, clear_morning, letters, mark_for, receipt, remarks, tear, tear_off_jam }
 
 with test_tabs
@@ -100,4 +110,34 @@ test "a tear that runs beside the marks, and parts none of them, changes no rema
   expect_says(tab, 1, "OMEN would do!")
   tear_off_jam(tab)
   expect tab.texts(css(".tag")) == ["Sell JAM"] and remarks(tab)[1] == "OMEN would do!"
+}
+
+// The answer comes from the tears' paths, and not from the pieces that the page looks at. Each tear
+// arrives as another tab's would.
+test "any marked word would do for just as long as no tear has run between two of its stamps" {
+  set_time_limit(2m)
+  shift = each(Shift.all)
+  puzzle = puzzle_on("2027-03-01", shift)
+  sheet = puzzle.sheet
+  found = lots.on(Counter(sheet), puzzle.issue)
+  tab = open_tab("/")
+  tab.click(shift.title)
+  var rng = random.new(1)
+  for _ in 0..12 {
+    lot = found[rng.below(found.size)]
+    customer = sheet.orders.find(lot.word.size) else panic("a lot has a buyer")
+    marked = stamp_set.cells_in(lot.stamps, sheet)
+    var played = Progress { marks: marked.map(stamp => Mark { customer, stamp }) }
+    var counter = Counter(sheet), is_cut = false
+    for _ in 0..3 {
+      tears = counter.pieces.flat_map(piece => piece.tears(2))
+      path = tears[rng.below(tears.size)]
+      counter.tear(path)
+      played.moves.push(:tear(path))
+      is_cut = is_cut or way.cuts(path, marked)
+      tab.store(:local, "sheet/2027-03-01 {shift.name}", json.encode(played))
+      expect remarks(tab)[customer]
+        == if is_cut { "{lot.word}, but not in one piece." } else { "{lot.word} would do!" }
+    }
+  }
 }
