@@ -25,9 +25,20 @@ pub fn on(marked: [Cell], customer: Int, counter: Counter, issue: Issue) -> Rema
     words.listed.has(word) and is_permutation(letters, word.bytes)
   }
 
-  if marked.size < counter.sheet.orders[customer] { return none }
+  if marked.size != counter.sheet.orders[customer]
+      or marked.any(cell => marked.count(it => it == cell) > 1) {
+    return none
+  }
+
   word = best_word(counter.sheet.letters_at(marked), issue) else return :no_word
-  if piece.hang_together(marked) { :would_do(word) } else { :not_in_one_piece(word) }
+
+  // Stamps that are side by side are joined only if they're in the same piece.
+  share_a_piece = counter.pieces.any(whole => marked.all(cell => whole.has(cell)))
+  if share_a_piece and piece.hang_together(marked) {
+    :would_do(word)
+  } else {
+    :not_in_one_piece(word)
+  }
 }
 
 // If stamps would do, no two of them have come apart and none is sold, and the customer would take
