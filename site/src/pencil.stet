@@ -1,6 +1,6 @@
 // Pencil marks, with which the player sets stamps aside for a customer before tearing anything.
 import ./counter { Counter }
-import ./grid { Cell }
+import ./grid { Cell, Corner }
 
 pub data Mark { customer: Int, stamp: Cell }
 
@@ -9,6 +9,25 @@ pub fn showing(marks: [Mark], counter: Counter) -> List<Mark> {
   marks.filter(
     mark => counter.is_waiting(mark.customer) and counter.pieces.any(piece => piece.has(mark.stamp))
   )
+}
+
+// Unlike a sale, a tear puts no mark out of sight.
+pub proof fn a_tear_hides_no_mark(marks: [Mark], counter: Counter, path: List<Corner>) {
+  claim if counter.after(:tear(path)) is some(torn) {
+    every mark in showing(marks, counter) { showing(marks, torn).has(mark) }
+  }
+
+  if counter.after(:tear(path)) is some(torn) {
+    prove every cell: Cell {
+      torn.pieces.sum(piece => piece.cells.count_of(cell))
+        == counter.pieces.sum(piece => piece.cells.count_of(cell))
+    }
+
+    prove every mark in showing(marks, counter) {
+      counter.pieces.sum(piece => piece.cells.count_of(mark.stamp)) > 0
+        and torn.pieces.any(piece => piece.has(mark.stamp))
+    }
+  }
 }
 
 // Whether the same marks are in sight, in whatever order they were made.

@@ -92,10 +92,11 @@ pub fn Progress.apply(edit self, change: Change, sheet: Sheet) -> Bool {
   spec is_hint = change is :ask(_, _, _) | :show_tear(_, _) | :check(_, _)
   claim 0 <= @hint_count() - (old self).hint_count() <= if is_hint { 1 } else { 0 }
 
-  // Only asking for a clue or a tear changes the saved clues, and a check changes no mark either.
+  // Only asking for a clue or a tear changes the saved clues. No tear, sale, check or fresh sheet
+  // changes a mark either.
   claim change is :ask(_, _, _) | :show_tear(_, _)
     or @wishes == old @wishes and @clues == old @clues
-  claim if change is :check(_, _) { @marks == old @marks }
+  claim if change is :play(_) | :check(_, _) | :take_fresh_sheet(_) { @marks == old @marks }
 
   // After a clue or a tear, each waiting customer wishes for just what its way sells them.
   claim if result and change is :ask(_, way, answers) | :show_tear(way, answers) {
