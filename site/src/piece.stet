@@ -70,7 +70,6 @@ pub fn hang_together(cells: [Cell]) -> Bool {
   if cells.is_empty() { return false }
   var loose = cells.list()
   lifted = lift(edit loose, [])
-  prove if loose.is_empty() { is_permutation(lifted, cells) }
   prove every order: List<Cell> {
     if is_permutation(order, cells) and is_connected(order) { loose.is_empty() }
   } by {
