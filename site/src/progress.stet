@@ -3,6 +3,7 @@
 import json { Json }
 import ./counter { Counter, Move, Sale, played, replay }
 import ./grid { Cell }
+import ./outline
 import ./pencil { Mark }
 import ./sheet { Sheet }
 import ./stamp_set
@@ -34,9 +35,11 @@ pub Progress is Json {
 
 // All that a player can do to a sheet. A mark or a check comes with the counter that it was made
 // on, and a fresh sheet with the one that the player has given up on. A clue or a tear comes with
-// the way that it follows, and the sheet's own answers.
+// the way that it follows, and the sheet's own answers. Tearing off a customer's marked stamps
+// comes with those that the player saw.
 pub type Change =
   | play(Move)
+  | tear_off(customer: Int, seen: List<Cell>)
   | mark(Mark, Counter)
   | rub_out(Cell)
   | ask(customer: Int, way: Way, answers: List<Sale>)
@@ -116,6 +119,7 @@ pub fn Progress.apply(edit self, change: Change, sheet: Sheet) -> Bool {
 fn Progress.make(edit self, change: Change, sheet: Sheet) -> Bool {
   match change {
     :play(move) => return @play(move, sheet)
+    :tear_off(customer, seen) => return @tear_off(customer, seen, sheet)
     :mark(added, counter) => return pencil.add(edit @marks, added, counter)
     :rub_out(stamp) => pencil.rub_out(edit @marks, stamp)
     :ask(customer, way, answers) => return @ask(customer, way, answers, sheet)
@@ -138,6 +142,15 @@ fn Progress.play(edit self, move: Move, sheet: Sheet) -> Bool {
   if replay(sheet, @moves) is none { @start_again() }
   @moves.push(move)
   true
+}
+
+// The tear is worked out here, since one that another tab's play has overtaken might free other
+// stamps.
+fn Progress.tear_off(edit self, customer: Int, seen: [Cell], sheet: Sheet) -> Bool {
+  counter = counter_after(@moves, sheet)
+  if seen != pencil.stamps_for(pencil.showing(@marks, counter), customer) { return false }
+  path = outline.tear_around(seen, counter) else return false
+  @play(:tear(path), sheet)
 }
 
 // Stamps can't be rejoined, so the only way back is to throw the sheet away and take another.
