@@ -7,7 +7,7 @@ import ./pencil
 import ./people { Person }
 import ./piece { Piece }
 import ./prospects
-import ./remark
+import ./remark { Remark }
 
 pub fn now() -> Text {
   if hand.draft is some(draft) { return about_draft(draft) }
@@ -23,8 +23,8 @@ pub fn now() -> Text {
   }
 
   if game.offers.first() is some(offer) { return "A piece spells {offer.word}. Tap it to sell it." }
-  if game.pencil_holder is some(customer) and verdict_of(customer) is some(verdict) {
-    return "{Person.in_queue(game.puzzle.issue, customer).title}: “{verdict}”"
+  if game.pencil_holder is some(customer) and remark_of(customer) is some(said) {
+    return "{Person.in_queue(game.puzzle.issue, customer).title}: “{said.text()}”"
   }
 
   if game.moves.is_empty() {
@@ -35,9 +35,9 @@ pub fn now() -> Text {
 }
 
 // What a customer makes of the stamps that are marked for them, once there are enough.
-pub fn verdict_of(customer: Int) -> Text? {
+pub fn remark_of(customer: Int) -> Remark? {
   marked = pencil.stamps_for(game.marks, customer)
-  remark.on(marked, customer, game.counter, game.puzzle.issue)?.text()
+  remark.on(marked, customer, game.counter, game.puzzle.issue)
 }
 
 fn about_draft(draft: Draft) -> Text {

@@ -89,6 +89,10 @@ pub fn tear(path: [Corner]) {
   if change_progress(:play(:tear(path))) { sound.rip() }
 }
 
+pub fn tear_off(customer: Int, seen: [Cell]) {
+  if change_progress(:tear_off(customer, seen)) { sound.rip() }
+}
+
 pub fn sell(offer: Offer) {
   if not change_progress(:play(:sell(offer.customer, offer.piece.cells[0], offer.word))) { return }
   sound.sale()

@@ -24,7 +24,7 @@ ol {
   grid-template:
     "face name name" auto
     "face remark remark" auto
-    "face spaces spaces" auto / auto 1fr auto;
+    "face spaces spaces" auto / auto minmax(0, 1fr) auto;
   column-gap: 0.7rem;
   align-items: center;
   margin: 0;
@@ -87,6 +87,36 @@ h3 { grid-area: name; margin: 0; font: 700 1rem/1.2 var(--font-heading); }
 }
 
 .sell:hover { background: #ffd875; }
+
+/*
+ * These go at the end of the row. Below it they'd make the queue taller, which moves the sheet, and
+ * where "Sell" appears a double tap would sell.
+ */
+.tear-off,
+.out-of-reach {
+  grid-area: 3 / 3;
+  width: 4.75rem;
+  font-size: 0.75rem;
+  line-height: 1.2;
+  text-align: center;
+}
+
+.customer:has(.tear-off, .out-of-reach) :is(.spaces, .offers) { grid-column-end: 3; }
+
+.tear-off {
+  position: relative;
+  height: 2.4rem;
+  min-height: 0;
+  padding: 0 0.3rem;
+  border: 1.5px solid var(--pencil);
+  background: white;
+  color: var(--writing);
+  font-weight: 700;
+  white-space: normal;
+}
+
+.tear-off:hover { background: var(--pencil-light); }
+.out-of-reach { color: var(--faded); }
 
 .postmark {
   position: absolute;

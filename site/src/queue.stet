@@ -2,6 +2,8 @@
 import ./advice
 import ./clues { WordClue }
 import ./game
+import ./grid { Cell }
+import ./outline
 import ./pencil
 import ./people { Person, Portrait }
 import ./prospects { Offer }
@@ -27,8 +29,10 @@ view Customer(customer: Int, length: Int) {
   live person = Person.in_queue(game.puzzle.issue, customer)
   live sale = game.counter.sale_to(customer)
 
+  // A waiting customer's card takes the focus when its "Tear off" button goes.
   <li
     class="customer seat-{customer}"
+    tabindex={if @sale is none { -1 } else { none }}
     class.served={@sale is not none}
     class.picked={game.pencil_holder == customer}
   >
@@ -43,12 +47,14 @@ view Customer(customer: Int, length: Int) {
 }
 
 view Waiting(customer: Int, length: Int, name: Str) {
-  live letters = game.puzzle.sheet.letters_at(pencil.stamps_for(game.marks, customer))
+  live marked = pencil.stamps_for(game.marks, customer)
+  live letters = game.puzzle.sheet.letters_at(@marked)
+  live said = advice.remark_of(customer)
   live offers = game.offers.filter(offer => offer.customer == customer)
 
   // The whole card picks up the customer's pencil. The tray has buttons that do the same.
   <div class="cover" role="presentation" on.click={game.pick_pencil(customer)}></div>
-  <p class="remark">{advice.verdict_of(customer) else "A word of {length} letters, please."}</p>
+  <p class="remark">{@said?.text() else "A word of {length} letters, please."}</p>
   if not @offers.is_empty() {
     <div class="offers">
       for offer in @offers key (offer.piece.cells[0].column, offer.piece.cells[0].row) {
@@ -64,6 +70,17 @@ view Waiting(customer: Int, length: Int, name: Str) {
       }
     </div>
     <WordClue customer={customer} name={name}/>
+  }
+  if @said is some(:would_do(word)) and not outline.are_a_piece(@marked, game.counter) {
+    <TearOff customer={customer} marked={@marked} word={word}/>
+  }
+}
+
+view TearOff(customer: Int, marked: [Cell], word: Str) {
+  if outline.tear_around(marked, game.counter) is none {
+    <small class="out-of-reach">"Takes more than one tear"</small>
+  } else {
+    <button class="tear-off" on.click={game.tear_off(customer, marked)}>"Tear off {word}"</button>
   }
 }
 
