@@ -88,10 +88,7 @@ h3 { grid-area: name; margin: 0; font: 700 1rem/1.2 var(--font-heading); }
 
 .sell:hover { background: #ffd875; }
 
-/*
- * These go at the end of the row. Below it they'd make the queue taller, which moves the sheet, and
- * where "Sell" appears a double tap would sell.
- */
+/* These go at the end of the row. Below it they'd make the queue taller, and so move the sheet. */
 .tear-off,
 .out-of-reach {
   grid-area: 3 / 3;

@@ -199,3 +199,16 @@ test "a tab that has missed another's play tears off the marked stamps or nothin
     expect saved(tab, :morning) == saved(other, :morning)
   }
 }
+
+test "a double click sells nothing, even where a second offer takes the button's place" {
+  set_time_limit(2m)
+  tab = open(:morning)
+  tab.resize(320, 900)
+  tear_off_jam(tab)
+  mark_for(tab, 0, ale)
+  button = tab.bounding_box(css(".tear-off"))
+  tab.double_click("Tear off ALE")
+  offer = tab.bounding_boxes(css(".sell"))[1]
+  expect offer.x < button.x + button.width / 2.0 < offer.x + offer.width
+  expect tab.is_visible("0 of 3 served")
+}
