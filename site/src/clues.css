@@ -9,6 +9,8 @@
 
 .clue button { color: var(--faded); }
 
+.wish:only-child { margin: 0.3rem 0.35rem; }
+
 .wish {
   color: var(--pencil);
   font: 700 0.85rem var(--font-sans);

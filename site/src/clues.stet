@@ -103,7 +103,7 @@ fn ask(customer: Int) {
   }
 }
 
-pub view WordClue(customer: Int, name: Str) {
+pub view WordClue(customer: Int, name: Str, can_ask: Bool) {
   live wish = game.wishes[customer]
   live next = match @wish.told {
     :nothing => "first letter"
@@ -119,13 +119,15 @@ pub view WordClue(customer: Int, name: Str) {
         {@wish.word}
       }
     </span>
-    <button
-      class="ghost icon small"
-      aria-label="Ask {name} for the {@next}"
-      data-tip="Ask for the {@next}"
-      on.click={ask(customer)}
-    >
-      <Icon name={icons.lightbulb}/>
-    </button>
+    if can_ask {
+      <button
+        class="ghost icon small"
+        aria-label="Ask {name} for the {@next}"
+        data-tip="Ask for the {@next}"
+        on.click={ask(customer)}
+      >
+        <Icon name={icons.lightbulb}/>
+      </button>
+    }
   </div>
 }

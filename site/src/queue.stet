@@ -69,7 +69,9 @@ view Waiting(customer: Int, length: Int, name: Str) {
         </span>
       }
     </div>
-    <WordClue customer={customer} name={name}/>
+  }
+  if @offers.is_empty() or game.wishes[customer].told != :nothing {
+    <WordClue customer={customer} name={name} can_ask={@offers.is_empty()}/>
   }
   if @said is some(:would_do(word)) and not outline.are_a_piece(@marked, game.counter) {
     <TearOff customer={customer} marked={@marked} word={word}/>

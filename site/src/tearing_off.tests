@@ -4,9 +4,7 @@ import test_tabs { BrowserTab, css, open_tab, role }
 import ./counter { Counter }
 import ./helpers { path, puzzle_on }
 import ./grid { Corner }
-import ./player {
-  advice, check_work, letters, mark_for, receipt, remarks, tear, tear_off_jam, tear_off_lemon,
-}
+import ./player { advice, check_work, letters, mark_for, receipt, remarks, tear, tear_off_jam }
 import ./progress { Progress, counter_after }
 import ./puzzle { Shift }
 
@@ -68,6 +66,19 @@ test "the button comes with a full order, tears it off, and leaves the marks and
   player.clear_morning(by_hand)
   expect receipt(tab) == ["1 sheet", "0 hints", "3 of 3 words on theme"]
   expect receipt(tab) == receipt(by_hand)
+}
+
+test "the button tears off a clue's marks, keeps the clue on show, and is no hint itself" {
+  set_time_limit(2m)
+  tab = open(:morning)
+  for _ in 0..3 { tab.click(css(".seat-2 .clue button")) }
+  tab.click("Tear off LEMON")
+  expect_torn_by(tab, :morning, [path(0, 1, "RRRDR")])
+  expect tab.texts(css(".seat-2 .wish")) == ["LEMON"] and letters(tab, "seat-2") == "LENMO"
+  expect tab.texts(css(".seat-2 button")) == ["Sell LEMON"]
+  tear(tab, [(1, 3), (1, 2), (3, 2)])
+  for seat in 0..3 { tab.click(css(".seat-{seat} .sell")) }
+  expect receipt(tab)[..2] == ["1 sheet", "3 hints"]
 }
 
 test "the button spoils a sheet without a word, and is there again on a fresh one" {
