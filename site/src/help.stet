@@ -31,6 +31,12 @@ pub view Manual() {
     <dd>
       "To plan ahead, pick a customer and tap some stamps. They'll say whether those make a word."
     </dd>
+    <dt>"Tearing off a word"</dt>
+    <dd>
+      "When penciled stamps would do, the “Tear off” button on that customer's card tears round them "
+      "for you. It's there if one tear can free them within the turns. It sells nothing and is no "
+      "hint, so it won't warn you if it spoils the sheet."
+    </dd>
     <dt>"Words"</dt>
     <dd>
       "Every sheet can be cleared with words that suit its title, but customers take any word on the "

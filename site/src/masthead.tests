@@ -87,6 +87,8 @@ test "the basics stand beside the first sheet, and the rest is behind a button" 
   for hint in ["Check my work", "Show a tear", "light bulb"] {
     expect tab.has_text(css(".booklet dl"), hint)
   }
+
+  expect tab.has_text(css(".booklet dl"), "“Tear off” button")
 }
 
 test "sound stays off once it's been turned off" {
