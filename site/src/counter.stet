@@ -54,6 +54,13 @@ spec fn is_parted_only_along(path: [Corner], earlier: [Piece], later: [Piece]) -
   }
 }
 
+// The later pieces include these two, and no others are new.
+pub spec fn gains_just(first: Piece, second: Piece, earlier: [Piece], later: [Piece]) -> Bool {
+  later.has(first)
+    and later.has(second)
+    and every part in later { part == first or part == second or earlier.has(part) }
+}
+
 pub spec fn lies_within(part: Piece, pieces: [Piece]) -> Bool {
   any whole in pieces {
     every cell in part.cells { whole.cells.has(cell) }
@@ -152,6 +159,9 @@ pub fn Counter.tear(edit self, path: [Corner]) {
   claim terminates
   claim nothing_is_rejoined(old @pieces, @pieces)
   claim is_parted_only_along(path, old @pieces, @pieces)
+  claim if (old self).halves_after(path) is some((first, second)) {
+    gains_just(first, second, old @pieces, @pieces)
+  }
 
   at = @piece_under(path) else fail Fault.off_perforations
   (first, second) = @pieces[at].tear(path, @sheet.max_turns)

@@ -17,9 +17,19 @@ pub table Direction | dx: Int | dy: Int {
 }
 
 pub fn all_corners() -> List<Corner> {
+  claim every corner: Corner { result.has(corner) }
+
   var corners = List<Corner>()
   for y in 0..=max_side {
-    for x in 0..=max_side { corners.push(Corner { x, y }) }
+    invariant every corner: Corner { corner.y >= y or corners.has(corner) }
+
+    for x in 0..=max_side {
+      invariant every corner: Corner {
+        corner.y > y or corner.y == y and corner.x >= x or corners.has(corner)
+      }
+
+      corners.push(Corner { x, y })
+    }
   }
 
   corners

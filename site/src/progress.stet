@@ -2,7 +2,7 @@
 // rules, so nothing in a browser's storage can put it in a state that the rules don't allow.
 import json { Json }
 import ./counter { Counter, Move, Sale, played, replay }
-import ./grid { Cell }
+import ./grid { Cell, Corner }
 import ./outline
 import ./pencil { Mark }
 import ./sheet { Sheet }
@@ -52,6 +52,13 @@ pub type Change =
 pub spec fn has_effect(change: Change, is_accepted: Bool, before: Counter, after: Counter) -> Bool {
   match change {
     :play(move) => is_accepted == before.allows(move) and after == (before.after(move) else before)
+    :tear_off(_, seen) => if is_accepted {
+      any path: List<Corner> {
+        outline.frees(path, seen, before) and before.after(:tear(path)) == after
+      }
+    } else {
+      after == before
+    }
     :take_fresh_sheet(given_up) => is_accepted == (given_up == before and not before.is_cleared())
       and if is_accepted {
         after.pieces.size == 1 and after.sales.is_empty()
@@ -63,6 +70,51 @@ pub spec fn has_effect(change: Change, is_accepted: Bool, before: Counter, after
     :show_tear(way, _) => is_accepted == (way.start == before) and after == before
     :check(seen, _) => is_accepted == (seen == before) and after == before
     else => after == before
+  }
+}
+
+spec fn can_tear_off(customer: Int, seen: [Cell], marks: [Mark], counter: Counter) -> Bool {
+  seen == pencil.stamps_for(pencil.showing(marks, counter), customer)
+    and any path: List<Corner> { outline.frees(path, seen, counter) }
+}
+
+// So the new piece has every unsold stamp that's marked for that customer and no other, and nothing
+// is sold.
+pub proof fn tears_off_just_the_marks(
+  customer: Int,
+  seen: List<Cell>,
+  marks: [Mark],
+  before: Counter,
+  after: Counter,
+) {
+  require can_tear_off(customer, seen, marks, before)
+  require has_effect(:tear_off(customer, seen), true, before, after)
+  claim after.sales == before.sales
+  claim any freed in after.pieces {
+    not before.pieces.has(freed) and every stamp: Cell {
+      freed.has(stamp)
+        == (marks.has(Mark { customer, stamp }) and before.pieces.any(piece => piece.has(stamp)))
+    }
+  }
+
+  prove seen.size > 0
+  prove before.is_waiting(customer)
+  prove every stamp: Cell {
+    if marks.has(Mark { customer, stamp }) and before.pieces.any(piece => piece.has(stamp)) {
+      pencil.showing(marks, before).has(Mark { customer, stamp }) and seen.has(stamp)
+    }
+  }
+
+  prove every stamp: Cell {
+    seen.has(stamp)
+      == (marks.has(Mark { customer, stamp }) and before.pieces.any(piece => piece.has(stamp)))
+  }
+
+  prove outline.is_among(seen, after.pieces) and not outline.is_among(seen, before.pieces)
+  prove every freed in after.pieces {
+    if is_permutation(freed.cells, seen) {
+      not before.pieces.has(freed) and every stamp: Cell { freed.has(stamp) == seen.has(stamp) }
+    }
   }
 }
 
@@ -99,7 +151,14 @@ pub fn Progress.apply(edit self, change: Change, sheet: Sheet) -> Bool {
   // changes a mark either.
   claim change is :ask(_, _, _) | :show_tear(_, _)
     or @wishes == old @wishes and @clues == old @clues
-  claim if change is :play(_) | :check(_, _) | :take_fresh_sheet(_) { @marks == old @marks }
+  claim if change is :play(_) | :tear_off(_, _) | :check(_, _) | :take_fresh_sheet(_) {
+    @marks == old @marks
+  }
+
+  // Stamps are torn off exactly when they're that customer's marks, and one tear can free them.
+  claim if change is :tear_off(customer, seen) {
+    result == can_tear_off(customer, seen, old @marks, shown(old @moves, sheet))
+  }
 
   // After a clue or a tear, each waiting customer wishes for just what its way sells them.
   claim if result and change is :ask(_, way, answers) | :show_tear(way, answers) {
