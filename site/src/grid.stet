@@ -21,8 +21,6 @@ pub fn all_corners() -> List<Corner> {
 
   var corners = List<Corner>()
   for y in 0..=max_side {
-    invariant every corner: Corner { corner.y >= y or corners.has(corner) }
-
     for x in 0..=max_side {
       invariant every corner: Corner {
         corner.y > y or corner.y == y and corner.x >= x or corners.has(corner)

@@ -103,8 +103,6 @@ proof fn halves_are_new(
     }
 
     prove first.cells.count_of(first.cells[0]) > 0 and second.cells.count_of(second.cells[0]) > 0
-    prove not is_permutation(torn.cells, stamps)
-    prove torn.has(stamps[0])
     prove every other, whole in counter.pieces { not is_permutation(whole.cells, stamps) } by {
       if whole.has(stamps[0]) { is_in_one_piece(counter, stamps[0], at, other) }
     }
@@ -121,10 +119,8 @@ proof fn keeps_to_the_outline(path: [Corner], stamps: [Cell], counter: Counter, 
   (from, to) = (path[at - 1], path[at])
   if counter.piece_under(path) is some(under)
       and counter.halves_after(path) is some((first, second)) {
-    makes_its_halves(path, counter, first, second)
     torn = counter.pieces[under]
     prove is_permutation(first.cells, stamps) or is_permutation(second.cells, stamps)
-    prove torn.is_perforated(from, to)
     prove every a in torn.cells {
       every b in torn.cells {
         if a.touches(b) and lies_between(from, to, a, b) {
@@ -138,7 +134,6 @@ proof fn keeps_to_the_outline(path: [Corner], stamps: [Cell], counter: Counter, 
       prove first.cells.count_of(b) + second.cells.count_of(b) == 1
       prove not (first.cells.has(a) and first.cells.has(b))
       prove not (second.cells.has(a) and second.cells.has(b))
-      prove stamps.count_of(a) + stamps.count_of(b) == 1
       only_two_share_a_side(stamps, from, to, a, b)
     }
   }
@@ -182,12 +177,8 @@ proof fn leads_along_the_outline(path: List<Corner>, stamps: [Cell], counter: Co
   prove every tear: List<Corner> {
     if path.is_prefix_of(tear) and frees(tear, stamps, counter) { goes_on }
   } by {
-    prove path.size < tear.size
     keeps_to_the_outline(tear, stamps, counter, path.size)
     (tip, onward) = (path[path.size - 1], tear[path.size])
-    prove (path + [onward]).is_prefix_of(tear)
-    prove leads_to_freeing(path + [onward], stamps, counter)
-    prove tip.is_next_to(onward)
     prove any direction in Direction.all { tip.step(direction) == onward }
   }
 }

@@ -111,11 +111,6 @@ pub proof fn tears_off_just_the_marks(
   }
 
   prove outline.is_among(seen, after.pieces) and not outline.is_among(seen, before.pieces)
-  prove every freed in after.pieces {
-    if is_permutation(freed.cells, seen) {
-      not before.pieces.has(freed) and every stamp: Cell { freed.has(stamp) == seen.has(stamp) }
-    }
-  }
 }
 
 spec fn agree_with(wishes: [Wish], way: Way) -> Bool {
