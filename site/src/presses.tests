@@ -1,6 +1,15 @@
 // A press does just one thing, and only to what the player could see under it.
+import json
+import random
 import test_tabs { BrowserTab, css, open_blank_tab, wait }
-import ./player { on_board, receipt }
+import ./counter { Move }
+import ./grid { Corner }
+import ./helpers { puzzle_on }
+import ./layout { Layout, Point }
+import ./player { drag, on_board, receipt }
+import ./progress { Progress, counter_after }
+import ./prospects
+import ./puzzle { Puzzle, Shift }
 
 with test_tabs
 
@@ -68,4 +77,126 @@ test "the tap that sells the last piece doesn't copy the result" {
   expect tab.is_visible("Everyone is served!") and tab.copied() == "a shopping list"
   tab.tap("Copy result")
   expect tab.copied()?.starts_with("Tear Along the Perforations, 2027-03-01") == true
+}
+
+fn key_of(puzzle: Puzzle) -> Text { "sheet/{puzzle.date} {puzzle.shift.name}" }
+
+// Puts these moves on the sheet, as another tab would. Returns where its stamps then lie.
+fn set_up(tab: BrowserTab, puzzle: Puzzle, moves: [Move]) -> Layout {
+  tab.store(:local, key_of(puzzle), json.encode(Progress { moves }))
+  wait(1s)
+  Layout(counter_after(moves, puzzle.sheet))
+}
+
+fn saved_moves(tab: BrowserTab, puzzle: Puzzle) -> List<Move>? {
+  json.try_decode<Progress>(try tab.stored(:local, key_of(puzzle)))?.moves
+}
+
+// The sheet's own tears, and then its sales, with this customer's last.
+fn clearing(puzzle: Puzzle, last: Int) -> List<Move> {
+  puzzle.tears.map(path => Move.tear(path))
+    + puzzle.answers
+      .sorted_by(answer => answer.customer == last)
+      .map(answer => Move.sell(answer.customer, answer.piece.cells[0], answer.word))
+}
+
+fn tap_at(tab: BrowserTab, point: Point) {
+  tab.finger_down(css("#board"), point.x, point.y)
+  tab.finger_up()
+}
+
+// The top left and bottom right of each match, in the board's own units.
+fn places_of(tab: BrowserTab, target: Str, layout: Layout) -> List<(Point, Point)> {
+  if tab.count(target) == 0 { return [] }
+  board = tab.bounding_box(css("#board"))
+  scale = layout.width / board.width
+  tab.bounding_boxes(target).map(box => {
+    from = Point { x: box.x - board.x, y: box.y - board.y } * scale
+    (from, from + Point { x: box.width, y: box.height } * scale)
+  })
+}
+
+const screens = [(320, 568), (375, 667), (390, 844), (412, 915), (844, 390), (1280, 800)]
+
+// Touches are slow to test, so these two aim just where a control is about to come.
+test "on any screen, a tap on the last piece sells it and does nothing else" {
+  set_time_limit(3m)
+  tab = open_phone()
+  tab.set_reduced_motion(each(false, true))
+  tab.set_clipboard("a shopping list")
+  var rng = random.new(1), taps = 0
+  for at, (width, height) in screens {
+    tab.resize(width, height)
+    puzzle = puzzle_on("2027-03-01", Shift.all[at % 3])
+    tab.click(puzzle.shift.title)
+    tab.store(:local, "album", none)
+    layout = set_up(tab, puzzle, clearing(puzzle, 0))
+    for (from, to) in places_of(tab, css(".receipt button"), layout) {
+      // The receipt slides up, so a button covers its own foot all the way.
+      point = Point { x: from.x + (to.x - from.x) * (0.1 + 0.8 * rng.float()), y: to.y - 8.0 }
+      stamp = layout.stamp_at(point) else continue
+      last = puzzle.answers.find_where(answer => answer.piece.has(stamp)) else panic("it's sold")
+      moves = clearing(puzzle, last)
+      _ = set_up(tab, puzzle, moves[..moves.size - 1])
+      tap_at(tab, point)
+      expect open_sheet(tab) == puzzle.shift.title and tab.copied() == "a shopping list"
+      expect saved_moves(tab, puzzle) == moves
+      taps += 1
+    }
+  }
+
+  expect taps >= 6
+}
+
+// The point that's furthest toward a box's middle, and yet counts as a tap on the corner.
+fn toward(box: (Point, Point), corner: Point) -> Point {
+  middle = (box.0 + box.1) / 2.0
+  corner + (middle - corner) * (38.0 / middle.distance_to(corner))
+}
+
+// Whether the tear frees a word, and ends at a foot of the stamp that gets its tag.
+fn ends_by_a_tag(path: [Corner], puzzle: Puzzle) -> Bool {
+  (torn, end) = (counter_after([:tear(path)], puzzle.sheet), path[path.size - 1])
+  torn.pieces.any(piece => {
+    piece.middle().has_corner(end)
+      and piece.middle().row < end.y
+      and prospects.of(piece, torn, puzzle.issue) is :sellable(_)
+  })
+}
+
+test "a tap that finishes a tear makes that tear and nothing else" {
+  set_time_limit(3m)
+  tab = open_phone()
+  var taps = 0
+  for shift in Shift.all {
+    puzzle = puzzle_on("2027-03-01", shift)
+    tab.click(shift.title)
+    for path in puzzle.sheet.whole().tears(shift.max_turns) {
+      if not ends_by_a_tag(path, puzzle) { continue }
+      tag = places_of(tab, css(".tag"), set_up(tab, puzzle, [:tear(path)]))[0]
+      route = set_up(tab, puzzle, []).route(path, counter_after([], puzzle.sheet))
+      drag(tab, path[..path.size - 1].map(corner => (Int(corner.x), Int(corner.y))))
+      tab.pointer_up()
+      tap_at(tab, toward(tag, route[route.size - 1]))
+      expect saved_moves(tab, puzzle) == some([Move.tear(path)])
+      taps += 1
+    }
+  }
+
+  expect taps >= 3
+}
+
+test "a touch that began before the receipt came presses nothing on it" {
+  set_time_limit(2m)
+  (tab, puzzle) = (open_phone(), puzzle_on("2027-03-01", :morning))
+  tab.set_clipboard("a shopping list")
+  moves = clearing(puzzle, 0)
+  _ = set_up(tab, puzzle, moves)
+  button = tab.bounding_box(each("Copy result", "Noon sheet"))
+  page = tab.bounding_box(css(".office"))
+  _ = set_up(tab, puzzle, moves[..moves.size - 1])
+  tab.finger_down(css(".office"), button.x - page.x + 20.0, button.y - page.y + 10.0)
+  tab.store(:local, key_of(puzzle), json.encode(Progress { moves }))
+  tab.finger_up()
+  expect open_sheet(tab) == "Morning" and tab.copied() == "a shopping list"
 }
