@@ -118,6 +118,8 @@ view Shadow(sale: Sale) {
 
 // The tag hangs below the letter of the stamp that's nearest the piece's middle.
 view PriceTag(offer: Offer) {
+  // The click of the tap that tore the piece off can land here too.
+  var has_been_pressed = false
   live place = game.layout.place_of(offer.piece.middle()) + Point { x: 50.0, y: 102.0 }
   live half_width = 26.0 + 6.5 * F64(offer.word.size)
 
@@ -125,8 +127,11 @@ view PriceTag(offer: Offer) {
     class="tag"
     role="presentation"
     transform="translate({@place.x} {@place.y}) rotate(-4)"
-    on.pointerdown={event.stop_propagation()}
-    on.click={game.sell(offer)}
+    on.pointerdown={
+      event.stop_propagation()
+      @has_been_pressed = true
+    }
+    on.click={if @has_been_pressed { game.sell(offer) }}
   >
     <rect x={-@half_width} y="-15" width={2.0 * @half_width} height="30" rx="15"/>
     <text y="6">"Sell {offer.word}"</text>

@@ -183,7 +183,7 @@ test "a tap that finishes a tear makes that tear and nothing else" {
     }
   }
 
-  expect taps >= 3
+  expect taps == 2
 }
 
 test "a touch that began before the receipt came presses nothing on it" {

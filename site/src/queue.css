@@ -115,6 +115,7 @@ h3 { grid-area: name; margin: 0; font: 700 1rem/1.2 var(--font-heading); }
 .tear-off:hover { background: var(--pencil-light); }
 .out-of-reach { color: var(--faded); }
 
+/* While it waits unseen to thump down, it reaches over the card above. */
 .postmark {
   position: absolute;
   top: 0.3rem;
@@ -125,6 +126,7 @@ h3 { grid-area: name; margin: 0; font: 700 1rem/1.2 var(--font-heading); }
   stroke-width: 1.3;
   opacity: 0.55;
   rotate: -9deg;
+  pointer-events: none;
   animation: thump 0.2s 0.7s ease-in backwards;
 }
 

@@ -32,6 +32,9 @@ ul {
 
 li { margin: 0; }
 
+/* The buttons take no press, and no key, until the receipt has begun to show. */
+.row { animation: unveil 0.3s 0.65s backwards; }
+
 .prize { position: relative; width: 7rem; margin-left: -6rem; rotate: -3deg; }
 
 .postmark {
@@ -59,6 +62,10 @@ li { margin: 0; }
 
 @keyframes arrive {
   from { opacity: 0; translate: 0 2rem; }
+}
+
+@keyframes unveil {
+  from { visibility: hidden; opacity: 0.4; }
 }
 
 @keyframes thump {

@@ -28,7 +28,12 @@ action copy_result() {
 }
 
 pub view Receipt() {
+  var has_been_pressed = false
   live next = game.album.next_shift(game.date)
+
+  // A finger's click goes to whatever is there once it has lifted, so one that began on the sheet
+  // can end on these buttons. A key's click has no count.
+  fn began_here(click: PointerEvent) -> Bool { @has_been_pressed or click.click_count == 0 }
 
   <section id="receipt" class="receipt" tabindex="-1" aria-labelledby="receipt-title">
     <div class="prize">
@@ -44,10 +49,12 @@ pub view Receipt() {
       <li>{@hints_taken}</li>
       <li>"{@special_count} of {game.counter.sales.size} words on theme"</li>
     </ul>
-    <div class="row">
-      <button on.click={copy_result()}><Icon name={icons.copy_icon}/>"Copy result"</button>
+    <div class="row" on.pointerdown={@has_been_pressed = true}>
+      <button on.click={if began_here(event) { copy_result() }}>
+        <Icon name={icons.copy_icon}/>"Copy result"
+      </button>
       if @next is some(shift) {
-        <button class="primary" on.click={game.open_shift(shift)}>
+        <button class="primary" on.click={if began_here(event) { game.open_shift(shift) }}>
           "{shift.title} sheet"<Icon name={icons.arrow_right}/>
         </button>
       }
