@@ -1,11 +1,18 @@
 // Helpers for page tests. Places are in stamps from the sheet's top left.
+import clock { FakeClock }
 import test_tabs { BrowserTab, css }
+import time
 
 // A test's clock starts on March 1, 2027, when the morning's sheet has JAM, PEAR and LEMON:
 //
 //     L E N M
 //     A R P O
 //     E J M A
+
+// It's much quicker to start on another day than to page back to it.
+pub fn clock_on(date: Str) -> FakeClock {
+  FakeClock { ms: time.parse("{date}T09:00:00Z")?.ms() else panic("that isn't a date") }
+}
 
 // A place on an untorn sheet, in the board's own units.
 pub fn on_board(x: F64, y: F64) -> (F64, F64) { (44.0 + 100.0 * x, 44.0 + 120.0 * y) }

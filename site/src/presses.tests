@@ -1,12 +1,12 @@
 // A press does just one thing, and only to what the player could see under it.
 import json
 import random
-import test_tabs { BrowserTab, css, open_blank_tab, wait }
+import test_tabs { BoundingBox, BrowserTab, css, open_blank_tab, open_tab, wait }
 import ./counter { Move }
 import ./grid { Corner }
 import ./helpers { puzzle_on }
 import ./layout { Layout, Point }
-import ./player { drag, on_board, receipt }
+import ./player { clock_on, drag, letters, on_board, receipt, tear }
 import ./progress { Progress, counter_after }
 import ./prospects
 import ./puzzle { Puzzle, Shift }
@@ -199,4 +199,42 @@ test "a touch that began before the receipt came presses nothing on it" {
   tab.store(:local, key_of(puzzle), json.encode(Progress { moves }))
   tab.finger_up()
   expect open_sheet(tab) == "Morning" and tab.copied() == "a shopping list"
+}
+
+fn dots_under_tags(tab: BrowserTab) -> List<BoundingBox> {
+  tags = tab.bounding_boxes(css(".tag"))
+  tab.bounding_boxes(css(".start")).filter(dot => tags.any(tag => tag.overlaps(dot)))
+}
+
+test "a drag from a dot that's beside a tag tears, and the tag still sells"
+    with Clock = clock_on("2026-12-06") {
+  set_time_limit(2m)
+  tab = open_tab("/")
+  tab.click("Noon")
+  expect tab.texts(css("#board .letter")).join("") == "SIWHPNKRIESOEVEPONOC"
+  tear(tab, [(4, 4), (4, 2), (2, 2), (2, 4)])
+  covered = dots_under_tags(tab)
+  tear(tab, [(2, 3), (0, 3)])
+  expect letters(tab, "useless").contains("PO") and tab.is_visible("0 of 4 served")
+  expect covered == []
+  tab.click(css(".tag", text: "Sell OVEN"))
+  expect tab.texts(css(".customer .letter")).join("") == "OVEN"
+}
+
+test "a tap on the dot where the red line starts begins a tear, and sells nothing"
+    with Clock = clock_on("2026-12-10") {
+  set_time_limit(2m)
+  tab = open_phone()
+  tab.tap("Evening")
+  tear_by_touch(tab, [(4, 5), (4, 4), (1, 4), (1, 5)])
+  tear_by_touch(tab, [(3, 4), (3, 3), (0, 3)])
+  tear_by_touch(tab, [(4, 4), (5, 4), (5, 0)])
+  tab.tap("Show a tear")
+  line = tab.attribute(css(".suggestion"), "points") else panic("no tear was shown")
+  [x, y] =
+    line.cut(' ').0.split(',').list().filter_map(it => it.to_float()) else panic("a bad point")
+  expect Point { x, y }.distance_to(Point { x: 544.0, y: 404.0 }) < 40.0
+  tap_at(tab, Point { x, y })
+  expect tab.texts(css(".tag")).sorted() == ["Sell BAG", "Sell PARCEL", "Sell SACK"]
+  expect tab.count(css(".trace")) == 1 and tab.attribute(css(".suggestion"), "points") == line
 }
