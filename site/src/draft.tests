@@ -1,4 +1,4 @@
-import ./helpers { orchard, path }
+import ./helpers { orchard, path, puzzle_on, rim_of }
 import ./sheet { Sheet }
 
 // A point on an untorn sheet, in stamps from its top left.
@@ -83,5 +83,21 @@ test "on the largest sheet, however its pieces have drifted, every tear can be t
 
     expect by_drag.path == wanted and by_taps.path == wanted
     counter.tear(wanted)
+  }
+}
+
+test "however far its piece has drifted, all of a dot starts its own tear" {
+  puzzle = puzzle_on("2027-12-{each(1..=31).zero_pad(2)}", :evening)
+  var counter = Counter(puzzle.sheet)
+  for corners in puzzle.tears {
+    counter.tear(corners)
+    layout = Layout(counter)
+    for piece in counter.pieces {
+      for start in starts_of(piece) {
+        for point in rim_of(layout.corner_on(piece, start.corner)) {
+          expect Draft.near(point, counter, layout)?.tip() == start.corner
+        }
+      }
+    }
   }
 }

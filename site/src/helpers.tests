@@ -1,6 +1,7 @@
 import time { Date }
 import ./counter { Counter, Sale }
 import ./grid { Cell, Corner, Direction }
+import ./layout { Point }
 import ./piece { Piece }
 import ./progress { Change }
 import ./puzzle { Puzzle, Shift }
@@ -47,6 +48,11 @@ pub fn orchard() -> Sheet {
 }
 
 pub fn cell(column: Int, row: Int) -> Cell { Cell { column, row } }
+
+// Four points that are just inside the gold dot at this place.
+pub fn rim_of(dot: Point) -> List<Point> {
+  [(-5.0, -5.0), (5.0, -5.0), (5.0, 5.0), (-5.0, 5.0)].map(((x, y)) => dot + Point { x, y })
+}
 
 pub fn puzzle_on(date: Str, shift: Shift) -> Puzzle {
   Puzzle.daily(Date.parse(date) else panic("that isn't a date"), shift)

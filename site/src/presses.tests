@@ -2,9 +2,10 @@
 import json
 import random
 import test_tabs { BoundingBox, BrowserTab, css, open_blank_tab, open_tab, wait }
-import ./counter { Move }
+import ./counter { Counter, Move }
+import ./draft
 import ./grid { Corner }
-import ./helpers { puzzle_on }
+import ./helpers { puzzle_on, rim_of }
 import ./layout { Layout, Point }
 import ./player { clock_on, drag, letters, on_board, receipt, tear }
 import ./progress { Progress, counter_after }
@@ -237,4 +238,66 @@ test "a tap on the dot where the red line starts begins a tear, and sells nothin
   tap_at(tab, Point { x, y })
   expect tab.texts(css(".tag")).sorted() == ["Sell BAG", "Sell PARCEL", "Sell SACK"]
   expect tab.count(css(".trace")) == 1 and tab.attribute(css(".suggestion"), "points") == line
+}
+
+// Calls `look` after each of the tears that a week's evenings were made from, on the page.
+fn through_a_week(tab: BrowserTab, look: fn(Puzzle, Counter, Layout)) {
+  for day in reverse 10..=16 {
+    puzzle = puzzle_on("2027-12-{day}", :evening)
+    tab.click("Evening")
+    tears = puzzle.tears.map(path => Move.tear(path))
+    for count in 1..=tears.size {
+      look(puzzle, counter_after(tears[..count], puzzle.sheet), set_up(tab, puzzle, tears[..count]))
+    }
+
+    tab.click("Day before")
+  }
+}
+
+fn holds(outer: BoundingBox, inner: BoundingBox) -> Bool {
+  outer.x <= inner.x
+    and inner.x + inner.width <= outer.x + outer.width
+    and outer.y <= inner.y
+    and inner.y + inner.height <= outer.y + outer.height
+}
+
+test "no tag covers a dot or another tag, and each has room for its words"
+    with Clock = clock_on("2027-12-16") {
+  set_time_limit(3m)
+  tab = open_tab("/")
+  through_a_week(tab, (_, _, _) => {
+    if tab.count(css(".tag")) == 0 { return }
+    expect tab.count(css(".start")) == 0 or dots_under_tags(tab) == []
+    (tags, words) = (tab.bounding_boxes(css(".tag rect")), tab.bounding_boxes(css(".tag text")))
+    for at, tag in tags {
+      expect holds(tag, words[at]) and not tags[..at].any(other => other.overlaps(tag))
+    }
+  })
+}
+
+test "a press on a dot starts a tear, even where the dot lies over a piece that's for sale"
+    with Clock = clock_on("2027-12-16") {
+  set_time_limit(3m)
+  tab = open_tab("/")
+  var presses = 0
+  through_a_week(tab, (puzzle, counter, layout) => {
+    for_sale =
+      counter.pieces.filter(piece => prospects.of(piece, counter, puzzle.issue) is :sellable(_))
+    for piece in counter.pieces {
+      if for_sale.has(piece) { continue }
+      for start in draft.starts_of(piece) {
+        point = rim_of(layout.corner_on(piece, start.corner)).first_where(
+          it => layout.stamp_at(it) is some(stamp) and for_sale.any(p => p.has(stamp))
+        ) else continue
+        tab.point_at(css("#board"), point.x, point.y)
+        tab.pointer_down()
+        expect tab.count(css(".trace")) == 1
+        tab.press("escape")
+        tab.pointer_up()
+        presses += 1
+      }
+    }
+  })
+
+  expect presses > 0
 }
