@@ -116,25 +116,17 @@ view Shadow(sale: Sale) {
   </g>
 }
 
-// The tag hangs below the letter of the stamp that's nearest the piece's middle.
+// Its word is set to a width, since the widest letters wouldn't fit in every font.
 view PriceTag(offer: Offer) {
-  // The click of the tap that tore the piece off can land here too.
-  var has_been_pressed = false
-  live place = game.layout.place_of(offer.piece.middle()) + Point { x: 50.0, y: 102.0 }
-  live half_width = 26.0 + 6.5 * F64(offer.word.size)
+  live place = game.layout.tag_on(offer.piece)
+  live middle = layout.tag_width / 2.0
 
-  <g
-    class="tag"
-    role="presentation"
-    transform="translate({@place.x} {@place.y}) rotate(-4)"
-    on.pointerdown={
-      event.stop_propagation()
-      @has_been_pressed = true
-    }
-    on.click={if @has_been_pressed { game.sell(offer) }}
-  >
-    <rect x={-@half_width} y="-15" width={2.0 * @half_width} height="30" rx="15"/>
-    <text y="6">"Sell {offer.word}"</text>
+  <g class="tag" transform="translate({@place.x} {@place.y})">
+    <rect width={layout.tag_width} height={layout.tag_height} rx="9"/>
+    <text>
+      <tspan x={@middle} dx="2" y="15">"Sell "</tspan>
+      <tspan x={@middle} y="30" textLength={12 * offer.word.size}>{offer.word}</tspan>
+    </text>
   </g>
 }
 

@@ -7,6 +7,9 @@ import ./piece { Fault, Piece }
 // A press counts as being on a corner if it's this near.
 const reach = 40.0
 
+// It's right on a gold dot if it's this near.
+pub const dot_reach = 16.0
+
 // The pointer has to lead the tip by this much of a stamp to draw it on. A turn takes more, so that
 // an unsteady hand doesn't use one up.
 const lead_to_go_on = 0.55
@@ -37,9 +40,21 @@ pub fn Draft.at(corner: Corner, counter: Counter) -> Draft? {
   if can_start { Draft { path: [corner] } } else { none }
 }
 
+// A dot lies on its own piece, which may have drifted far from the others that have its corner.
+pub fn dot_at(point: Point, counter: Counter, layout: Layout) -> Corner? {
+  for piece in counter.pieces {
+    corner = grid.all_corners()
+        .first_where(it => layout.corner_on(piece, it).distance_to(point) <= dot_reach)
+      else continue
+    if starts_of(piece).any(start => start.corner == corner) { return corner }
+  }
+
+  none
+}
+
 pub fn Draft.near(point: Point, counter: Counter, layout: Layout) -> Draft? {
-  corner =
-    grid.all_corners().first_where(it => layout.corner_between(it).distance_to(point) <= reach)
+  corner = dot_at(point, counter, layout)
+    else grid.all_corners().first_where(it => layout.corner_between(it).distance_to(point) <= reach)
   Draft.at(try corner, counter)
 }
 

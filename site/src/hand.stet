@@ -1,6 +1,6 @@
 // What the player's hand is doing on the blotter: tracing a tear, selling a piece or using a
 // pencil.
-import ./draft { Draft }
+import ./draft { Draft, dot_at, dot_reach }
 import ./game
 import ./grid { Cell, Corner, Direction }
 import ./layout { Point }
@@ -9,8 +9,7 @@ import ./piece { Fault }
 import ./prospects { Offer }
 import ./sound
 
-// These are distances on the board, from a gold dot and from the middle of a stamp.
-const dot_reach = 16.0
+// This is a distance on the board, from the middle of a stamp.
 const pencil_reach = 48.0
 
 pub type Purpose = tearing | selling(Offer) | marking | rubbing_out
@@ -62,6 +61,10 @@ fn tear_from_far_end() -> Draft? {
 }
 
 fn begin_at(point: Point) -> Purpose? {
+  if game.offers.first_where(offer => game.layout.is_on_tag(point, offer.piece)) is some(tagged) {
+    return :selling(tagged)
+  }
+
   if edit @draft is some(draft) and draft.jump(point, game.counter, game.layout) { return :tearing }
   was_tracing = @draft is not none
   @draft = Draft.near(point, game.counter, game.layout)
@@ -69,7 +72,7 @@ fn begin_at(point: Point) -> Purpose? {
   offer = game.offer_of(stamp)
 
   // On a piece that's for sale, only a press right on a dot starts a tear.
-  if offer is not none and not is_on_tip(point) { @draft = none }
+  if offer is not none and not is_on_dot(point) { @draft = none }
   if @draft is not none { return :tearing }
 
   // A press that drops a draft does nothing else.
@@ -105,8 +108,11 @@ pub action notice_full_order() {
   await sleep(3s)
 }
 
-fn is_on_tip(point: Point) -> Bool {
-  @draft is some(draft) and game.layout.corner_between(draft.tip()).distance_to(point) <= dot_reach
+// The draft's own tip counts too, which is drawn between the pieces.
+fn is_on_dot(point: Point) -> Bool {
+  dot_at(point, game.counter, game.layout) is not none
+    or @draft is some(draft)
+      and game.layout.corner_between(draft.tip()).distance_to(point) <= dot_reach
 }
 
 pub fn pointer_move(event: PointerEvent) {

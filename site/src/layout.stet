@@ -11,6 +11,12 @@ pub const margin = 44.0
 const max_drift = 26.0
 const widest_gap = 16.0
 
+// A tag lies below a stamp's letter, and further from the stamp's edges than a gold dot reaches.
+// No stamp covers another, so no tag can cover a dot or another tag.
+const tag_inset = 9.0
+pub const tag_width = stamp_width - 2.0 * tag_inset
+pub const tag_height = 35.0
+
 pub data Point { x: F64 = 0.0, y: F64 = 0.0 }
 pub Point is vector
 
@@ -52,6 +58,16 @@ pub fn Layout.stamp_at(self, point: Point) -> Cell? {
     offset = point - @place_of(cell)
     0.0 <= offset.x < stamp_width and 0.0 <= offset.y < stamp_height
   })
+}
+
+// The top left of the tag that a piece has while it's for sale.
+pub fn Layout.tag_on(self, piece: Piece) -> Point {
+  @place_of(piece.middle()) + Point { x: tag_inset, y: stamp_height - tag_inset - tag_height }
+}
+
+pub fn Layout.is_on_tag(self, point: Point, piece: Piece) -> Bool {
+  offset = point - @tag_on(piece)
+  0.0 <= offset.x < tag_width and 0.0 <= offset.y < tag_height
 }
 
 // Where a corner is on one piece.

@@ -1,4 +1,4 @@
-import ./helpers { cell, orchard, path }
+import ./helpers { cell, orchard, path, puzzle_on }
 
 test "an untorn sheet lies in the middle of the blotter" {
   layout = Layout(Counter(orchard()))
@@ -31,6 +31,37 @@ test "however it's torn, no stamp covers another or leaves the blotter" (choices
     expect 0.0 < a.x < layout.width - stamp_width and 0.0 < a.y < layout.height - stamp_height
     for b in places[..at] {
       expect (a.x - b.x).abs() > stamp_width - 0.001 or (a.y - b.y).abs() > stamp_height - 0.001
+    }
+  }
+}
+
+test "however the largest sheet is torn, no tag comes within a dot's radius of any corner" (
+  choices: [u8; 6],
+) {
+  set_time_limit(2m)
+  var counter = Counter(puzzle_on("2027-03-01", :evening).sheet)
+  for at, choice in choices {
+    tears = counter.pieces[at].tears(3)
+    if tears.is_empty() { break }
+    counter.tear(tears[choice * tears.size / 256])
+  }
+
+  layout = Layout(counter)
+  corners = counter.pieces.flat_map(piece => {
+    grid.all_corners()
+      .filter(corner => piece.cells.any(cell => cell.has_corner(corner)))
+      .map(corner => layout.corner_on(piece, corner))
+  })
+
+  for tag in counter.pieces.map(piece => layout.tag_on(piece)) {
+    for corner in corners {
+      nearest = Point {
+        x: corner.x.clamp(tag.x, tag.x + tag_width),
+        y: corner.y.clamp(tag.y, tag.y + tag_height),
+      }
+
+      // A dot's radius is 8 with its outline, and the tag's outline adds 0.75.
+      expect nearest.distance_to(corner) >= 8.75
     }
   }
 }

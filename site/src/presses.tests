@@ -216,7 +216,7 @@ test "a drag from a dot that's beside a tag tears, and the tag still sells"
   tear(tab, [(4, 4), (4, 2), (2, 2), (2, 4)])
   covered = dots_under_tags(tab)
   tear(tab, [(2, 3), (0, 3)])
-  expect letters(tab, "useless").contains("PO") and tab.is_visible("0 of 4 served")
+  expect letters(tab, "useless") == "PO" and tab.is_visible("0 of 4 served")
   expect covered == []
   tab.click(css(".tag", text: "Sell OVEN"))
   expect tab.texts(css(".customer .letter")).join("") == "OVEN"
