@@ -1,8 +1,8 @@
-import test_tabs { css, open_tab }
+import test_tabs { BrowserTab, css, open_tab }
 import ./helpers
 import ./player {
   advice, check_work, clear_by_hints, clear_morning, letters, mark_for, receipt, remarks, tap, tear,
-  tear_off_jam,
+  tear_off_jam, tear_off_lemon,
 }
 
 with test_tabs
@@ -25,6 +25,66 @@ test "the shown tear is drawn on the sheet until the pieces change" {
   expect advice(tab) == "Try tearing along the red line." and tab.is_disabled("Show a tear")
   tear_off_jam(tab)
   expect tab.count(css(".suggestion")) == 0 and tab.is_enabled("Show a tear")
+}
+
+fn red_line(tab: BrowserTab) -> Text? {
+  if tab.count(css(".suggestion")) == 0 {
+    none
+  } else {
+    tab.attribute(css(".suggestion"), "points")
+  }
+}
+
+test "each sheet keeps its own red line through other sheets, other days and reloads" {
+  set_time_limit(2m)
+  morning = "144,404 144,284 244,284 344,284 444,284"
+  noon = "344,524 344,404 344,284 244,284 244,164 244,44"
+  tab = open_tab("/")
+  tab.click("Show a tear")
+  tab.click("Noon")
+  expect red_line(tab) is none
+  tab.click("Show a tear")
+  expect red_line(tab) == noon
+  tab.click("Morning")
+  expect red_line(tab) == morning and tab.is_disabled("Show a tear")
+  tab.click("Day before")
+  expect red_line(tab) is none
+  tab.click("Day after")
+  expect red_line(tab) == morning and tab.is_disabled("Show a tear")
+  tab.reload()
+  expect red_line(tab) == morning and tab.is_disabled("Show a tear")
+  tab.click("Noon")
+  expect red_line(tab) == noon and tab.is_disabled("Show a tear")
+  tab.click("Morning")
+  clear_morning(tab)
+  expect receipt(tab)[1] == "1 hint"
+}
+
+test "a red line that has been torn along doesn't come back on a fresh sheet" {
+  tab = open_tab("/")
+  tab.click("Show a tear")
+  tear_off_jam(tab)
+  tab.click("Fresh sheet")
+  tab.click("Take one")
+  expect red_line(tab) is none and tab.is_enabled("Show a tear")
+  tab.reload()
+  expect red_line(tab) is none and tab.is_enabled("Show a tear")
+}
+
+test "a sale takes the red line away, and that same tear is free to see again" {
+  set_time_limit(2m)
+  tab = open_tab("/")
+  tear_off_jam(tab)
+  tab.click("Show a tear")
+  line = red_line(tab)
+  tab.click(css(".sell"))
+  tab.reload()
+  expect red_line(tab) is none
+  tab.click("Show a tear")
+  expect line is not none and red_line(tab) == line
+  tear_off_lemon(tab)
+  for seat in 1..3 { tab.click(css(".seat-{seat} .sell")) }
+  expect receipt(tab)[1] == "1 hint"
 }
 
 test "every hint gives the check's answer on a spoiled sheet, and that counts once" {
