@@ -1,7 +1,7 @@
-import test_tabs { BrowserTab, css, open_tab }
+import test_tabs { css, open_tab }
 import ./helpers
 import ./player {
-  advice, check_work, clear_by_hints, clear_morning, letters, mark_for, receipt, remarks, tap, tear,
+  advice, check_work, clear_by_hints, clear_morning, letters, mark_for, receipt, red_line, remarks, tap, tear,
   tear_off_jam, tear_off_lemon,
 }
 
@@ -25,14 +25,6 @@ test "the shown tear is drawn on the sheet until the pieces change" {
   expect advice(tab) == "Try tearing along the red line." and tab.is_disabled("Show a tear")
   tear_off_jam(tab)
   expect tab.count(css(".suggestion")) == 0 and tab.is_enabled("Show a tear")
-}
-
-fn red_line(tab: BrowserTab) -> Text? {
-  if tab.count(css(".suggestion")) == 0 {
-    none
-  } else {
-    tab.attribute(css(".suggestion"), "points")
-  }
 }
 
 test "each sheet keeps its own red line through other sheets, other days and reloads" {

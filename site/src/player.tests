@@ -80,6 +80,14 @@ pub fn clear_by_hints(tab: BrowserTab) {
   }
 }
 
+pub fn red_line(tab: BrowserTab) -> Text? {
+  if tab.count(css(".suggestion")) == 0 {
+    none
+  } else {
+    tab.attribute(css(".suggestion"), "points")
+  }
+}
+
 // Returns the answer.
 pub fn check_work(tab: BrowserTab) -> Text {
   tab.click("Check my work")

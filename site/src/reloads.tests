@@ -3,7 +3,7 @@ import json
 import test_tabs { BrowserTab, css, open_tab }
 import time { Date }
 import ./helpers { path }
-import ./player { clear_morning, tear, tear_off_jam }
+import ./player { clear_morning, letters, red_line, tear, tear_off_jam }
 import ./puzzle { Shift }
 
 with test_tabs
@@ -276,4 +276,47 @@ test "a cleared sheet whose stamp was never saved earns it when it's next opened
   tab.store(:local, "album", none, is_heard: false)
   tab.reload()
   expect tab.count(css("[role=tab] svg")) == 1 and tab.stored(:local, "album") is not none
+}
+
+type Seat = Int where 0 <= it <= 2
+type Step = show_tear | ask(Seat) | tear_off(Seat) | sell(Seat) | pencil | tear_off_column
+type Errand = reload | other_sheet | other_day
+
+fn take_step(tab: BrowserTab, step: Step) {
+  press = match step {
+    :show_tear => css("footer button:enabled", text: "Show a tear")
+    :ask(seat) => css(".seat-{seat} .clue button")
+    :tear_off(seat) => css(".seat-{seat} .tear-off")
+    :sell(seat) => css(".seat-{seat} .sell:first-child")
+    :pencil => {
+      for key in ["right", "p"] { tab.press_in(css("#board"), key) }
+      return
+    }
+    :tear_off_column => return tear_off_column(tab, :morning)
+  }
+
+  if tab.count(press) == 1 { tab.click(press) }
+}
+
+// All that the hints have put on the sheet and the cards, and whether another tear is on offer.
+fn hints_on_show(tab: BrowserTab) -> (Text?, List<Text>, Text, Bool) {
+  (red_line(tab), tab.texts(css(".wish")), letters(tab, "marked"), tab.is_enabled("Show a tear"))
+}
+
+test "after any play, a sheet's hints are the same when the player comes back to it" (
+  steps: [(Step, Errand); 5],
+) {
+  set_time_limit(3m)
+  tab = open_muted()
+  for (step, errand) in steps {
+    take_step(tab, step)
+    before = hints_on_show(tab)
+    match errand {
+      :reload => tab.reload()
+      :other_sheet => for label in ["Noon", "Morning"] { tab.click(label) }
+      :other_day => for label in ["Day before", "Day after"] { tab.click(label) }
+    }
+
+    expect hints_on_show(tab) == before
+  }
 }
