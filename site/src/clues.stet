@@ -6,29 +6,19 @@ import ./game
 import ./grid { Corner }
 import ./hand
 import ./pencil { Mark }
-import ./search { Planned }
-import ./stamp_set
-import ./way
+import ./search
 
-// A tear that's drawn on this counter, with the pencil plan that it took into account.
-data Shown { path: List<Corner>, counter: Counter, plan: List<Planned> }
-
-var shown: Shown? = none
-pub live shown_tear = @shown?.path
-
-live plan = search.plan_in(game.marks, game.counter)
-
-// A tear goes when the pieces change, or when a later hint follows a way that it would spoil.
-task forget_old_tear {
-  restart on game.counter, game.wishes
-
-  it = @shown else return
-  wished_for = game.counter.waiting()
-    .map(customer => stamp_set.cells_in(game.wishes[customer].stamps, game.counter.sheet))
-  if it.counter != game.counter or wished_for.any(cells => way.cuts(it.path, cells)) {
-    @shown = none
-  }
+// A line that isn't a tear of these pieces, which only damaged storage could hold, is left out.
+pub live shown_tear: List<Corner>? = if game.progress.red_line() is some(path)
+    and game.counter.fault_in(path) is none {
+  path
+} else {
+  none
 }
+
+// A new pencil plan may call for another tear than the one that's drawn.
+live has_its_tear = @shown_tear is not none
+  and game.progress.shown_tear?.plan == search.plan_in(game.marks, game.counter)
 
 // An answer is about these pieces and marks, and goes when they change.
 data Checked { answer: Answer, counter: Counter, marks: List<Mark> }
@@ -73,17 +63,15 @@ pub view CheckButton() {
 
 fn show_tear() {
   choice = game.choose_way() else return tell_spoiled()
-  path = choice.way.first_tear() else return
-  if not game.count_shown_tear(choice.way) { return }
-  @shown = Shown { path, counter: game.counter, plan: @plan }
-  @checked = none
+
+  // Choosing may have caught up with another tab, which had a tear shown already.
+  if @has_its_tear or choice.way.first_tear() is none { return }
+  if game.show_tear(choice.way) { @checked = none }
 }
 
 pub view TearHintButton() {
-  // A new pencil plan may call for another tear than the one that's drawn.
-  live is_shown = @shown is some(it) and it.plan == @plan
   live can_help =
-    not @is_shown and game.prospects.has(:divisible) and not game.prospects.has(:useless)
+    not @has_its_tear and game.prospects.has(:divisible) and not game.prospects.has(:useless)
 
   <button disabled={not @can_help} on.click={show_tear()}>
     <Icon name={icons.lightbulb}/>"Show a tear"
@@ -92,9 +80,7 @@ pub view TearHintButton() {
 
 fn ask(customer: Int) {
   if game.choose_way() is some(choice) {
-    if not game.ask(customer, choice.way) { return }
-    plan_now = @plan
-    if edit @shown is some(it) { it.plan = plan_now }
+    _ = game.ask(customer, choice.way)
   } else {
     tell_spoiled()
 

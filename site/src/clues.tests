@@ -1,8 +1,8 @@
 import test_tabs { css, open_tab }
 import ./helpers
 import ./player {
-  advice, check_work, clear_by_hints, clear_morning, letters, mark_for, receipt, red_line, remarks, tap, tear,
-  tear_off_jam, tear_off_lemon,
+  advice, check_work, clear_by_hints, clear_morning, letters, mark_for, receipt, red_line, remarks,
+  tap, tear, tear_off_jam, tear_off_lemon,
 }
 
 with test_tabs
@@ -79,6 +79,24 @@ test "a sale takes the red line away, and that same tear is free to see again" {
   expect receipt(tab)[1] == "1 hint"
 }
 
+test "a tab that has missed another's shown tear catches up, and doesn't pay for it again" {
+  (tab, other) = (open_tab("/"), open_tab("/", browser: "other"))
+  other.click("Show a tear")
+  key = "sheet/2027-03-01 morning"
+  tab.store(:local, key, other.stored(:local, key), is_heard: false)
+  tab.click("Show a tear")
+  expect red_line(tab) == red_line(other) and tab.stored(:local, key) == other.stored(:local, key)
+}
+
+test "a sheet whose moves no longer fit comes back without their red line" {
+  tab = open_tab("/")
+  tear_off_jam(tab)
+  tab.click("Show a tear")
+  key = "sheet/2027-03-01 morning"
+  tab.store(:local, key, tab.stored(:local, key)?.replace(`{"x":1,"y":3}`, `{"x":7,"y":3}`))
+  expect tab.count(css(".tag")) == 0 and red_line(tab) is none and tab.is_enabled("Show a tear")
+}
+
 test "every hint gives the check's answer on a spoiled sheet, and that counts once" {
   set_time_limit(2m)
   spoiled = "Tear 1 spoiled this sheet."
@@ -146,10 +164,13 @@ test "a shown tear stays through a clue that it agrees with, and goes with one t
   // These rub out four of LEMON's marks, and then mark those stamps for OMEN.
   mark_for(tab, 1, omen)
   mark_for(tab, 1, omen)
+  tab.reload()
   expect tab.count(css(".suggestion")) == 1 and tab.is_enabled("Show a tear")
   expect letters(tab, "seat-2") == "L" and tab.texts(css(".seat-2 .wish")) == ["LEMON"]
   tab.click(css(".seat-1 .clue button"))
   expect tab.texts(css(".wish")) == ["O…", ""] and letters(tab, "marked") == "ENMO"
+  expect tab.count(css(".suggestion")) == 0
+  tab.reload()
   expect tab.count(css(".suggestion")) == 0
 }
 

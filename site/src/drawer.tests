@@ -1,6 +1,6 @@
 import ./helpers { cell, orchard, orchard_answers, path, tear_hint, way_through_orchard }
 import ./pencil { Mark }
-import ./progress { counter_after }
+import ./progress { ShownTear, counter_after }
 import ./wishes { Wish }
 
 test "a drawer keeps the sheet that was played longest ago" {
@@ -31,7 +31,9 @@ test "pencils and hints are saved beside the moves, and outlast a fresh sheet" {
   var wishes = orchard_answers().map(answer => Wish.for_sale(answer, sheet))
   wishes[1].told = :letter
   notes = Progress { marks: [second], clues: [1], tears_shown: 1, checks: 1, wishes }
-  expect drawer.find("today") == Progress { ..notes, moves: [:tear(path(2, 0, "DDLL"))] }
+  shown_tear = ShownTear { path: path(2, 2, "RUR"), plan: [] }
+  expect drawer.find("today")
+    == Progress { ..notes, moves: [:tear(path(2, 0, "DDLL"))], shown_tear }
   expect drawer.apply("today", sheet, :take_fresh_sheet(torn))
   expect drawer.find("today") == Progress { ..notes, sheets_spoiled: 1 }
 }

@@ -129,7 +129,7 @@ pub fn ask(customer: Int, way: Way) -> Bool {
   change_progress(:ask(customer, way, @puzzle.answers))
 }
 
-pub fn count_shown_tear(way: Way) -> Bool { change_progress(:show_tear(way, @puzzle.answers)) }
+pub fn show_tear(way: Way) -> Bool { change_progress(:show_tear(way, @puzzle.answers)) }
 
 // Returns false if the saved sheet is no longer the one that the player gave up on.
 pub fn take_fresh_sheet(given_up: Counter) -> Bool { change_progress(:take_fresh_sheet(given_up)) }

@@ -244,3 +244,22 @@ test "the same stamps again leave a check free to repeat, unless they put marks 
   play.change(:check(play.counter(), false))
   expect play.progress.hint_count() == 9
 }
+
+test "whatever is sold after a tear is shown, seeing a tear again costs nothing" (seed: u32) {
+  set_time_limit(2m)
+  var rng = random.new(seed)
+  date = "2027-03-{(1 + rng.below(28)).zero_pad(2)}"
+  var play = Play { puzzle: puzzle_on(date, Shift.all[rng.below(3)]) }
+  for _ in 0..=rng.below(3) { play.tear_something(edit rng) }
+  way = play.choice()?.way else return
+  if way.first_tear() is none { return }
+  play.change(:show_tear(way, play.puzzle.answers))
+  for customer in reverse play.counter().waiting() {
+    sales = play.counter().sales.size
+    play.sell_something(customer)
+    if play.counter().sales.size == sales { continue }
+    expect play.progress.red_line() is none
+    play.change(:show_tear(play.choice()?.way else panic("a sale spoiled it"), play.puzzle.answers))
+    expect play.progress.red_line() == way.first_tear() and play.progress.hint_count() == 1
+  }
+}

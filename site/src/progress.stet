@@ -5,13 +5,18 @@ import ./counter { Counter, Move, Sale, played, replay }
 import ./grid { Cell, Corner }
 import ./outline
 import ./pencil { Mark }
+import ./search { Planned, plan_in }
 import ./sheet { Sheet }
 import ./stamp_set
-import ./way { Way }
+import ./way { Way, cuts }
 import ./wishes { Told, Wish, pass_on }
 
 // What a check has told the player that still stands, and so is free to hear again.
 pub type Known = nothing | can_be_cleared | spoiled
+
+// A tear that's been paid for, with the pencil plan that it took into account. A sale takes it off
+// the sheet, but it's kept so that seeing it again is free.
+pub data ShownTear { path: List<Corner>, plan: List<Planned>, is_drawn: Bool = true }
 
 // `clues` has a customer's number for each clue that was given. `wishes` are from the way that a
 // hint last followed, when this copy had had `sales_at_last_hint` sales. Earlier releases saved
@@ -26,6 +31,7 @@ pub data Progress {
   known: Known = :nothing,
   wishes: List<Wish> = [],
   sales_at_last_hint: Size = 0,
+  shown_tear: ShownTear? = none,
 }
 
 pub Progress is Json {
@@ -160,6 +166,18 @@ pub fn Progress.apply(edit self, change: Change, sheet: Sheet) -> Bool {
     @wishes.size == answers.size and agree_with(@wishes, way)
   }
 
+  // A red line is drawn only by asking for a tear. It stays until the pieces change, or a clue
+  // follows a way that it would cut.
+  claim if result {
+    @red_line() == match change {
+      :show_tear(way, _) => way.first_tear()
+      :ask(_, way, _) => if (old self).would_cut(way) { none } else { (old self).red_line() }
+      :play(_) | :tear_off(_, _) => none
+      :take_fresh_sheet(_) if not (old @moves).is_empty() => none
+      else => (old self).red_line()
+    }
+  }
+
   (moves, marks) = (@moves, @marks)
   if not @make(change, sheet) { return false }
   if @known == :can_be_cleared
@@ -195,6 +213,11 @@ fn Progress.play(edit self, move: Move, sheet: Sheet) -> Bool {
   if counter_after(@moves, sheet).after(move) is none { return false }
   if replay(sheet, @moves) is none { @start_again() }
   @moves.push(move)
+  match move {
+    :tear(_) => @shown_tear = none
+    :sell(_, _, _) => if edit @shown_tear is some(it) { it.is_drawn = false }
+  }
+
   true
 }
 
@@ -220,6 +243,7 @@ fn Progress.start_again(edit self) {
   @moves.clear()
   @known = :nothing
   @sales_at_last_hint = 0
+  @shown_tear = none
 }
 
 fn Progress.check(edit self, seen: Counter, is_spoiled: Bool, sheet: Sheet) -> Bool {
@@ -231,6 +255,15 @@ fn Progress.check(edit self, seen: Counter, is_spoiled: Bool, sheet: Sheet) -> B
 }
 
 pub fn Progress.hint_count(self) -> Int { @clues.size + @tears_shown + @checks }
+
+pub fn Progress.red_line(self) -> List<Corner>? {
+  if @shown_tear is some(it) and it.is_drawn { it.path } else { none }
+}
+
+// Whether the shown tear would cut a piece that the way sells.
+fn Progress.would_cut(self, way: Way) -> Bool {
+  @shown_tear is some(it) and way.end.sales.any(sale => cuts(it.path, sale.piece.cells))
+}
 
 // Until a hint has followed some way, each customer wishes for their own answer. That's what every
 // clue in an earlier release's save is about.
@@ -273,7 +306,10 @@ fn Progress.follow(edit self, way: Way, answers: [Sale]) {
 fn Progress.show_tear(edit self, way: Way, answers: [Sale], sheet: Sheet) -> Bool {
   if way.start != counter_after(@moves, sheet) { return false }
   @follow(way, answers)
-  @tears_shown += 1
+  path = way.first_tear()
+  is_paid_for = @shown_tear is some(it) and not it.is_drawn and path == it.path
+  if not is_paid_for { @tears_shown += 1 }
+  @shown_tear = path.map(corners => ShownTear { path: corners, plan: plan_in(@marks, way.start) })
   true
 }
 
@@ -288,9 +324,14 @@ fn Progress.ask(edit self, customer: Int, way: Way, answers: [Sale], sheet: Shee
   edit wish = @wishes[customer]
   if wish.told != :stamps { @clues.push(customer) }
   wish.told = Told.after(Int(wish.told) + 1)
-  if wish.told != :stamps { return true }
-  piece = way.sale_to(customer).piece
-  @marks.retain(mark => mark.customer != customer and not piece.has(mark.stamp))
-  @marks.append(piece.cells.map(stamp => Mark { customer, stamp }))
+  if wish.told == :stamps {
+    piece = way.sale_to(customer).piece
+    @marks.retain(mark => mark.customer != customer and not piece.has(mark.stamp))
+    @marks.append(piece.cells.map(stamp => Mark { customer, stamp }))
+  }
+
+  // A tear that agrees with this way suits the pencil plan as it now stands.
+  if @would_cut(way) { @shown_tear = none }
+  if edit @shown_tear is some(it) { it.plan = plan_in(@marks, way.start) }
   true
 }

@@ -1,5 +1,6 @@
 // What the page keeps from one visit to the next.
 import json
+import random
 import test_tabs { BrowserTab, css, open_tab }
 import time { Date }
 import ./helpers { path }
@@ -278,16 +279,15 @@ test "a cleared sheet whose stamp was never saved earns it when it's next opened
   expect tab.count(css("[role=tab] svg")) == 1 and tab.stored(:local, "album") is not none
 }
 
-type Seat = Int where 0 <= it <= 2
-type Step = show_tear | ask(Seat) | tear_off(Seat) | sell(Seat) | pencil | tear_off_column
+type Step = show_tear | ask | tear_off | sell | pencil | tear_off_column
 type Errand = reload | other_sheet | other_day
 
-fn take_step(tab: BrowserTab, step: Step) {
+fn take_step(tab: BrowserTab, step: Step, seat: Int) {
   press = match step {
     :show_tear => css("footer button:enabled", text: "Show a tear")
-    :ask(seat) => css(".seat-{seat} .clue button")
-    :tear_off(seat) => css(".seat-{seat} .tear-off")
-    :sell(seat) => css(".seat-{seat} .sell:first-child")
+    :ask => css(".seat-{seat} .clue button")
+    :tear_off => css(".seat-{seat} .tear-off")
+    :sell => css(".seat-{seat} .sell:first-child")
     :pencil => {
       for key in ["right", "p"] { tab.press_in(css("#board"), key) }
       return
@@ -303,15 +303,18 @@ fn hints_on_show(tab: BrowserTab) -> (Text?, List<Text>, Text, Bool) {
   (red_line(tab), tab.texts(css(".wish")), letters(tab, "marked"), tab.is_enabled("Show a tear"))
 }
 
-test "after any play, a sheet's hints are the same when the player comes back to it" (
-  steps: [(Step, Errand); 5],
-) {
+test "after any play, a sheet's hints are the same when the player comes back to it" {
   set_time_limit(3m)
   tab = open_muted()
-  for (step, errand) in steps {
-    take_step(tab, step)
+  var rng = random.new(each(0..8))
+  for _ in 0..10 {
+    for _ in 0..2 {
+      take_step(tab, Step.all[rng.below(Step.all.size)], rng.below(3))
+    }
+
+    if tab.count(css(".receipt")) > 0 { break }
     before = hints_on_show(tab)
-    match errand {
+    match Errand.all[rng.below(Errand.all.size)] {
       :reload => tab.reload()
       :other_sheet => for label in ["Noon", "Morning"] { tab.click(label) }
       :other_day => for label in ["Day before", "Day after"] { tab.click(label) }
