@@ -1,9 +1,12 @@
-import test_tabs { css, open_tab }
+import json
+import test_tabs { BrowserTab, css, in_row, open_tab }
 import ./helpers
 import ./player {
-  advice, check_work, clear_by_hints, clear_morning, letters, mark_for, receipt, red_line, remarks,
-  tap, tear, tear_off_jam, tear_off_lemon,
+  advice, check_work, clear_by_hints, clear_morning, clock_on, letters, mark_for, receipt, red_line,
+  remarks, tap, tear, tear_off_jam, tear_off_lemon,
 }
+import ./progress { Progress, counter_after }
+import ./puzzle { Puzzle }
 
 with test_tabs
 
@@ -136,6 +139,58 @@ test "a clue outlasts the tear that rules it out, until the next hint follows an
   clear_by_hints(tab)
   expect tab.texts(css(".customer .letter")).join("") == "CLOTMINTHEIFERGLIDES"
   expect receipt(tab)[1] == "6 hints"
+}
+
+test "a customer whose word is sold to another takes over that buyer's, whatever was sold before"
+    with Clock = clock_on("2027-01-05") {
+  set_time_limit(2m)
+  tab = open_tab("/")
+  tab.click("Evening")
+  tear(tab, [(1, 0), (1, 2), (2, 2), (2, 1), (6, 1)])
+  tab.click(in_row("Mr. Haddad", "Sell FIERCE"))
+  for name in ["Mrs. Pemberly", "Dr. Okafor"] {
+    for clue in ["first letter", "word"] { tab.click("Ask {name} for the {clue}") }
+  }
+
+  okafors_clue = in_row("Dr. Okafor", css(".wish"))
+  expect tab.texts(in_row("Mrs. Pemberly", css(".wish"))) == ["SIMMER"]
+  expect tab.texts(okafors_clue) == ["FRIDGE"]
+  tear(tab, [(1, 2), (1, 4), (2, 4), (2, 5)])
+  tab.click(in_row("Mrs. Pemberly", "Sell FRIDGE"))
+  expect tab.texts(okafors_clue) == ["SIMMER"]
+  tab.reload()
+  tab.click("Evening")
+  expect tab.texts(okafors_clue) == ["SIMMER"]
+
+  // The tears are made by hand, so that they're no hints.
+  while next_good_tear(tab, helpers.puzzle_on("2027-01-05", :evening)) is some(corners) {
+    tear(tab, corners.map(corner => (Int(corner.x), Int(corner.y))))
+  }
+
+  clear_by_hints(tab)
+  expect receipt(tab)[1] == "4 hints"
+}
+
+fn next_good_tear(tab: BrowserTab, puzzle: Puzzle) -> List<Corner>? {
+  text = try tab.stored(:local, "sheet/{puzzle.date} {puzzle.shift.name}")
+  saved = try json.try_decode<Progress>(text)
+  counter = counter_after(saved.moves, puzzle.sheet)
+  search.choose(puzzle, counter, [], saved.wishes_on(counter, puzzle.answers))?.way.first_tear()
+}
+
+test "a clue that left with its customer, who bought another word, is free to hear again"
+    with Clock = clock_on("2027-01-05") {
+  set_time_limit(2m)
+  tab = open_tab("/")
+  tab.click("Evening")
+  for clue in ["first letter", "word"] { tab.click("Ask Mr. Haddad for the {clue}") }
+  expect tab.texts(in_row("Mr. Haddad", css(".wish"))) == ["FRIDGE"]
+  tear(tab, [(1, 0), (1, 2), (2, 2), (2, 1), (6, 1)])
+  tab.click(in_row("Mr. Haddad", "Sell FIERCE"))
+  for clue in ["first letter", "word"] { tab.click("Ask Dr. Okafor for the {clue}") }
+  expect tab.texts(in_row("Dr. Okafor", css(".wish"))) == ["FRIDGE"]
+  saved = json.try_decode<Progress>(tab.stored(:local, "sheet/2027-01-05 evening") else "")
+  expect saved?.hint_count() == 2
 }
 
 const omen = [(1, 0), (2, 0), (3, 0), (3, 1)]
