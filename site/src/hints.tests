@@ -3,9 +3,11 @@ import json
 import random { Rng }
 import ./check
 import ./counter { Counter, Move, Sale }
+import ./grid { Cell }
 import ./helpers { path, puzzle_on }
 import ./lots
 import ./model
+import ./outline
 import ./pencil { Mark }
 import ./prospects
 import ./progress { Change, Progress, counter_after }
@@ -262,4 +264,88 @@ test "whatever is sold after a tear is shown, seeing a tear again costs nothing"
     play.change(:show_tear(play.choice()?.way else panic("a sale spoiled it"), play.puzzle.answers))
     expect play.progress.red_line() == way.first_tear() and play.progress.hint_count() == 1
   }
+}
+
+// Asks until every waiting customer has told their word. Returns the words that cost something.
+fn Play.hear_every_word(edit self) -> List<Text> {
+  var paid_for = List<Text>()
+  loop {
+    customer = @counter().waiting().first_where(it => @wishes()[it].told is :nothing | :letter)
+      else return paid_for
+    count = @progress.hint_count()
+    @change(:ask(customer, @choice()?.way else panic("it can be cleared"), @puzzle.answers))
+    if @progress.hint_count() > count { paid_for.push(@wishes()[customer].word) }
+  }
+}
+
+// Sells a word that isn't one of the sheet's own, and that several would buy, if one tear can free
+// any without spoiling the sheet.
+fn Play.sell_another_word(edit self, edit rng: Rng) {
+  (counter, issue) = (@counter(), @puzzle.issue)
+  var found =
+    lots.on(counter, issue).filter(lot => counter.sheet.orders.count(it => it == lot.word.size) > 1)
+  rng.shuffle(edit found)
+  for lot in found {
+    if @puzzle.answers.any(answer => answer.word == lot.word) { continue }
+    stamps = stamp_set.cells_in(lot.stamps, counter.sheet)
+    corners = outline.tear_around(stamps, counter) else continue
+    if not search.has_way(counter.after(:tear(corners)) else panic("it's legal"), issue) {
+      continue
+    }
+
+    @make(:tear(corners))
+    return @sell_to_anyone(stamps[0], lot.word, edit rng)
+  }
+}
+
+fn Play.sell_to_anyone(edit self, stamp: Cell, word: Text, edit rng: Rng) {
+  buyers = @counter().waiting().filter(it => @puzzle.sheet.orders[it] == word.size)
+  @make(:sell(buyers[rng.below(buyers.size)], stamp, word))
+}
+
+fn Play.wished_words(self) -> List<Text> {
+  @counter().waiting().map(it => @wishes()[it]).filter(it => it.told == :word).map(it => it.word)
+}
+
+test "whatever was sold before, the queue's clues are for just the words that are left" {
+  set_time_limit(2m)
+  day = each(1..=31)
+  var rng = random.new(day * 4 + each(0..4))
+  var play = Play { puzzle: puzzle_on("2027-01-{day.zero_pad(2)}", Shift.all[1 + rng.below(2)]) }
+  play.sell_another_word(edit rng)
+  _ = play.hear_every_word()
+  var way = play.choice()?.way else panic("it can be cleared")
+  var left = way.end.sales[way.start.sales.size..].list()
+
+  // On a fresh sheet, whoever bought the other word comes back with a wish from before that.
+  moves = play.progress.moves
+  if rng.below(2) == 0 {
+    play.change(:take_fresh_sheet(play.counter()))
+    for move in moves {
+      if move is :tear(_) { play.make(move) }
+    }
+  }
+
+  for move in way.moves {
+    if move is :tear(_) { play.make(move) }
+  }
+
+  rng.shuffle(edit left)
+  while left.pop() is some(sale) {
+    play.sell_to_anyone(sale.piece.cells[0], sale.word, edit rng)
+    expect play.wished_words().sorted() == left.map(it => it.word).sorted()
+  }
+}
+
+test "whatever is sold, no word that has been told is paid for again" {
+  set_time_limit(2m)
+  day = each(1..=31)
+  var rng = random.new(day * 2 + each(0..2))
+  var play = Play { puzzle: puzzle_on("2027-01-{day.zero_pad(2)}", Shift.all[1 + rng.below(2)]) }
+  told = play.hear_every_word()
+  play.sell_another_word(edit rng)
+
+  // This withdraws the clues that the sale has ruled out.
+  play.change(:show_tear(play.choice()?.way else panic("it can be cleared"), play.puzzle.answers))
+  expect play.hear_every_word().filter(word => told.has(word)) == []
 }

@@ -278,7 +278,8 @@ pub fn Progress.wishes_on(self, counter: Counter, answers: [Sale]) -> List<Wish>
   }
 
   for at, sale in counter.sales {
-    if at >= @sales_at_last_hint { pass_on(edit held, sale, counter.sheet) }
+    if at < @sales_at_last_hint { continue }
+    pass_on(edit held, sale, counter.sales[..at].map(it => it.customer), counter.sheet)
   }
 
   held

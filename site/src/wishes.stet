@@ -42,8 +42,25 @@ pub fn Wish.led_to(self, sale: Sale, sheet: Sheet) -> Wish {
   if @is_kept_by(next.word, next.stamps) { Wish { ..next, told: @told } } else { next }
 }
 
-// Someone whose wish is sold to another customer takes over that buyer's, with its clues.
-pub fn pass_on(edit wishes: List<Wish>, sale: Sale, sheet: Sheet) {
+fn Wish.is_met_by(self, sold: Wish) -> Bool { @stamps == sold.stamps or @word == sold.word }
+
+// Someone whose wish is sold to another customer takes over that buyer's, with its clues. `served`
+// are those who had left before this sale.
+pub fn pass_on(edit wishes: List<Wish>, sale: Sale, served: [Int], sheet: Sheet) {
+  spec bought = Wish.for_sale(sale, sheet)
+  spec was_wished_for = any customer, wish in old wishes {
+    not served.has(customer) and wish.is_met_by(bought)
+  }
+
+  // No wish is lost, and none goes to or from a customer who has left. If anyone in the queue
+  // wished for what's sold, only such a wish leaves it.
+  claim is_permutation(wishes, old wishes)
+  claim every customer, wish in old wishes {
+    if served.has(customer) and customer != sale.customer { wishes[customer] == wish }
+  }
+
+  claim if was_wished_for { wishes[sale.customer].is_met_by(bought) } else { wishes == old wishes }
+
   sold = Wish.for_sale(sale, sheet)
   is_buyers_word = wishes[sale.customer].word == sold.word
   owner = wishes.find_where(wish => wish.stamps == sold.stamps)
