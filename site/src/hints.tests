@@ -169,17 +169,28 @@ fn Play.ask(edit self, customer: Int, way: Way) {
   for waiting in @counter().waiting() {
     (earlier, wish, sale) = (before[waiting], @wishes()[waiting], way.sale_to(waiting))
     expect wish.word == sale.word and is_same_group(wish, sale, @puzzle)
-    is_kept = earlier.told == :letter and earlier.word[0] == sale.word[0]
-      or earlier.told == :word and earlier.word == sale.word
-      or earlier.told == :stamps and is_same_group(earlier, sale, @puzzle)
-    kept = if is_kept { Int(earlier.told) } else { 0 }
+    kept = if is_true_of(earlier, sale, @puzzle) { Int(earlier.told) } else { 0 }
     expect Int(wish.told) == if waiting == customer { min(kept + 1, 3) } else { kept }
     if waiting != customer { continue }
-    expect @progress.hint_count() == count + Int(wish.told) - kept
+
+    // A clue that a sale put out of sight, and that still holds, isn't paid for again.
+    out_of_sight = @counter().sales
+      .filter(
+        it => it.word.size == sale.word.size and not is_true_of(before[it.customer], it, @puzzle)
+      )
+      .map(it => before[it.customer])
+    is_free = out_of_sight.any(it => Int(it.told) > kept and is_true_of(it, sale, @puzzle))
+    expect @progress.hint_count() == count + if is_free { 0 } else { Int(wish.told) - kept }
     if kept >= 2 {
       expect pencil.stamps_for(@progress.marks, customer) == sale.piece.cells
     }
   }
+}
+
+fn is_true_of(clue: Wish, sale: Sale, puzzle: Puzzle) -> Bool {
+  clue.told == :letter and clue.word[0] == sale.word[0]
+    or clue.told == :word and clue.word == sale.word
+    or clue.told == :stamps and is_same_group(clue, sale, puzzle)
 }
 
 fn is_same_group(wish: Wish, sale: Sale, puzzle: Puzzle) -> Bool {

@@ -18,7 +18,7 @@ pub type Known = nothing | can_be_cleared | spoiled
 // the sheet, but it's kept so that seeing it again is free.
 pub data ShownTear { path: List<Corner>, plan: List<Planned>, is_drawn: Bool = true }
 
-// `clues` has a customer's number for each clue that was given. `wishes` are from the way that a
+// `clues` has a customer's number for each clue that was paid for. `wishes` are from the way that a
 // hint last followed, when this copy had had `sales_at_last_hint` sales. Earlier releases saved
 // none.
 pub data Progress {
@@ -315,16 +315,20 @@ fn Progress.show_tear(edit self, way: Way, answers: [Sale], sheet: Sheet) -> Boo
 }
 
 // Takes a customer's next clue. The last one can be had again for nothing, in case its marks have
-// been rubbed out.
+// been rubbed out. So can one that a sale has put out of sight.
 fn Progress.ask(edit self, customer: Int, way: Way, answers: [Sale], sheet: Sheet) -> Bool {
   if way.start != counter_after(@moves, sheet) or not way.start.is_waiting(customer) {
     return false
   }
 
   @follow(way, answers)
-  edit wish = @wishes[customer]
-  if wish.told != :stamps { @clues.push(customer) }
-  wish.told = Told.after(Int(wish.told) + 1)
+  had_told = @wishes[customer].told
+  wish = Wish { ..@wishes[customer], told: Told.after(Int(had_told) + 1) }
+  if had_told != :stamps and not wish.repeats_a_clue(@wishes, way.start.sales, sheet) {
+    @clues.push(customer)
+  }
+
+  @wishes[customer].told = wish.told
   if wish.told == :stamps {
     piece = way.sale_to(customer).piece
     @marks.retain(mark => mark.customer != customer and not piece.has(mark.stamp))

@@ -62,9 +62,25 @@ pub fn pass_on(edit wishes: List<Wish>, sale: Sale, served: [Int], sheet: Sheet)
   claim if was_wished_for { wishes[sale.customer].is_met_by(bought) } else { wishes == old wishes }
 
   sold = Wish.for_sale(sale, sheet)
-  is_buyers_word = wishes[sale.customer].word == sold.word
-  owner = wishes.find_where(wish => wish.stamps == sold.stamps)
-    else wishes.find_where(wish => wish.word == sold.word and not is_buyers_word)
-    else return
+  owners = List.filled_by(wishes.size, customer => customer)
+    .filter(customer => not served.has(customer) and wishes[customer].is_met_by(sold))
+
+  // There can be several, if a sheet has a word twice or someone has come back with an old wish.
+  // It's the one whose stamps are going, and then one whose card would go on showing the word.
+  owner = owners.min_by(customer => {
+    wish = wishes[customer]
+    (wish.stamps & sold.stamps == 0, wish.told == :nothing, wish.stamps != sold.stamps, customer != sale.customer)
+  }) else return
   wishes.swap(owner, sale.customer)
+}
+
+// Whether this wish's latest clue was already given by a customer who then bought something else.
+pub fn Wish.repeats_a_clue(self, wishes: [Wish], sales: [Sale], sheet: Sheet) -> Bool {
+  sales.any(sale => {
+    (gone, bought) = (wishes[sale.customer], Wish.for_sale(sale, sheet))
+    Int(gone.told) >= Int(@told)
+      and gone.word.size == @word.size
+      and gone.is_kept_by(@word, @stamps)
+      and not gone.is_kept_by(bought.word, bought.stamps)
+  })
 }
