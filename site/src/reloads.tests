@@ -4,7 +4,7 @@ import random
 import test_tabs { BrowserTab, css, open_tab }
 import time { Date }
 import ./helpers { path }
-import ./player { clear_morning, letters, red_line, tear, tear_off_jam }
+import ./player { clear_by_hints, clear_morning, letters, red_line, tear, tear_off_jam }
 import ./puzzle { Shift }
 
 with test_tabs
@@ -277,6 +277,32 @@ test "a cleared sheet whose stamp was never saved earns it when it's next opened
   tab.store(:local, "album", none, is_heard: false)
   tab.reload()
   expect tab.count(css("[role=tab] svg")) == 1 and tab.stored(:local, "album") is not none
+}
+
+fn issues_collected(tab: BrowserTab) -> Text {
+  tab.click("Album")
+  tally = tab.texts(css(".tally")).join("")
+  tab.click("Close")
+  tally.cut('.').0
+}
+
+test "one damaged entry takes no other out of the album, and its stamp returns with its sheet" {
+  set_time_limit(3m)
+  tab = open_muted()
+  clear_morning(tab)
+  tab.click("Noon")
+  clear_by_hints(tab)
+  tab.click("Day before")
+  clear_by_hints(tab)
+  tab.click("Day after")
+  tab.store(:local, "album", tab.stored(:local, "album")?.replace("farm", "farQ"), is_heard: false)
+  tab.reload()
+  expect issues_collected(tab) == "2 of 24 issues"
+  clear_by_hints(tab)
+  tab.reload()
+  expect issues_collected(tab) == "3 of 24 issues"
+  tab.click("Day before")
+  expect issues_collected(tab) == "4 of 24 issues"
 }
 
 type Step = show_tear | ask | tear_off | sell | pencil | tear_off_column
