@@ -15,6 +15,8 @@ pub Album is Json
 
 pub fn Album.new() -> Album { Album {} }
 
+pub fn Album.from_text(text: Str) -> Album? { json.try_decode<Album>(text) }
+
 pub fn Album.has(self, date: Date, shift: Shift) -> Bool {
   claim result == any entry in @entries { entry.date == date and entry.shift == shift }
 

@@ -17,7 +17,7 @@ import ./search { Choice }
 import ./sound
 import ./way { Way }
 
-live saved_album = storage.slot("album", Album(), shows_notice: false)
+live saved_album = storage.slot("album", Album(), from_text: Album.from_text, shows_notice: false)
 pub live album = @saved_album.value
 
 pub var today = local_today()
