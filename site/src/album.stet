@@ -5,7 +5,7 @@ import ./counter { Counter }
 import ./issues { Issue }
 import ./puzzle { Puzzle, Shift }
 
-pub data Entry { date: Date, shift: Shift, issue: Issue }
+pub data Entry is Json { date: Date, shift: Shift, issue: Issue }
 
 pub type Album { pub readonly entries: List<Entry> = [] }
   // Nothing is ever taken out.
@@ -15,7 +15,21 @@ pub Album is Json
 
 pub fn Album.new() -> Album { Album {} }
 
-pub fn Album.from_text(text: Str) -> Album? { json.try_decode<Album>(text) }
+// A damaged entry is left out, and takes no other with it.
+pub fn Album.from_text(text: Str) -> Album? {
+  if json.try_decode<Album>(text) is some(intact) { return intact }
+  Album { entries: (try entry_texts(text)).filter_map(entry => json.try_decode<Entry>(entry)) }
+}
+
+data Unread is Json { entries: List<json.RawJson> }
+
+// A stray quote in one entry keeps the whole text from being JSON. If it still has both its ends,
+// the others can be found by their braces, since an entry has none inside it.
+fn entry_texts(text: Str) -> List<Text>? {
+  if json.try_decode<Unread>(text) is some(unread) { return unread.entries.map(it => it.json()) }
+  listed = try (try text.strip_prefix(`{"entries":[`)).strip_suffix("]}")
+  listed.split('{').list()[1..].filter_map(rest => rest.find('}').map(end => "\{{rest[..=end]}"))
+}
 
 pub fn Album.has(self, date: Date, shift: Shift) -> Bool {
   claim result == any entry in @entries { entry.date == date and entry.shift == shift }

@@ -35,7 +35,9 @@ fn expect_others_kept(damaged: Str) {
     var entries = saved_entries
     entries.insert(at, damaged)
     read = Album.from_text(album_text(entries)) else panic("the album was lost")
-    expect read.entries.filter(entry => entry.issue != :farm) == intact
+    after = read.entries.size - (intact.size - at)
+    expect read.entries[..at] == intact[..at] and read.entries[after..] == intact[at..]
+    for entry in read.entries[at..after] { expect damaged.contains(entry.issue.name) }
     expect Album.from_text(json.encode(read))?.entries == read.entries
   }
 }
