@@ -62,15 +62,22 @@ pub fn pass_on(edit wishes: List<Wish>, sale: Sale, served: [Int], sheet: Sheet)
   claim if was_wished_for { wishes[sale.customer].is_met_by(bought) } else { wishes == old wishes }
 
   sold = Wish.for_sale(sale, sheet)
-  owners = List.filled_by(wishes.size, customer => customer)
+  owners = List
+    .filled_by(wishes.size, customer => customer)
     .filter(customer => not served.has(customer) and wishes[customer].is_met_by(sold))
 
   // There can be several, if a sheet has a word twice or someone has come back with an old wish.
   // It's the one whose stamps are going, and then one whose card would go on showing the word.
   owner = owners.min_by(customer => {
     wish = wishes[customer]
-    (wish.stamps & sold.stamps == 0, wish.told == :nothing, wish.stamps != sold.stamps, customer != sale.customer)
+    (
+      wish.stamps & sold.stamps == 0,
+      wish.told == :nothing,
+      wish.stamps != sold.stamps,
+      customer != sale.customer,
+    )
   }) else return
+
   wishes.swap(owner, sale.customer)
 }
 
