@@ -17,7 +17,9 @@ import ./search { Choice }
 import ./sound
 import ./way { Way }
 
-live saved_album = storage.slot("album", Album(), from_text: Album.from_text, shows_notice: false)
+const album_key = "album"
+
+live saved_album = storage.slot(album_key, Album(), from_text: Album.from_text, shows_notice: false)
 pub live album = @saved_album.value
 
 pub var today = local_today()
@@ -100,6 +102,12 @@ pub fn sell(offer: Offer) {
 }
 
 fn add_to_album() {
+  // A slot never saves over a damaged text that has half a character in it. That half is read as
+  // U+FFFD, so writing the text back mends it.
+  if Storage.get(:local, album_key) is some(text) and text.contains("\u{FFFD}") {
+    _ = Storage.set(:local, album_key, text)
+  }
+
   (puzzle_played, counter_left) = (@puzzle, @counter)
   @saved_album.change(it => it.add(puzzle_played, counter_left))
 }
