@@ -48,14 +48,14 @@ pub view Board() {
       <polyline class="suggestion" points={points(game.layout.route(path, game.counter))}/>
     }
     if clues.answer is some(:spoiled_by(_, path)) { <SpoilingTear path={path}/> }
+    for offer in game.offers key (offer.piece.cells[0].column, offer.piece.cells[0].row) {
+      <PriceTag offer={offer}/>
+    }
     <g class="starts" class.dimmed={hand.draft is not none} key={game.moves.size}>
       for at, piece in game.counter.pieces key at {
         if game.prospects[at] is not :sellable(_) { <Starts piece={piece}/> }
       }
     </g>
-    for offer in game.offers key (offer.piece.cells[0].column, offer.piece.cells[0].row) {
-      <PriceTag offer={offer}/>
-    }
     if hand.draft is some(draft) { <Trace draft={draft}/> }
     if keys.cursor is some(corner) { <Cursor corner={corner}/> }
   </svg>

@@ -17,6 +17,9 @@ const tag_inset = 9.0
 pub const tag_width = stamp_width - 2.0 * tag_inset
 pub const tag_height = 35.0
 
+// A dot swells under the mouse, and may then reach this far over a tag.
+const tag_rim = 3.0
+
 pub data Point { x: F64 = 0.0, y: F64 = 0.0 }
 pub Point is vector
 
@@ -65,9 +68,10 @@ pub fn Layout.tag_on(self, piece: Piece) -> Point {
   @place_of(piece.middle()) + Point { x: tag_inset, y: stamp_height - tag_inset - tag_height }
 }
 
+// The rim counts as the stamp under it.
 pub fn Layout.is_on_tag(self, point: Point, piece: Piece) -> Bool {
   offset = point - @tag_on(piece)
-  0.0 <= offset.x < tag_width and 0.0 <= offset.y < tag_height
+  tag_rim < offset.x < tag_width - tag_rim and tag_rim < offset.y < tag_height - tag_rim
 }
 
 // Where a corner is on one piece.

@@ -214,10 +214,16 @@ test "a drag from a dot that's beside a tag tears, and the tag still sells"
   tab.click("Noon")
   expect tab.texts(css("#board .letter")).join("") == "SIWHPNKRIESOEVEPONOC"
   tear(tab, [(4, 4), (4, 2), (2, 2), (2, 4)])
-  covered = dots_under_tags(tab)
+  expect dots_under_tags(tab) == []
+
+  // The dot is at (244, 396), and swells over the tag's rim once the mouse is on it.
+  for x in [244.0, 255.0] { tab.point_at(css("#board"), x, 396.0) }
+  tab.pointer_down()
+  expect tab.count(css(".trace")) == 1
+  tab.press("escape")
+  tab.pointer_up()
   tear(tab, [(2, 3), (0, 3)])
   expect letters(tab, "useless") == "PO" and tab.is_visible("0 of 4 served")
-  expect covered == []
   tab.click(css(".tag", text: "Sell OVEN"))
   expect tab.texts(css(".customer .letter")).join("") == "OVEN"
 }
