@@ -1,5 +1,7 @@
 # Reviews
 
+Bugs 1 to 4 below have been fixed, and so has the album that one damaged entry emptied. The owner chose to leave the rest, which README.md gives as limits.
+
 ## January 9, 2027, of commit 54c2277
 
 I played the released page in Chromium, by mouse, touch and keyboard, at widths of 320, 390 and 1280 pixels. I tried double taps, reloads, two tabs, full storage, damaged saves, midnight and the hints on the richest evening. I compared about 1,400 steps of random play with a separate model of the remarks, the tears and the check, including 153 presses of "Tear off", and they never differed. Outside the browser, every sheet of the 2,200 days from January 1, 2025 was made without a panic.

@@ -56,7 +56,8 @@ pub view Manual() {
     <dt>"The count"</dt>
     <dd>
       "The receipt counts each clue, shown tear and check as a hint. A check is free to repeat until "
-      "your pieces or marks change, and hearing that a copy is spoiled counts once."
+      "your pieces or marks change, and hearing that a copy is spoiled counts once. A clue or a tear "
+      "that a sale has put out of sight is free to have again."
     </dd>
     <dt>"Keys"</dt>
     <dd>
