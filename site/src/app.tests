@@ -68,10 +68,19 @@ test "no control but the fresh sheet's puts stamps back together, in this tab or
   tear_off_jam(tab)
   tab.click(css(".sell"))
   tear_off_lemon(other)
-  for page in [tab, other] {
+
+  // A sheet's red line shows in both tabs, so each asks for one on a sheet of its own.
+  for (page, shift) in [(tab, "Noon"), (other, "Evening")] {
     for key in ["down", "p", "escape"] { page.press_in(css("#board"), key) }
     for label in [
-      "Noon", "Show a tear", "Morning", "Day before", "Day after", "Album", "Close", "Fresh sheet",
+      shift,
+      "Show a tear",
+      "Morning",
+      "Day before",
+      "Day after",
+      "Album",
+      "Close",
+      "Fresh sheet",
       "Cancel",
     ] {
       page.click(label)
