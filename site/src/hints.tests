@@ -4,7 +4,7 @@ import random { Rng }
 import ./check
 import ./counter { Counter, Move, Sale }
 import ./grid { Cell }
-import ./helpers { path, puzzle_on }
+import ./helpers { cell, path, puzzle_on }
 import ./lots
 import ./model
 import ./outline
@@ -258,8 +258,8 @@ test "the same stamps again leave a check free to repeat, unless they put marks 
   expect play.progress.hint_count() == 9
 }
 
-test "whatever is sold after a tear is shown, seeing a tear again costs nothing" (seed: u32) {
-  set_time_limit(2m)
+// Shows a tear on a partly torn sheet, and shows one again after each sale that can be made.
+fn expect_a_tear_stays_paid_for(seed: u32) {
   var rng = random.new(seed)
   date = "2027-03-{(1 + rng.below(28)).zero_pad(2)}"
   var play = Play { puzzle: puzzle_on(date, Shift.all[rng.below(3)]) }
@@ -272,9 +272,19 @@ test "whatever is sold after a tear is shown, seeing a tear again costs nothing"
     play.sell_something(customer)
     if play.counter().sales.size == sales { continue }
     expect play.progress.red_line() is none
-    play.change(:show_tear(play.choice()?.way else panic("a sale spoiled it"), play.puzzle.answers))
-    expect play.progress.red_line() == way.first_tear() and play.progress.hint_count() == 1
+    next = play.choice()?.way else panic("a sale spoiled it")
+    play.change(:show_tear(next, play.puzzle.answers))
+    expect play.progress.red_line() == next.first_tear() and play.progress.hint_count() == 1
   }
+}
+
+test "whatever is sold after a tear is shown, seeing a tear again costs nothing" (seed: u32) {
+  set_time_limit(2m)
+  expect_a_tear_stays_paid_for(seed)
+}
+
+test "a tear is free after a sale even if that sale has the hints follow another way" {
+  expect_a_tear_stays_paid_for(13517)
 }
 
 // Asks until every waiting customer has told their word. Returns the words that cost something.
@@ -359,4 +369,18 @@ test "whatever is sold, no word that has been told is paid for again" {
   // This withdraws the clues that the sale has ruled out.
   play.change(:show_tear(play.choice()?.way else panic("it can be cleared"), play.puzzle.answers))
   expect play.hear_every_word().filter(word => told.has(word)) == []
+}
+
+test "after a sale, another tear for a new pencil plan is a new hint" {
+  var play = Play { puzzle: puzzle_on("2027-03-01", :morning) }
+  play.make(:tear(path(1, 3, "URRR")))
+  play.change(:show_tear(play.choice()?.way else panic("it can be cleared"), play.puzzle.answers))
+  first = play.progress.red_line()
+  play.sell_something(0)
+  for stamp in [cell(1, 0), cell(2, 0), cell(3, 0), cell(3, 1)] {
+    play.change(:mark(Mark { customer: 1, stamp }, play.counter()))
+  }
+
+  play.change(:show_tear(play.choice()?.way else panic("it can be cleared"), play.puzzle.answers))
+  expect play.progress.red_line() != first and play.progress.hint_count() == 2
 }

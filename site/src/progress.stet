@@ -307,10 +307,14 @@ fn Progress.follow(edit self, way: Way, answers: [Sale]) {
 fn Progress.show_tear(edit self, way: Way, answers: [Sale], sheet: Sheet) -> Bool {
   if way.start != counter_after(@moves, sheet) { return false }
   @follow(way, answers)
-  path = way.first_tear()
-  is_paid_for = @shown_tear is some(it) and not it.is_drawn and path == it.path
+  (path, plan) = (way.first_tear(), plan_in(@marks, way.start))
+
+  // Who bought a piece can tip the choice of a way, so a sale alone may bring another tear.
+  is_paid_for = @shown_tear is some(it)
+    and not it.is_drawn
+    and (path == it.path or plan.all(order => it.plan.has(order)))
   if not is_paid_for { @tears_shown += 1 }
-  @shown_tear = path.map(corners => ShownTear { path: corners, plan: plan_in(@marks, way.start) })
+  @shown_tear = path.map(corners => ShownTear { path: corners, plan })
   true
 }
 
