@@ -1,5 +1,4 @@
 // What customers say of marked stamps, on their cards and under the sheet.
-import json
 import random
 import test_tabs { BrowserTab, css, open_tab }
 import ./counter { Counter }
@@ -10,30 +9,16 @@ import ./progress { Progress }
 import ./puzzle { Shift }
 import ./stamp_set
 import ./way
-import ./player { advice, clear_morning, letters, mark_for, receipt, remarks, tear, tear_off_jam }
+import ./player {
+  advice, clear_morning, letters, mark_for, open_sheet, receipt, remarks, store_progress,
+  take_fresh_sheet, tear, tear_off_jam,
+}
 
 with test_tabs
-
-// The noon's sheet has orders of 4, 4, 6 and 6:
-//
-//     S E D C T
-//     G I L O N
-//     H L I M T
-//     R E F I E
-fn open_noon() -> BrowserTab {
-  tab = open_tab("/")
-  tab.click("Noon")
-  tab
-}
 
 const sigh = [(0, 0), (0, 1), (0, 2), (1, 1)]
 
 fn tear_across_noon(tab: BrowserTab) { tear(tab, [(0, 2), (5, 2)]) }
-
-fn take_fresh_sheet(tab: BrowserTab) {
-  tab.click("Fresh sheet")
-  tab.click("Take one")
-}
 
 // The card and the line under the sheet both have this remark.
 fn expect_says(tab: BrowserTab, seat: Int, remark: Str) {
@@ -43,7 +28,7 @@ fn expect_says(tab: BrowserTab, seat: Int, remark: Str) {
 
 test "stamps that are marked on both sides of a tear aren't in one piece, even after a reload" {
   set_time_limit(2m)
-  tab = open_noon()
+  tab = open_sheet(:noon)
   tear_across_noon(tab)
   mark_for(tab, 1, [(2, 0), (3, 0), (2, 1), (3, 1)])
   expect_says(tab, 1, "COLD would do!")
@@ -57,7 +42,7 @@ test "stamps that are marked on both sides of a tear aren't in one piece, even a
 
 test "a tear through marks keeps them, and they'd do again on a fresh sheet" {
   set_time_limit(2m)
-  tab = open_noon()
+  tab = open_sheet(:noon)
   mark_for(tab, 2, [(0, 0), (0, 1), (0, 2), (1, 0), (1, 1), (1, 2)])
   expect_says(tab, 2, "SLEIGH would do!")
   tear_across_noon(tab)
@@ -94,7 +79,7 @@ test "a tear through a clue's marks keeps the clue, and the remark is no hint" {
 
 test "a remark says nothing of the turns, and letters that make no word make none when parted" {
   set_time_limit(2m)
-  tab = open_noon()
+  tab = open_sheet(:noon)
   mark_for(tab, 0, sigh)
   expect_says(tab, 0, "SIGH would do!")
   mark_for(tab, 1, [(4, 0), (4, 1), (4, 2), (3, 2)])
@@ -120,8 +105,7 @@ test "any marked word would do for just as long as no tear has run between two o
   puzzle = puzzle_on("2027-03-01", shift)
   sheet = puzzle.sheet
   found = lots.on(Counter(sheet), puzzle.issue)
-  tab = open_tab("/")
-  tab.click(shift.title)
+  tab = open_sheet(shift)
   var rng = random.new(1)
   for _ in 0..12 {
     lot = found[rng.below(found.size)]
@@ -135,7 +119,7 @@ test "any marked word would do for just as long as no tear has run between two o
       counter.tear(path)
       played.moves.push(:tear(path))
       is_cut = is_cut or way.cuts(path, marked)
-      tab.store(:local, "sheet/2027-03-01 {shift.name}", json.encode(played))
+      store_progress(tab, shift, played)
       expect remarks(tab)[customer]
         == if is_cut { "{lot.word}, but not in one piece." } else { "{lot.word} would do!" }
     }

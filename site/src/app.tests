@@ -1,5 +1,7 @@
 import test_tabs { css, open_blank_tab, open_tab }
-import ./player { clear_morning, drag, tear, tear_off_jam, tear_off_lemon }
+import ./player {
+  clear_morning, drag, receipt, sheet_letters, sold_letters, tear, tear_off_jam, tear_off_lemon,
+}
 
 with test_tabs
 
@@ -7,7 +9,7 @@ with test_tabs
 test "the page opens on today's first sheet, and has a tab for each of the others" {
   tab = open_tab("/")
   expect tab.is_visible("Mar 1, 2027")
-  expect tab.texts(css("#board .letter")).join("") == "LENMARPOEJMA"
+  expect sheet_letters(tab) == "LENMARPOEJMA"
   tab.click("Noon")
   expect tab.count(css("#board .letter")) == 20
   tab.click("Evening")
@@ -23,7 +25,7 @@ test "a date has the same sheets in any language and time zone" {
   tab.visit("/")
   sheets = ["Morning", "Noon", "Evening"].map(shift => {
     tab.click(shift)
-    tab.texts(css("#board .letter")).join("")
+    sheet_letters(tab)
   })
 
   expect sheets == ["LENMARPOEJMA", "SEDCTGILONHLIMTREFIE", "AARLLYEDNIBOSPTEDITCELETEROWLV"]
@@ -46,8 +48,8 @@ test "a game that the first release saved still fits its sheet" {
   tab.store(:local, "sheets", saved_noon.join(""))
   tab.reload()
   tab.click("Noon")
-  expect tab.texts(css(".customer .letter")).join("") == "FIRECOLDSLEIGHMITTEN"
-  expect tab.texts(css(".receipt li")) == ["1 sheet", "4 hints", "4 of 4 words on theme"]
+  expect sold_letters(tab) == "FIRECOLDSLEIGHMITTEN"
+  expect receipt(tab) == ["1 sheet", "4 hints", "4 of 4 words on theme"]
 }
 
 test "each sheet keeps its own tears" {

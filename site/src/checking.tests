@@ -1,7 +1,8 @@
 // "Check my work", on the page.
 import test_tabs { css, open_tab, role }
 import ./player {
-  advice, check_work, clear_morning, letters, mark_for, receipt, tap, tear, tear_off_jam,
+  advice, check_work, clear_morning, letters, mark_for, miss_the_save_of, open_sheet, points_of,
+  receipt, remarks, take_fresh_sheet, tear, tear_off_jam,
 }
 
 with test_tabs
@@ -32,8 +33,7 @@ test "the answer goes with a tear or a sale, and doesn't come back when a mark i
   expect not tab.is_visible(can_be_cleared) and check_work(tab) == can_be_cleared
   tab.click(css(".sell"))
   expect not tab.is_visible(can_be_cleared) and check_work(tab) == can_be_cleared
-  tab.click("Fresh sheet")
-  tab.click("Take one")
+  take_fresh_sheet(tab)
   expect not tab.is_visible(can_be_cleared)
   clear_morning(tab)
   expect receipt(tab)[1] == "4 hints"
@@ -41,8 +41,7 @@ test "the answer goes with a tear or a sale, and doesn't come back when a mark i
 
 test "the tear that spoiled the sheet is numbered and drawn, and then a fresh sheet doesn't ask" {
   set_time_limit(2m)
-  tab = open_tab("/")
-  tab.click("Evening")
+  tab = open_sheet(:evening)
   tear(tab, [(3, 0), (3, 2), (4, 2), (4, 1), (6, 1)])
   tab.click(css(".sell"))
   tear(tab, [(1, 0), (1, 5)])
@@ -52,10 +51,8 @@ test "the tear that spoiled the sheet is numbered and drawn, and then a fresh sh
   expect check_work(tab) == "Tear 2 spoiled this sheet." and tab.count(css(".suggestion")) == 0
 
   // The pieces have drifted, so each point is taken to its nearest corner.
-  route = tab.attribute(css(".spoiler .line"), "points") else ""
-  corners = route.words().list().map(point => {
-    [x, y] = point.split(',').list().filter_map(it => it.to_float()) else panic("a bad point")
-    (((x - 44.0) / 100.0).round(), ((y - 44.0) / 120.0).round())
+  corners = points_of(tab, css(".spoiler .line")).map(point => {
+    (((point.x - 44.0) / 100.0).round(), ((point.y - 44.0) / 120.0).round())
   })
 
   expect corners == List.filled_by(6, y => (1.0, F64(y)))
@@ -89,7 +86,7 @@ test "a pencil plan may need too many turns, or leave someone without a word" {
   expect tab.texts(css(".seat-2 .wish")) == ["L…"]
   tab.click("Noon")
   mark_for(tab, 0, [(0, 0), (0, 1), (0, 2), (1, 1)])
-  expect player.remarks(tab)[0] == "SIGH would do!"
+  expect remarks(tab)[0] == "SIGH would do!"
   expect check_work(tab) == "{can_be_cleared} Your pencil plan can't be torn within the turns."
 }
 
@@ -105,8 +102,7 @@ test "a check can be asked for by keyboard, even halfway through a tear" {
 test "a tab that has missed another's tear answers for the sheet as it's saved" {
   (tab, other) = (open_tab("/"), open_tab("/", browser: "other"))
   tear(other, [(1, 0), (1, 3)])
-  key = "sheet/2027-03-01 morning"
-  tab.store(:local, key, other.stored(:local, key), is_heard: false)
+  miss_the_save_of(tab, other)
   expect check_work(tab) == "Tear 1 spoiled this sheet." and tab.texts(css(".tag")) == ["Sell ALE"]
 }
 

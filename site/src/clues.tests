@@ -1,11 +1,11 @@
-import json
 import test_tabs { BrowserTab, css, in_row, open_tab }
 import ./helpers
 import ./player {
-  advice, check_work, clear_by_hints, clear_morning, clock_on, letters, mark_for, receipt, red_line,
-  remarks, tap, tear, tear_off_jam, tear_off_lemon,
+  advice, check_work, clear_by_hints, clear_morning, clock_on, key_of, letters, mark_for,
+  miss_the_save_of, open_sheet, pairs, receipt, red_line, remarks, saved, sheet_letters,
+  sold_letters, take_fresh_sheet, tap, tear, tear_off_jam, tear_off_lemon,
 }
-import ./progress { Progress, counter_after }
+import ./progress { counter_after }
 import ./puzzle { Puzzle }
 
 with test_tabs
@@ -24,7 +24,7 @@ test "a customer gives a first letter, then the word, and then marks its stamps"
 test "the shown tear is drawn on the sheet until the pieces change" {
   tab = open_tab("/")
   tab.click("Show a tear")
-  expect tab.attribute(css(".suggestion"), "points") == "144,404 144,284 244,284 344,284 444,284"
+  expect red_line(tab) == "144,404 144,284 244,284 344,284 444,284"
   expect advice(tab) == "Try tearing along the red line." and tab.is_disabled("Show a tear")
   tear_off_jam(tab)
   expect tab.count(css(".suggestion")) == 0 and tab.is_enabled("Show a tear")
@@ -59,8 +59,7 @@ test "a red line that has been torn along doesn't come back on a fresh sheet" {
   tab = open_tab("/")
   tab.click("Show a tear")
   tear_off_jam(tab)
-  tab.click("Fresh sheet")
-  tab.click("Take one")
+  take_fresh_sheet(tab)
   expect red_line(tab) is none and tab.is_enabled("Show a tear")
   tab.reload()
   expect red_line(tab) is none and tab.is_enabled("Show a tear")
@@ -85,9 +84,9 @@ test "a sale takes the red line away, and that same tear is free to see again" {
 test "a tab that has missed another's shown tear catches up, and doesn't pay for it again" {
   (tab, other) = (open_tab("/"), open_tab("/", browser: "other"))
   other.click("Show a tear")
-  key = "sheet/2027-03-01 morning"
-  tab.store(:local, key, other.stored(:local, key), is_heard: false)
+  miss_the_save_of(tab, other)
   tab.click("Show a tear")
+  key = key_of(:morning)
   expect red_line(tab) == red_line(other) and tab.stored(:local, key) == other.stored(:local, key)
 }
 
@@ -95,7 +94,7 @@ test "a sheet whose moves no longer fit comes back without their red line" {
   tab = open_tab("/")
   tear_off_jam(tab)
   tab.click("Show a tear")
-  key = "sheet/2027-03-01 morning"
+  key = key_of(:morning)
   tab.store(:local, key, tab.stored(:local, key)?.replace(`{"x":1,"y":3}`, `{"x":7,"y":3}`))
   expect tab.count(css(".tag")) == 0 and red_line(tab) is none and tab.is_enabled("Show a tear")
 }
@@ -126,8 +125,7 @@ test "every hint gives the check's answer on a spoiled sheet, and that counts on
 
 test "a clue outlasts the tear that rules it out, until the next hint follows another way" {
   set_time_limit(2m)
-  tab = open_tab("/")
-  tab.click("Noon")
+  tab = open_sheet(:noon)
   for _ in 0..2 { tab.click(css(".seat-0 .clue button")) }
   tear(tab, [(0, 2), (1, 2), (1, 3), (5, 3)])
   tab.click(css(".seat-2 .sell", text: "Sell HEIFER"))
@@ -137,15 +135,14 @@ test "a clue outlasts the tear that rules it out, until the next hint follows an
   tab.click(css(".seat-0 .clue button"))
   expect tab.texts(css(".wish")) is ["C…" | "M…", "", "G…"]
   clear_by_hints(tab)
-  expect tab.texts(css(".customer .letter")).join("") == "CLOTMINTHEIFERGLIDES"
+  expect sold_letters(tab) == "CLOTMINTHEIFERGLIDES"
   expect receipt(tab)[1] == "6 hints"
 }
 
 test "a customer whose word is sold to another takes over that buyer's, whatever was sold before"
     with Clock = clock_on("2027-01-05") {
   set_time_limit(2m)
-  tab = open_tab("/")
-  tab.click("Evening")
+  tab = open_sheet(:evening)
   tear(tab, [(1, 0), (1, 2), (2, 2), (2, 1), (6, 1)])
   tab.click(in_row("Mr. Haddad", "Sell FIERCE"))
   for name in ["Mrs. Pemberly", "Dr. Okafor"] {
@@ -164,7 +161,7 @@ test "a customer whose word is sold to another takes over that buyer's, whatever
 
   // The tears are made by hand, so that they're no hints.
   while next_good_tear(tab, helpers.puzzle_on("2027-01-05", :evening)) is some(corners) {
-    tear(tab, corners.map(corner => (Int(corner.x), Int(corner.y))))
+    tear(tab, pairs(corners))
   }
 
   clear_by_hints(tab)
@@ -172,25 +169,22 @@ test "a customer whose word is sold to another takes over that buyer's, whatever
 }
 
 fn next_good_tear(tab: BrowserTab, puzzle: Puzzle) -> List<Corner>? {
-  text = try tab.stored(:local, "sheet/{puzzle.date} {puzzle.shift.name}")
-  saved = try json.try_decode<Progress>(text)
-  counter = counter_after(saved.moves, puzzle.sheet)
-  search.choose(puzzle, counter, [], saved.wishes_on(counter, puzzle.answers))?.way.first_tear()
+  played = saved(tab, puzzle.shift, date: "{puzzle.date}")
+  counter = counter_after(played.moves, puzzle.sheet)
+  search.choose(puzzle, counter, [], played.wishes_on(counter, puzzle.answers))?.way.first_tear()
 }
 
 test "a clue that left with its customer, who bought another word, is free to hear again"
     with Clock = clock_on("2027-01-05") {
   set_time_limit(2m)
-  tab = open_tab("/")
-  tab.click("Evening")
+  tab = open_sheet(:evening)
   for clue in ["first letter", "word"] { tab.click("Ask Mr. Haddad for the {clue}") }
   expect tab.texts(in_row("Mr. Haddad", css(".wish"))) == ["FRIDGE"]
   tear(tab, [(1, 0), (1, 2), (2, 2), (2, 1), (6, 1)])
   tab.click(in_row("Mr. Haddad", "Sell FIERCE"))
   for clue in ["first letter", "word"] { tab.click("Ask Dr. Okafor for the {clue}") }
   expect tab.texts(in_row("Dr. Okafor", css(".wish"))) == ["FRIDGE"]
-  saved = json.try_decode<Progress>(tab.stored(:local, "sheet/2027-01-05 evening") else "")
-  expect saved?.hint_count() == 2
+  expect saved(tab, :evening, date: "2027-01-05").hint_count() == 2
 }
 
 const omen = [(1, 0), (2, 0), (3, 0), (3, 1)]
@@ -205,7 +199,7 @@ test "hints follow a pencil plan that works, even if that withdraws a clue" {
   tab.click(css(".seat-2 .clue button"))
   expect tab.texts(css(".seat-2 .wish")) == ["P…"]
   clear_by_hints(tab)
-  expect tab.texts(css(".customer .letter")).join("") == "JAMOMENPALER"
+  expect sold_letters(tab) == "JAMOMENPALER"
 }
 
 test "a shown tear stays through a clue that it agrees with, and goes with one that it doesn't" {
@@ -231,8 +225,8 @@ test "a shown tear stays through a clue that it agrees with, and goes with one t
 
 test "an earlier release's save opens with its clues and its count" {
   tab = open_tab("/")
-  saved = `{"moves":[],"marks":[],"clues":[2,2],"tears_shown":1,"sheets_spoiled":0}`
-  tab.store(:local, "sheet/2027-03-01 morning", saved)
+  text = `{"moves":[],"marks":[],"clues":[2,2],"tears_shown":1,"sheets_spoiled":0}`
+  tab.store(:local, key_of(:morning), text)
   tab.reload()
   expect tab.texts(css(".wish")) == ["", "", "LEMON"]
   tab.click("Ask Miss Tanaka for the stamps")
@@ -246,7 +240,7 @@ test "the richest sheet of the ticket gives each kind of hint, and its own word"
   tab = open_tab("/")
   for _ in 0..37 { tab.click("Day before") }
   tab.click("Evening")
-  expect tab.texts(css("#board .letter")).join("") == "ERAROTUDDROPRISARLCRAHTOSSELVE"
+  expect sheet_letters(tab) == "ERAROTUDDROPRISARLCRAHTOSSELVE"
   expect check_work(tab) == "This sheet can still be cleared."
   for _ in 0..2 { tab.click(css(".seat-5 .clue button")) }
   expect tab.texts(css(".seat-5 .wish"))

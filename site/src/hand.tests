@@ -1,7 +1,7 @@
 import random
 import test_tabs { css, open_blank_tab, open_tab }
 import ./piece { Piece }
-import ./player { advice, drag, letters, on_board, point_at, tap, tear }
+import ./player { advice, drag, letters, on_board, pairs, point_at, tap, tear }
 
 with test_tabs
 
@@ -78,8 +78,6 @@ test "a stray tap on one dot doesn't bend a drag from the dot opposite" {
   expect advice(tab) == "A piece spells JAM. Tap it to sell it."
 }
 
-fn places(path: [Corner]) -> List<(Int, Int)> { path.map(it => (Int(it.x), Int(it.y))) }
-
 // One tab serves for all the cases, since Chromium is slow to start.
 test "a drag from a dot traces its own tear, whatever was left unfinished before it" {
   set_time_limit(3m)
@@ -88,11 +86,11 @@ test "a drag from a dot traces its own tear, whatever was left unfinished before
   var rng = random.new(1)
   for round in 0..16 {
     abandoned = tears[rng.below(tears.size)]
-    tear(tab, places(abandoned[..1 + rng.below(abandoned.size - 1)]))
+    tear(tab, pairs(abandoned[..1 + rng.below(abandoned.size - 1)]))
 
     // Every other drag starts where the abandoned tear would have come out.
     choices = tears.filter(path => round % 2 == 0 or path.first() == abandoned.last())
-    wanted = places(choices[rng.below(choices.size)])
+    wanted = pairs(choices[rng.below(choices.size)])
     drag(tab, wanted)
     points = wanted.map(((x, y)) => on_board(F64(x), F64(y))).map(((x, y)) => "{x},{y}")
     expect tab.attribute(css(".thread"), "points") == points.join(" ")

@@ -1,5 +1,5 @@
 import test_tabs { BrowserTab, css, open_tab, role }
-import ./player { advice, letters }
+import ./player { advice, letters, sold_letters }
 
 with test_tabs
 
@@ -55,5 +55,5 @@ test "either of two words that one customer would buy can be sold from the keybo
   expect tab.texts(css(".tag")) == ["Sell ALE", "Sell JAM"]
   word = each("ALE", "JAM")
   tab.press_in(role(:button, "Sell {word}"), "enter")
-  expect tab.texts(css(".customer .letter")).join("") == word
+  expect sold_letters(tab) == word
 }

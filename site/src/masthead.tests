@@ -1,18 +1,16 @@
-import test_tabs { BrowserTab, css, open_blank_tab, open_tab, wait }
-import ./player { clear_by_hints, clear_morning, tear_off_jam }
+import test_tabs { css, open_blank_tab, open_tab, wait }
+import ./player { clear_by_hints, clear_morning, sheet_letters, tear_off_jam }
 
 with test_tabs
 
-fn sheet_of(tab: BrowserTab) -> Text { tab.texts(css("#board .letter")).join("") }
-
 test "earlier days can be played, but not later ones" {
   tab = open_tab("/")
-  todays = sheet_of(tab)
+  todays = sheet_letters(tab)
   expect tab.is_disabled("Day after")
   tab.click("Day before")
-  expect tab.is_visible("Feb 28, 2027") and sheet_of(tab) != todays
+  expect tab.is_visible("Feb 28, 2027") and sheet_letters(tab) != todays
   tab.click("Day after")
-  expect sheet_of(tab) == todays and tab.is_disabled("Day after")
+  expect sheet_letters(tab) == todays and tab.is_disabled("Day after")
 }
 
 test "the day is the player's own, and midnight doesn't take a sheet away" {

@@ -1,5 +1,4 @@
 // A press does just one thing, and only to what the player could see under it.
-import json
 import random
 import test_tabs { BoundingBox, BrowserTab, css, open_blank_tab, open_tab, wait }
 import ./counter { Counter, Move }
@@ -7,7 +6,10 @@ import ./draft
 import ./grid { Corner }
 import ./helpers { puzzle_on, rim_of }
 import ./layout { Layout, Point }
-import ./player { clock_on, drag, letters, on_board, receipt, tear }
+import ./player {
+  clock_on, drag, letters, on_board, open_sheet, open_title, pairs, points_of, receipt, red_line,
+  saved, sheet_letters, sold_letters, store_progress, tear,
+}
 import ./progress { Progress, counter_after }
 import ./prospects
 import ./puzzle { Puzzle, Shift }
@@ -40,8 +42,6 @@ fn tear_by_touch(tab: BrowserTab, corners: [(Int, Int)]) {
   touch(tab, corners.map(((x, y)) => (F64(x), F64(y))))
 }
 
-fn open_sheet(tab: BrowserTab) -> Text { tab.texts(css("[role=tab][aria-selected=true]")).join("") }
-
 fn leave_only_trowel() -> BrowserTab {
   tab = open_phone()
   tab.tap("Evening")
@@ -64,9 +64,9 @@ test "the tap that sells the last piece doesn't open the next sheet" {
   tab = leave_only_trowel()
   touch(tab, [(3.4, 4.8)])
   wait(1s)
-  expect open_sheet(tab) == "Evening" and receipt(tab)[..2] == ["1 sheet", "0 hints"]
+  expect open_title(tab) == "Evening" and receipt(tab)[..2] == ["1 sheet", "0 hints"]
   tab.tap("Morning sheet")
-  expect open_sheet(tab) == "Morning"
+  expect open_title(tab) == "Morning"
 }
 
 test "the tap that sells the last piece doesn't copy the result" {
@@ -80,17 +80,11 @@ test "the tap that sells the last piece doesn't copy the result" {
   expect tab.copied()?.starts_with("Tear Along the Perforations, 2027-03-01") == true
 }
 
-fn key_of(puzzle: Puzzle) -> Text { "sheet/{puzzle.date} {puzzle.shift.name}" }
-
 // Puts these moves on the sheet, as another tab would. Returns where its stamps then lie.
 fn set_up(tab: BrowserTab, puzzle: Puzzle, moves: [Move]) -> Layout {
-  tab.store(:local, key_of(puzzle), json.encode(Progress { moves }))
+  store_progress(tab, puzzle.shift, Progress { moves }, date: "{puzzle.date}")
   wait(1s)
   Layout(counter_after(moves, puzzle.sheet))
-}
-
-fn saved_moves(tab: BrowserTab, puzzle: Puzzle) -> List<Move>? {
-  json.try_decode<Progress>(try tab.stored(:local, key_of(puzzle)))?.moves
 }
 
 // The sheet's own tears, and then its sales, with this customer's last.
@@ -140,8 +134,8 @@ test "on any screen, a tap on the last piece sells it and does nothing else" {
       moves = clearing(puzzle, last)
       _ = set_up(tab, puzzle, moves[..moves.size - 1])
       tap_at(tab, point)
-      expect open_sheet(tab) == puzzle.shift.title and tab.copied() == "a shopping list"
-      expect saved_moves(tab, puzzle) == moves
+      expect open_title(tab) == puzzle.shift.title and tab.copied() == "a shopping list"
+      expect saved(tab, puzzle.shift).moves == moves
       taps += 1
     }
   }
@@ -176,10 +170,10 @@ test "a tap that finishes a tear makes that tear and nothing else" {
       if not ends_by_a_tag(path, puzzle) { continue }
       tag = places_of(tab, css(".tag"), set_up(tab, puzzle, [:tear(path)]))[0]
       route = set_up(tab, puzzle, []).route(path, counter_after([], puzzle.sheet))
-      drag(tab, path[..path.size - 1].map(corner => (Int(corner.x), Int(corner.y))))
+      drag(tab, pairs(path[..path.size - 1]))
       tab.pointer_up()
       tap_at(tab, toward(tag, route[route.size - 1]))
-      expect saved_moves(tab, puzzle) == some([Move.tear(path)])
+      expect saved(tab, shift).moves == [Move.tear(path)]
       taps += 1
     }
   }
@@ -197,9 +191,9 @@ test "a touch that began before the receipt came presses nothing on it" {
   page = tab.bounding_box(css(".office"))
   _ = set_up(tab, puzzle, moves[..moves.size - 1])
   tab.finger_down(css(".office"), button.x - page.x + 20.0, button.y - page.y + 10.0)
-  tab.store(:local, key_of(puzzle), json.encode(Progress { moves }))
+  store_progress(tab, :morning, Progress { moves })
   tab.finger_up()
-  expect open_sheet(tab) == "Morning" and tab.copied() == "a shopping list"
+  expect open_title(tab) == "Morning" and tab.copied() == "a shopping list"
 }
 
 fn dots_under_tags(tab: BrowserTab) -> List<BoundingBox> {
@@ -210,9 +204,8 @@ fn dots_under_tags(tab: BrowserTab) -> List<BoundingBox> {
 test "a drag from a dot that's beside a tag tears, and the tag still sells"
     with Clock = clock_on("2026-12-06") {
   set_time_limit(2m)
-  tab = open_tab("/")
-  tab.click("Noon")
-  expect tab.texts(css("#board .letter")).join("") == "SIWHPNKRIESOEVEPONOC"
+  tab = open_sheet(:noon)
+  expect sheet_letters(tab) == "SIWHPNKRIESOEVEPONOC"
   tear(tab, [(4, 4), (4, 2), (2, 2), (2, 4)])
   expect dots_under_tags(tab) == []
 
@@ -225,7 +218,7 @@ test "a drag from a dot that's beside a tag tears, and the tag still sells"
   tear(tab, [(2, 3), (0, 3)])
   expect letters(tab, "useless") == "PO" and tab.is_visible("0 of 4 served")
   tab.click(css(".tag", text: "Sell OVEN"))
-  expect tab.texts(css(".customer .letter")).join("") == "OVEN"
+  expect sold_letters(tab) == "OVEN"
 }
 
 test "a tap on the dot where the red line starts begins a tear, and sells nothing"
@@ -237,13 +230,11 @@ test "a tap on the dot where the red line starts begins a tear, and sells nothin
   tear_by_touch(tab, [(3, 4), (3, 3), (0, 3)])
   tear_by_touch(tab, [(4, 4), (5, 4), (5, 0)])
   tab.tap("Show a tear")
-  line = tab.attribute(css(".suggestion"), "points") else panic("no tear was shown")
-  [x, y] =
-    line.cut(' ').0.split(',').list().filter_map(it => it.to_float()) else panic("a bad point")
-  expect Point { x, y }.distance_to(Point { x: 544.0, y: 404.0 }) < 40.0
-  tap_at(tab, Point { x, y })
+  (line, start) = (red_line(tab), points_of(tab, css(".suggestion"))[0])
+  expect start.distance_to(Point { x: 544.0, y: 404.0 }) < 40.0
+  tap_at(tab, start)
   expect tab.texts(css(".tag")).sorted() == ["Sell BAG", "Sell PARCEL", "Sell SACK"]
-  expect tab.count(css(".trace")) == 1 and tab.attribute(css(".suggestion"), "points") == line
+  expect tab.count(css(".trace")) == 1 and red_line(tab) == line
 }
 
 // Calls `look` after each of the tears that a week's evenings were made from, on the page.

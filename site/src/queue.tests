@@ -1,8 +1,10 @@
-import json
 import test_tabs { css, open_tab, wait }
-import time { Date }
 import ./counter { Counter }
-import ./player { advice, letters, point_at, remarks, tap, tear, tear_off_jam, tear_off_lemon }
+import ./helpers { puzzle_on }
+import ./player {
+  advice, drag, letters, miss_the_save_of, point_at, remarks, sheet_letters, sold_letters,
+  store_progress, take_fresh_sheet, tap, tear, tear_off_jam, tear_off_lemon, today,
+}
 import ./progress { Progress }
 import ./prospects
 import ./puzzle { Puzzle, Shift }
@@ -31,7 +33,7 @@ test "a piece is sold by tapping it or by its customer's button, until the sheet
   expect tab.texts(css(".tag")) == ["Sell LEMON", "Sell PEAR"]
   tab.click(css(".seat-2 .sell"))
   tab.click(css(".seat-1 .sell"))
-  expect tab.texts(css(".customer .letter")).join("") == "JAMPEARLEMON"
+  expect sold_letters(tab) == "JAMPEARLEMON"
   expect advice(tab) == "Everyone is served, and not a stamp is left."
 }
 
@@ -39,7 +41,7 @@ test "a listed word that isn't the issue's is accepted too" {
   tab = open_tab("/")
   tear(tab, [(1, 0), (1, 3)])
   tab.click(css(".sell"))
-  expect tab.texts(css(".customer .letter")).join("") == "ALE"
+  expect sold_letters(tab) == "ALE"
   expect remarks(tab)[0] == "That will do nicely."
 }
 
@@ -77,7 +79,7 @@ test "each piece that's for sale has a tag to tap, and a button for the keyboard
   choices: [u8; 4],
 ) {
   set_time_limit(2m)
-  puzzle = Puzzle.daily(Date.parse("2027-03-01") else panic("that's a date"), shift)
+  puzzle = puzzle_on(today, shift)
   var counter = Counter(puzzle.sheet), played = Progress {}
 
   // Each tear makes another word, whether or not there are enough customers for them all.
@@ -94,7 +96,7 @@ test "each piece that's for sale has a tag to tap, and a button for the keyboard
   }
 
   tab = open_tab("/")
-  tab.store(:local, "sheet/2027-03-01 {shift.name}", json.encode(played))
+  store_progress(tab, shift, played)
   tab.click(shift.title)
   labels = words_for_sale(counter, puzzle).map(word => "Sell {word}").sorted()
   expect tab.texts(css(".tag")).sorted() == labels
@@ -108,15 +110,14 @@ test "a fresh sheet asks first if this one may still work, and then everyone que
   tab.click("Fresh sheet")
   tab.click("Cancel")
   expect tab.is_visible("1 of 3 served")
-  tab.click("Fresh sheet")
-  tab.click("Take one")
+  take_fresh_sheet(tab)
   expect tab.is_visible("0 of 3 served") and tab.count(css(".stamp.sold")) == 0
 }
 
 test "two tabs play the same sheet, and a sale in one ends a drag in the other" {
   (one, other) = (open_tab("/"), open_tab("/"))
   tear_off_jam(one)
-  player.drag(other, [(0, 1), (3, 1), (3, 2)])
+  drag(other, [(0, 1), (3, 1), (3, 2)])
   one.click(css(".sell"))
   other.pointer_up()
   expect advice(other) == "9 stamps to go. Keep tearing."
@@ -143,8 +144,7 @@ test "a tab that still shows a gray piece doesn't throw away the next attempt" {
   (tab, other) = (open_tab("/"), open_tab("/", browser: "other"))
   tear(tab, [(2, 0), (2, 3)])
   tear_off_jam(other)
-  key = "sheet/2027-03-01 morning"
-  tab.store(:local, key, other.stored(:local, key), is_heard: false)
+  miss_the_save_of(tab, other)
   tab.click("Fresh sheet")
   expect tab.texts(css(".tag")) == ["Sell JAM"]
 }
@@ -155,7 +155,7 @@ test "a word that was added to the list sells, on a sheet that's as it always wa
   for _ in 0..75 { tab.click("Day before") }
   tab.click("Evening")
   expect tab.is_visible("Dec 16, 2026")
-  expect tab.texts(css("#board .letter")).join("") == "AROBWIFHWIDLEABCASONNADNCUERRD"
+  expect sheet_letters(tab) == "AROBWIFHWIDLEABCASONNADNCUERRD"
   tear(tab, [(4, 0), (4, 2), (5, 2), (5, 3), (6, 3)])
   expect tab.texts(css(".tag")) == ["Sell WILDS"]
 }

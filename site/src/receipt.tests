@@ -1,8 +1,7 @@
-import json
 import test_tabs { css, open_tab }
 import ./counter { Move }
 import ./helpers { cell, orchard, path }
-import ./player { clear_by_hints, clear_morning, tear }
+import ./player { clear_by_hints, clear_morning, open_title, receipt, store_progress, tear }
 import ./progress { Progress }
 import ./sheet { Sheet }
 
@@ -21,7 +20,7 @@ test "the receipt counts spoiled sheets and hints, and can be copied" {
   expect not tab.is_visible("Everyone is served!")
   clear_morning(tab)
   expect tab.is_visible("Everyone is served!") and tab.is_disabled("Fresh sheet")
-  expect tab.texts(css(".receipt li")) == ["3 sheets", "4 hints", "3 of 3 words on theme"]
+  expect receipt(tab) == ["3 sheets", "4 hints", "3 of 3 words on theme"]
   tab.click("Copy result")
   expect tab.copied() == """
     Tear Along the Perforations, 2027-03-01
@@ -34,7 +33,7 @@ test "a return visit opens the first sheet that's still to be cleared" {
   tab = open_tab("/")
   clear_morning(tab)
   tab.reload()
-  expect tab.texts(css("[role=tab][aria-selected=true]")) == ["Noon"]
+  expect open_title(tab) == "Noon"
   expect tab.count(css("[role=tab] svg")) == 1
 }
 
@@ -47,7 +46,7 @@ test "each receipt leads to the next sheet, until the day's work is done" {
   tab.click("Evening sheet")
   clear_by_hints(tab)
   expect tab.is_visible("The day's work is done!")
-  expect tab.texts(css(".receipt li")) == ["1 sheet", "5 hints", "6 of 6 words on theme"]
+  expect receipt(tab) == ["1 sheet", "5 hints", "6 of 6 words on theme"]
 }
 
 test "a word that's off the theme clears a sheet too, and the receipt says so" {
@@ -62,7 +61,7 @@ test "a word that's off the theme clears a sheet too, and the receipt says so" {
   var played = Progress {}
   for move in moves { expect played.apply(:play(move), sheet) }
 
-  tab.store(:local, "sheet/2027-03-01 morning", json.encode(played))
+  store_progress(tab, :morning, played)
   tab.click(css(".sell"))
-  expect tab.texts(css(".receipt li")) == ["1 sheet", "0 hints", "2 of 3 words on theme"]
+  expect receipt(tab) == ["1 sheet", "0 hints", "2 of 3 words on theme"]
 }

@@ -4,7 +4,10 @@ import random
 import test_tabs { BrowserTab, css, open_tab }
 import time { Date }
 import ./helpers { path }
-import ./player { clear_by_hints, clear_morning, letters, red_line, tear, tear_off_jam }
+import ./player {
+  clear_by_hints, clear_morning, key_of, letters, receipt, red_line, sold_letters, take_fresh_sheet,
+  tear, tear_off_jam, today,
+}
 import ./puzzle { Shift }
 
 with test_tabs
@@ -24,7 +27,7 @@ test "a sale outlasts catching up on the 20 days before" {
 
   tab.reload()
   expect tab.is_visible("Mar 1, 2027") and tab.is_visible("1 of 3 served")
-  expect tab.texts(css(".customer .letter")).join("") == "JAM"
+  expect sold_letters(tab) == "JAM"
 }
 
 // The field that's saved for a sheet whose only move is this tear.
@@ -135,40 +138,39 @@ test "whatever value one sheet has in an old save, the others and the album stay
   expect_only_it_starts_again(tab, victim, damaged)
 }
 
-// The names of the sheets of the days before today, from the latest back.
-fn earlier_names(days: Int) -> List<Text> {
-  today = Date.parse("2027-03-01") else panic("that's a date")
+// The sheets of today and of so many days before it, from the latest day back.
+fn sheets_back(days: Int) -> List<(Text, Shift)> {
+  latest = Date.parse(today) else panic("that's a date")
   List
-    .filled_by(days, back => today.plus_days(-1 - back) else panic("that's in range"))
-    .flat_map(date => Shift.all.map(shift => "{date} {shift.name}"))
+    .filled_by(days + 1, back => latest.plus_days(-back) else panic("that's in range"))
+    .flat_map(date => Shift.all.map(shift => ("{date}", shift)))
 }
 
 test "a cleared sheet keeps its receipt behind a year of other sheets" {
   set_time_limit(2m)
   tab = open_tab("/")
   clear_morning(tab)
-  others = earlier_names(365)
-  for at, name in others {
-    tab.store(:local, "sheet/{name}", "\{{column_torn(Shift.all[at % 3])}}", is_heard: false)
+  others = sheets_back(365).filter(((date, _)) => date != today)
+  for (date, shift) in others {
+    tab.store(:local, key_of(shift, date: date), "\{{column_torn(shift)}}", is_heard: false)
   }
 
   tab.click("Noon")
   tear_noon(tab)
   tab.reload()
   tab.click("Morning")
-  expect tab.texts(css(".receipt li")) == ["1 sheet", "0 hints", "3 of 3 words on theme"]
+  expect receipt(tab) == ["1 sheet", "0 hints", "3 of 3 words on theme"]
   tab.click("Day before")
   expect tab.is_enabled("Fresh sheet")
-  for at, name in others {
-    expect tab.stored(:local, "sheet/{name}") == "\{{column_torn(Shift.all[at % 3])}}"
+  for (date, shift) in others {
+    expect tab.stored(:local, key_of(shift, date: date)) == "\{{column_torn(shift)}}"
   }
 }
 
 test "an old save's 60 sheets open as they were left, and a fresh sheet outlasts its old copy" {
   set_time_limit(3m)
   tab = open_tab("/")
-  names = ["2027-03-01 morning", "2027-03-01 noon", "2027-03-01 evening"].map(it => Text(it))
-    + earlier_names(19)
+  names = sheets_back(19).map(((date, shift)) => "{date} {shift.name}")
   store_old_save(tab, List.filled_by(60, at => {
     moves = if at == 0 { jam_torn } else { column_torn(Shift.all[at % 3]) }
     mark = json.fill(`{"customer":?,"stamp":{"column":0,"row":0}}`, at / 3 % 3)
@@ -177,8 +179,7 @@ test "an old save's 60 sheets open as they were left, and a fresh sheet outlasts
 
   tab.reload()
   expect tab.texts(css(".tag")) == ["Sell JAM"]
-  tab.click("Fresh sheet")
-  tab.click("Take one")
+  take_fresh_sheet(tab)
   tab.reload()
   expect tab.is_disabled("Fresh sheet")
   for at in 1..60 {
@@ -190,7 +191,7 @@ test "an old save's 60 sheets open as they were left, and a fresh sheet outlasts
 
   tab.reload()
   clear_morning(tab)
-  expect tab.texts(css(".receipt li")) == ["2 sheets", "1 hint", "3 of 3 words on theme"]
+  expect receipt(tab) == ["2 sheets", "1 hint", "3 of 3 words on theme"]
 }
 
 test "an old copy replaces no later play, even if it's saved again or that play is damaged" {

@@ -141,6 +141,6 @@ test "a year of other sheets are all kept, and a move reads and writes only its 
 
   (reads, writes) = (Storage.get.calls.size, Storage.set.calls.size)
   expect play(edit sheets, "0", orchard(), hint, OldSave {})
-  expect Storage.get.calls[reads..].all(call => call.args.key == "sheet/0")
-  expect Storage.set.calls[writes..].map(call => call.args.key) == ["sheet/0"]
+  expect Storage.get.calls[reads..].all(call => call.args.key == key_of("0"))
+  expect Storage.set.calls[writes..].map(call => call.args.key) == [key_of("0")]
 }

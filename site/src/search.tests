@@ -1,5 +1,5 @@
 import random { Rng }
-import ./helpers { cell, path, puzzle_on }
+import ./helpers { puzzle_on }
 import ./model { Group, Model, group_of }
 import ./puzzle { Shift }
 import ./wishes { Told }

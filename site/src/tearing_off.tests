@@ -1,38 +1,22 @@
 // The button that tears off a penciled word.
-import json
 import test_tabs { BrowserTab, css, open_tab, role }
 import ./counter { Counter }
 import ./helpers { path, puzzle_on }
 import ./grid { Corner }
-import ./player { advice, check_work, letters, mark_for, receipt, remarks, tear, tear_off_jam }
-import ./progress { Progress, counter_after }
+import ./player {
+  advice, check_work, clear_morning, letters, mark_for, miss_the_save_of, open_sheet, receipt,
+  remarks, saved, tear, tear_off_jam,
+}
+import ./progress { counter_after }
 import ./puzzle { Shift }
 
 with test_tabs
 
-//     L E N M     S E D C T     A A R L L Y
-//     A R P O     G I L O N     E D N I B O
-//     E J M A     H L I M T     S P T E D I
-//                 R E F I E     T C E L E T
-//                               E R O W L V
 const jam = [(1, 2), (2, 2), (3, 2)]
 const ale = [(0, 0), (0, 1), (0, 2)]
 const lemon = [(0, 0), (1, 0), (2, 0), (3, 0), (3, 1)]
 const sleigh = [(0, 0), (0, 1), (0, 2), (1, 0), (1, 1), (1, 2)]
 const lily = [(3, 0), (4, 0), (5, 0), (3, 1)]
-
-fn open(shift: Shift) -> BrowserTab {
-  tab = open_tab("/")
-  tab.click(shift.title)
-  tab
-}
-
-fn key_of(shift: Shift) -> Text { "sheet/2027-03-01 {shift.name}" }
-
-fn saved(tab: BrowserTab, shift: Shift) -> Progress {
-  text = tab.stored(:local, key_of(shift)) else panic("nothing is saved")
-  json.try_decode<Progress>(text) else panic("the save is damaged")
-}
 
 fn expect_torn_by(tab: BrowserTab, shift: Shift, tears: [List<Corner>]) {
   sheet = puzzle_on("2027-03-01", shift).sheet
@@ -46,7 +30,7 @@ fn buttons(tab: BrowserTab) -> List<Text> { tab.texts(css(".tear-off")) }
 
 test "the button comes with a full order, tears it off, and leaves the marks and the sale" {
   set_time_limit(2m)
-  tab = open(:morning)
+  tab = open_sheet(:morning)
   mark_for(tab, 0, jam[..2])
   expect buttons(tab) == [] and tab.count(css(".out-of-reach")) == 0
   mark_for(tab, 0, jam[2..])
@@ -63,14 +47,14 @@ test "the button comes with a full order, tears it off, and leaves the marks and
   for seat in 0..3 { tab.click(css(".seat-{seat} .sell")) }
 
   by_hand = open_tab("/", browser: "other")
-  player.clear_morning(by_hand)
+  clear_morning(by_hand)
   expect receipt(tab) == ["1 sheet", "0 hints", "3 of 3 words on theme"]
   expect receipt(tab) == receipt(by_hand)
 }
 
 test "the button tears off a clue's marks, keeps the clue on show, and is no hint itself" {
   set_time_limit(2m)
-  tab = open(:morning)
+  tab = open_sheet(:morning)
   for _ in 0..3 { tab.click(css(".seat-2 .clue button")) }
   tab.click("Tear off LEMON")
   expect_torn_by(tab, :morning, [path(0, 1, "RRRDR")])
@@ -83,7 +67,7 @@ test "the button tears off a clue's marks, keeps the clue on show, and is no hin
 
 test "the button spoils a sheet without a word, and is there again on a fresh one" {
   set_time_limit(2m)
-  tab = open(:morning)
+  tab = open_sheet(:morning)
   mark_for(tab, 0, ale)
   tab.click("Tear off ALE")
   expect advice(tab) == "A piece spells ALE. Tap it to sell it."
@@ -101,7 +85,7 @@ test "the button spoils a sheet without a word, and is there again on a fresh on
 
 test "an offer to sell another piece doesn't hide the button" {
   set_time_limit(2m)
-  tab = open(:morning)
+  tab = open_sheet(:morning)
   tear_off_jam(tab)
   mark_for(tab, 0, ale)
   expect tab.texts(css(".seat-0 .sell")) == ["Sell JAM"]
@@ -112,7 +96,7 @@ test "an offer to sell another piece doesn't hide the button" {
 
 test "the button's tear outlasts a reload" {
   set_time_limit(2m)
-  tab = open(:noon)
+  tab = open_sheet(:noon)
   mark_for(tab, 1, [(2, 0), (3, 0), (2, 1), (3, 1)])
   tab.click("Tear off COLD")
   tab.reload()
@@ -123,7 +107,7 @@ test "the button's tear outlasts a reload" {
 
 test "six letters fit a phone's card, and there's no button for a parted word or no word" {
   set_time_limit(2m)
-  tab = open(:noon)
+  tab = open_sheet(:noon)
   tab.resize(each(320, 390), 800)
   mark_for(tab, 2, sleigh)
   card = tab.bounding_box(css(".customer.seat-2"))
@@ -143,7 +127,7 @@ test "six letters fit a phone's card, and there's no button for a parted word or
 
 test "the button works by keyboard, and leaves the focus on the card, where Enter sells nothing" {
   set_time_limit(2m)
-  tab = open(:evening)
+  tab = open_sheet(:evening)
   mark_for(tab, 1, lily)
   tab.focus(css("#board"))
   for _ in 0..20 {
@@ -159,7 +143,7 @@ test "the button works by keyboard, and leaves the focus on the card, where Ente
 
 test "a word that one tear can't free has no button, until another tear has made room" {
   set_time_limit(2m)
-  tab = open(:morning)
+  tab = open_sheet(:morning)
   mark_for(tab, 1, [(0, 1), (1, 1), (2, 1), (0, 2)])
   expect remarks(tab)[1] == "PEAR would do!" and advice(tab) == "Dr. Okafor: “PEAR would do!”"
   expect buttons(tab) == [] and tab.has_text(css(".customer.seat-1"), "Takes more than one tear")
@@ -171,7 +155,7 @@ test "a word that one tear can't free has no button, until another tear has made
 
 test "a press drops a half-traced tear, and the offer that it makes isn't under the finger" {
   set_time_limit(2m)
-  tab = open(:morning)
+  tab = open_sheet(:morning)
   mark_for(tab, 0, jam)
   tear(tab, [(1, 0), (1, 1)])
   expect tab.count(css(".trace")) == 1
@@ -183,7 +167,7 @@ test "a press drops a half-traced tear, and the offer that it makes isn't under 
 
 test "the sheet stays still when the button comes, even beside the longest queue" {
   set_time_limit(2m)
-  tab = open(:evening)
+  tab = open_sheet(:evening)
   tab.resize(1280, 700)
   before = tab.bounding_box(css("#board"))
   mark_for(tab, 1, lily)
@@ -201,7 +185,7 @@ test "a tab that has missed another's play tears off the marked stamps or nothin
     else => tear_off_jam(other)
   }
 
-  tab.store(:local, key_of(:morning), other.stored(:local, key_of(:morning)), is_heard: false)
+  miss_the_save_of(tab, other)
   tab.click("Tear off ALE")
   expect buttons(tab) == []
   if missed == "beside" {
@@ -213,7 +197,7 @@ test "a tab that has missed another's play tears off the marked stamps or nothin
 
 test "a double click sells nothing, even where a second offer takes the button's place" {
   set_time_limit(2m)
-  tab = open(:morning)
+  tab = open_sheet(:morning)
   tab.resize(320, 900)
   tear_off_jam(tab)
   mark_for(tab, 0, ale)

@@ -1,22 +1,18 @@
-import test_tabs { BrowserTab, css, open_tab, wait }
-import ./player { advice, letters, point_at, remarks, tap, tear_off_jam }
+import test_tabs { css, open_tab, wait }
+import ./player { advice, letters, point_at, remarks, take_fresh_sheet, tap_stamps, tear_off_jam }
 
 with test_tabs
-
-fn mark(tab: BrowserTab, stamps: [(Int, Int)]) {
-  for (column, row) in stamps { tap(tab, F64(column) + 0.5, F64(row) + 0.5) }
-}
 
 test "marked stamps fill a customer's spaces, and the customer says whether they'd do" {
   tab = open_tab("/")
   tab.click(each(Text("Pencil for Dr. Okafor, 4 letters"), css(".seat-1 .cover")))
-  mark(tab, [(2, 1), (1, 1), (0, 1), (0, 0)])
+  tap_stamps(tab, [(2, 1), (1, 1), (0, 1), (0, 0)])
   expect tab.texts(css(".seat-1 .penciled")) == ["P", "R", "A", "L"]
   expect remarks(tab)[1] == "That's no word I know."
-  mark(tab, [(0, 0), (0, 2)])
+  tap_stamps(tab, [(0, 0), (0, 2)])
   expect remarks(tab)[1] == "PEAR would do!" and letters(tab, "seat-1") == "ARPE"
   expect advice(tab) == "Dr. Okafor: “PEAR would do!”"
-  mark(tab, [(0, 1), (3, 2)])
+  tap_stamps(tab, [(0, 1), (3, 2)])
   expect remarks(tab)[1] == "PEAR, but not in one piece."
   expect tab.is_disabled("Fresh sheet")
 }
@@ -36,14 +32,13 @@ test "a stroke marks stamps until the order is full, and a stroke from a mark ru
 
 test "marks outlast a reload and a fresh sheet, and a served customer's pencil is put away" {
   tab = open_tab("/")
-  mark(tab, [(1, 2), (2, 2), (3, 2)])
+  tap_stamps(tab, [(1, 2), (2, 2), (3, 2)])
   tear_off_jam(tab)
   tab.click(css(".sell"))
   expect tab.is_disabled("Pencil for Mrs. Pemberly, 3 letters")
-  mark(tab, [(0, 0), (2, 2)])
+  tap_stamps(tab, [(0, 0), (2, 2)])
   expect tab.texts(css(".penciled")) == ["L"] and letters(tab, "seat-1") == "L"
   tab.reload()
-  tab.click("Fresh sheet")
-  tab.click("Take one")
+  take_fresh_sheet(tab)
   expect letters(tab, "seat-0") == "JMA" and letters(tab, "seat-1") == "L"
 }
