@@ -11,7 +11,7 @@ import ./stamp_set
 import ./way
 import ./player {
   advice, clear_morning, letters, mark_for, open_sheet, receipt, remarks, store_progress,
-  take_fresh_sheet, tear, tear_off_jam,
+  take_fresh_sheet, tear, tear_round_jam,
 }
 
 with test_tabs
@@ -93,7 +93,7 @@ test "a tear that runs beside the marks, and parts none of them, changes no rema
   tab = open_tab("/")
   mark_for(tab, 1, [(1, 0), (2, 0), (3, 0), (3, 1)])
   expect_says(tab, 1, "OMEN would do!")
-  tear_off_jam(tab)
+  tear_round_jam(tab)
   expect tab.texts(css(".tag")) == ["Sell JAM"] and remarks(tab)[1] == "OMEN would do!"
 }
 

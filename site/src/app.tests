@@ -1,6 +1,6 @@
 import test_tabs { css, open_blank_tab, open_tab }
 import ./player {
-  clear_morning, drag, receipt, sheet_letters, sold_letters, tear, tear_off_jam, tear_off_lemon,
+  clear_morning, drag, receipt, sheet_letters, sold_letters, tear, tear_round_jam, tear_round_lemon,
 }
 
 with test_tabs
@@ -54,7 +54,7 @@ test "a game that the first release saved still fits its sheet" {
 
 test "each sheet keeps its own tears" {
   tab = open_tab("/")
-  tear_off_jam(tab)
+  tear_round_jam(tab)
   tab.click("Noon")
   expect tab.is_disabled("Fresh sheet")
   tear(tab, [(2, 0), (2, 4)])
@@ -67,9 +67,9 @@ test "each sheet keeps its own tears" {
 test "no control but the fresh sheet's puts stamps back together, in this tab or another" {
   set_time_limit(2m)
   (tab, other) = (open_tab("/"), open_tab("/"))
-  tear_off_jam(tab)
+  tear_round_jam(tab)
   tab.click(css(".sell"))
-  tear_off_lemon(other)
+  tear_round_lemon(other)
 
   // A sheet's red line shows in both tabs, so each asks for one on a sheet of its own.
   for (page, shift) in [(tab, "Noon"), (other, "Evening")] {
@@ -114,7 +114,7 @@ test "a sheet can still be played if storage is full, or holds nonsense" {
     tab.store(:local, "sheets", each("[[", illegal))
   }
 
-  tear_off_jam(tab)
+  tear_round_jam(tab)
   tab.click(css(".sell"))
   expect tab.is_visible("1 of 3 served")
 }
@@ -132,6 +132,6 @@ test "the largest sheet fits a small phone, and stays still while a tear is trac
 test "clicking about at random never breaks the page" {
   set_time_limit(2m)
   tab = open_tab("/")
-  tear_off_jam(tab)
+  tear_round_jam(tab)
   tab.run_random_steps(80)
 }

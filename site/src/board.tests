@@ -1,5 +1,5 @@
 import test_tabs { BrowserTab, css, open_tab }
-import ./player { tear_off_jam }
+import ./player { tear_round_jam }
 
 with test_tabs
 
@@ -16,7 +16,7 @@ test "a torn piece slides away from the rest, and loses paper only along the tea
   tab = open_tab("/")
   expect style_of(tab, 10).contains("144px 284px") and outline_of(tab, 10).starts_with("M 4.5 0 ")
   expect tab.count(css(".start")) == 10
-  tear_off_jam(tab)
+  tear_round_jam(tab)
 
   // R is above the tear. J is below it and to its right, and M is just below it.
   expect style_of(tab, 6).contains("136px 156px") and outline_of(tab, 6).starts_with("M 4.5 0 ")

@@ -2,7 +2,7 @@
 import test_tabs { css, open_tab, role }
 import ./player {
   advice, check_work, clear_morning, letters, mark_for, miss_the_save_of, open_sheet, points_of,
-  receipt, remarks, take_fresh_sheet, tear, tear_off_jam,
+  receipt, remarks, take_fresh_sheet, tear, tear_round_jam,
 }
 
 with test_tabs
@@ -29,7 +29,7 @@ test "the answer goes with a tear or a sale, and doesn't come back when a mark i
   mark_for(tab, 0, [(0, 0), (0, 0)])
   expect letters(tab, "marked") == "" and not tab.is_visible(can_be_cleared)
   expect check_work(tab) == can_be_cleared
-  tear_off_jam(tab)
+  tear_round_jam(tab)
   expect not tab.is_visible(can_be_cleared) and check_work(tab) == can_be_cleared
   tab.click(css(".sell"))
   expect not tab.is_visible(can_be_cleared) and check_work(tab) == can_be_cleared

@@ -3,7 +3,7 @@ import ./helpers
 import ./player {
   advice, check_work, clear_by_hints, clear_morning, clock_on, key_of, letters, mark_for,
   miss_the_save_of, open_sheet, pairs, receipt, red_line, remarks, saved, sheet_letters,
-  sold_letters, take_fresh_sheet, tap, tear, tear_off_jam, tear_off_lemon,
+  sold_letters, take_fresh_sheet, tap, tear, tear_round_jam, tear_round_lemon,
 }
 import ./progress { counter_after }
 import ./puzzle { Puzzle }
@@ -26,7 +26,7 @@ test "the shown tear is drawn on the sheet until the pieces change" {
   tab.click("Show a tear")
   expect red_line(tab) == "144,404 144,284 244,284 344,284 444,284"
   expect advice(tab) == "Try tearing along the red line." and tab.is_disabled("Show a tear")
-  tear_off_jam(tab)
+  tear_round_jam(tab)
   expect tab.count(css(".suggestion")) == 0 and tab.is_enabled("Show a tear")
 }
 
@@ -58,7 +58,7 @@ test "each sheet keeps its own red line through other sheets, other days and rel
 test "a red line that has been torn along doesn't come back on a fresh sheet" {
   tab = open_tab("/")
   tab.click("Show a tear")
-  tear_off_jam(tab)
+  tear_round_jam(tab)
   take_fresh_sheet(tab)
   expect red_line(tab) is none and tab.is_enabled("Show a tear")
   tab.reload()
@@ -68,7 +68,7 @@ test "a red line that has been torn along doesn't come back on a fresh sheet" {
 test "a sale takes the red line away, and that same tear is free to see again" {
   set_time_limit(2m)
   tab = open_tab("/")
-  tear_off_jam(tab)
+  tear_round_jam(tab)
   tab.click("Show a tear")
   line = red_line(tab)
   tab.click(css(".sell"))
@@ -76,7 +76,7 @@ test "a sale takes the red line away, and that same tear is free to see again" {
   expect red_line(tab) is none
   tab.click("Show a tear")
   expect line is not none and red_line(tab) == line
-  tear_off_lemon(tab)
+  tear_round_lemon(tab)
   for seat in 1..3 { tab.click(css(".seat-{seat} .sell")) }
   expect receipt(tab)[1] == "1 hint"
 }
@@ -92,7 +92,7 @@ test "a tab that has missed another's shown tear catches up, and doesn't pay for
 
 test "a sheet whose moves no longer fit comes back without their red line" {
   tab = open_tab("/")
-  tear_off_jam(tab)
+  tear_round_jam(tab)
   tab.click("Show a tear")
   key = key_of(:morning)
   tab.store(:local, key, tab.stored(:local, key)?.replace(`{"x":1,"y":3}`, `{"x":7,"y":3}`))
@@ -205,7 +205,7 @@ test "hints follow a pencil plan that works, even if that withdraws a clue" {
 test "a shown tear stays through a clue that it agrees with, and goes with one that it doesn't" {
   set_time_limit(2m)
   tab = open_tab("/")
-  tear_off_jam(tab)
+  tear_round_jam(tab)
   tab.click("Show a tear")
   for _ in 0..3 { tab.click(css(".seat-2 .clue button")) }
   expect tab.count(css(".suggestion")) == 1 and tab.is_disabled("Show a tear")
@@ -235,11 +235,10 @@ test "an earlier release's save opens with its clues and its count" {
   expect receipt(tab)[1] == "4 hints"
 }
 
-test "the richest sheet of the ticket gives each kind of hint, and its own word" {
+test "a sheet with thousands of arrangements gives each kind of hint, and its own word"
+    with Clock = clock_on("2027-01-23") {
   set_time_limit(2m)
-  tab = open_tab("/")
-  for _ in 0..37 { tab.click("Day before") }
-  tab.click("Evening")
+  tab = open_sheet(:evening)
   expect sheet_letters(tab) == "ERAROTUDDROPRISARLCRAHTOSSELVE"
   expect check_work(tab) == "This sheet can still be cleared."
   for _ in 0..2 { tab.click(css(".seat-5 .clue button")) }

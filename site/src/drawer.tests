@@ -3,12 +3,13 @@ import ./pencil { Mark }
 import ./progress { ShownTear, counter_after }
 import ./wishes { Wish }
 
-test "a drawer keeps the sheet that was played longest ago" {
+test "each sheet in a drawer keeps its own play, however many others there are" {
   hint = tear_hint(Counter(orchard()))
+  others = List.filled_by(each(1, 1000), number => "other {number}")
   var drawer = Drawer()
-  for number in 0..60 { expect drawer.apply("{number}", orchard(), hint) }
-  for name in ["0", "60"] { expect drawer.apply(name, orchard(), hint) }
-  expect ["0", "1", "2", "60"].map(name => drawer.find(name).tears_shown) == [2, 1, 1, 1]
+  for name in [Text("twice")] + others + ["twice"] { expect drawer.apply(name, orchard(), hint) }
+  expect drawer.find("twice").tears_shown == 2
+  expect others.all(name => drawer.find(name).tears_shown == 1)
 }
 
 test "pencils and hints are saved beside the moves, and outlast a fresh sheet" {

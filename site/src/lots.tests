@@ -27,7 +27,7 @@ test "no lot reaches across a tear" {
   expect all_sharings(counter, puzzle.issue).is_empty()
 }
 
-test "the ticket's richest sheet can be shared out in over 5,000 arrangements" {
+test "a rich evening can be shared out in over 5,000 arrangements" {
   puzzle = puzzle_on("2027-01-23", :evening)
   expect puzzle.sheet.letters == "ERAROTUDDROPRISARLCRAHTOSSELVE".bytes
   expect all_sharings(Counter(puzzle.sheet), puzzle.issue).size > 5000

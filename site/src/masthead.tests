@@ -1,5 +1,6 @@
 import test_tabs { css, open_blank_tab, open_tab, wait }
-import ./player { clear_by_hints, clear_morning, sheet_letters, tear_off_jam }
+import ./helpers { puzzle_on }
+import ./player { clear_by_hints, clear_morning, clock_on, sheet_letters, tear_round_jam }
 
 with test_tabs
 
@@ -11,6 +12,15 @@ test "earlier days can be played, but not later ones" {
   expect tab.is_visible("Feb 28, 2027") and sheet_letters(tab) != todays
   tab.click("Day after")
   expect sheet_letters(tab) == todays and tab.is_disabled("Day after")
+}
+
+test "paging back over the new year reaches that day's own sheets"
+    with Clock = clock_on("2027-01-02") {
+  tab = open_tab("/")
+  for _ in 0..3 { tab.click("Day before") }
+  tab.click("Evening")
+  expect tab.is_visible("Dec 30, 2026")
+  expect sheet_letters(tab) == puzzle_on("2026-12-30", :evening).sheet.letters.utf8_lossy()
 }
 
 test "the day is the player's own, and midnight doesn't take a sheet away" {
@@ -40,7 +50,7 @@ test "clearing a sheet puts its stamp in the album, and only ticks that day's ta
 test "a sale earns no stamp until it's the last, and an earlier day's is filed under that day" {
   set_time_limit(2m)
   tab = open_tab("/")
-  tear_off_jam(tab)
+  tear_round_jam(tab)
   tab.click(css(".sell"))
   expect tab.stored(:local, "album") is none
   tab.click("Day before")

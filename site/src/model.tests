@@ -1,4 +1,4 @@
-// A slow, plain model of ways, written from the ticket's words. It tries every legal tear, and
+// A slow, plain model of ways, written from the rules in README.md. It tries every legal tear, and
 // shares nothing with the search.
 import ./counter { Counter }
 import ./grid { Cell }

@@ -92,16 +92,17 @@ pub fn letters(tab: BrowserTab, class: Str) -> Text {
   tab.texts(css("#board .stamp.{class} .letter")).join("")
 }
 
-pub fn tear_off_jam(tab: BrowserTab) { tear(tab, [(1, 3), (1, 2), (4, 2)]) }
+// This drags, as `tear` does. tearing_off.tests has the "Tear off" button.
+pub fn tear_round_jam(tab: BrowserTab) { tear(tab, [(1, 3), (1, 2), (4, 2)]) }
 
 // Once JAM is off, this parts LEMON from PEAR.
-pub fn tear_off_lemon(tab: BrowserTab) { tear(tab, [(0, 1), (3, 1), (3, 2)]) }
+pub fn tear_round_lemon(tab: BrowserTab) { tear(tab, [(0, 1), (3, 1), (3, 2)]) }
 
 pub fn remarks(tab: BrowserTab) -> List<Text> { tab.texts(css(".remark")) }
 
 pub fn clear_morning(tab: BrowserTab) {
-  tear_off_jam(tab)
-  tear_off_lemon(tab)
+  tear_round_jam(tab)
+  tear_round_lemon(tab)
   for seat in 0..3 { tab.click(css(".seat-{seat} .sell")) }
 }
 

@@ -2,8 +2,9 @@ import test_tabs { css, open_tab, wait }
 import ./counter { Counter }
 import ./helpers { puzzle_on }
 import ./player {
-  advice, drag, letters, miss_the_save_of, point_at, remarks, sheet_letters, sold_letters,
-  store_progress, take_fresh_sheet, tap, tear, tear_off_jam, tear_off_lemon, today,
+  advice, clock_on, drag, letters, miss_the_save_of, open_sheet, point_at, remarks, sheet_letters,
+  sold_letters, store_progress, take_fresh_sheet, tap, tear, tear_round_jam, tear_round_lemon,
+  today,
 }
 import ./progress { Progress }
 import ./prospects
@@ -21,7 +22,7 @@ test "each customer says what they want, and has a space for each stamp" {
 
 test "a piece is sold by tapping it or by its customer's button, until the sheet is cleared" {
   tab = open_tab("/")
-  tear_off_jam(tab)
+  tear_round_jam(tab)
   expect advice(tab) == "A piece spells JAM. Tap it to sell it."
     and letters(tab, "sellable") == "JMA"
   tap(tab, 2.5, 2.5)
@@ -29,7 +30,7 @@ test "a piece is sold by tapping it or by its customer's button, until the sheet
   expect tab.texts(css(".customer.seat-0 .letter")) == ["J", "A", "M"]
   expect tab.texts(css(".shadow text")).sorted() == ["A", "J", "M"]
 
-  tear_off_lemon(tab)
+  tear_round_lemon(tab)
   expect tab.texts(css(".tag")) == ["Sell LEMON", "Sell PEAR"]
   tab.click(css(".seat-2 .sell"))
   tab.click(css(".seat-1 .sell"))
@@ -47,7 +48,7 @@ test "a listed word that isn't the issue's is accepted too" {
 
 test "a tap on a piece's tag or near its perforations sells it, and doesn't start a tear" {
   tab = open_tab("/")
-  tear_off_jam(tab)
+  tear_round_jam(tab)
   wait(1s)
   if each(true, false) { tab.click(css(".tag")) } else { tap(tab, 3.2, 2.25) }
   expect tab.is_visible("1 of 3 served")
@@ -55,7 +56,7 @@ test "a tap on a piece's tag or near its perforations sells it, and doesn't star
 
 test "a press that slides off a piece doesn't sell it, and a double tap sells it once" {
   tab = open_tab("/")
-  tear_off_jam(tab)
+  tear_round_jam(tab)
   point_at(tab, 2.5, 2.5)
   tab.pointer_down()
   point_at(tab, 2.5, 0.5)
@@ -105,7 +106,7 @@ test "each piece that's for sale has a tag to tap, and a button for the keyboard
 
 test "a fresh sheet asks first if this one may still work, and then everyone queues again" {
   tab = open_tab("/")
-  tear_off_jam(tab)
+  tear_round_jam(tab)
   tab.click(css(".sell"))
   tab.click("Fresh sheet")
   tab.click("Cancel")
@@ -116,20 +117,20 @@ test "a fresh sheet asks first if this one may still work, and then everyone que
 
 test "two tabs play the same sheet, and a sale in one ends a drag in the other" {
   (one, other) = (open_tab("/"), open_tab("/"))
-  tear_off_jam(one)
+  tear_round_jam(one)
   drag(other, [(0, 1), (3, 1), (3, 2)])
   one.click(css(".sell"))
   other.pointer_up()
   expect advice(other) == "9 stamps to go. Keep tearing."
-  tear_off_lemon(other)
+  tear_round_lemon(other)
   expect one.texts(css(".tag")) == ["Sell LEMON", "Sell PEAR"]
 }
 
 test "a fresh sheet leaves alone what another tab played while the question was open" {
   (one, other) = (open_tab("/"), open_tab("/"))
-  tear_off_jam(one)
+  tear_round_jam(one)
   one.click("Fresh sheet")
-  tear_off_lemon(other)
+  tear_round_lemon(other)
   served = each(0, 3)
   for seat in 0..served { other.click(css(".seat-{seat} .sell")) }
   one.click("Take one")
@@ -143,17 +144,16 @@ test "a fresh sheet leaves alone what another tab played while the question was 
 test "a tab that still shows a gray piece doesn't throw away the next attempt" {
   (tab, other) = (open_tab("/"), open_tab("/", browser: "other"))
   tear(tab, [(2, 0), (2, 3)])
-  tear_off_jam(other)
+  tear_round_jam(other)
   miss_the_save_of(tab, other)
   tab.click("Fresh sheet")
   expect tab.texts(css(".tag")) == ["Sell JAM"]
 }
 
-test "a word that was added to the list sells, on a sheet that's as it always was" {
+test "a word that was added to the list sells, on a sheet that's as it always was"
+    with Clock = clock_on("2026-12-16") {
   set_time_limit(2m)
-  tab = open_tab("/")
-  for _ in 0..75 { tab.click("Day before") }
-  tab.click("Evening")
+  tab = open_sheet(:evening)
   expect tab.is_visible("Dec 16, 2026")
   expect sheet_letters(tab) == "AROBWIFHWIDLEABCASONNADNCUERRD"
   tear(tab, [(4, 0), (4, 2), (5, 2), (5, 3), (6, 3)])

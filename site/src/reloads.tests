@@ -6,7 +6,7 @@ import time { Date }
 import ./helpers { path }
 import ./player {
   clear_by_hints, clear_morning, key_of, letters, receipt, red_line, sold_letters, take_fresh_sheet,
-  tear, tear_off_jam, today,
+  tear, tear_round_jam, today,
 }
 import ./puzzle { Shift }
 
@@ -15,7 +15,7 @@ with test_tabs
 test "a sale outlasts catching up on the 20 days before" {
   set_time_limit(3m)
   tab = open_tab("/")
-  tear_off_jam(tab)
+  tear_round_jam(tab)
   tab.click(css(".sell"))
   for _ in 0..20 {
     tab.click("Day before")
@@ -56,7 +56,7 @@ fn store_old_save(tab: BrowserTab, sheets: [(Text, Text)]) {
 
 test "only the sheet whose moves are damaged starts again, and it can be played again" {
   tab = open_tab("/")
-  tear_off_jam(tab)
+  tear_round_jam(tab)
   tab.click("Noon")
   tear_noon(tab)
   damage(tab, noon_torn, `"moves":"x"`)
@@ -91,7 +91,7 @@ fn open_muted() -> BrowserTab {
 }
 
 // Any untorn sheet can be torn straight down, one stamp from its left.
-fn tear_off_column(tab: BrowserTab, shift: Shift) {
+fn tear_first_column(tab: BrowserTab, shift: Shift) {
   tab.click(shift.title)
   keys = "down enter {"down ".repeat(shift.rows)}enter"
   for key in keys.words() { tab.press_in(css("#board"), key) }
@@ -115,7 +115,7 @@ fn expect_only_it_starts_again(tab: BrowserTab, victim: Shift, damaged: Str) {
   before = screens(tab)
   damage(tab, column_torn(victim), damaged)
   for at, screen in screens(tab) { expect (screen == before[at]) == (at != Int(victim)) }
-  tear_off_column(tab, victim)
+  tear_first_column(tab, victim)
   for at, screen in screens(tab) { expect at == Int(victim) or screen == before[at] }
   tab.click(victim.title)
   expect tab.is_enabled("Fresh sheet") and tab.stored(:local, "album") == album
@@ -126,7 +126,7 @@ test "whatever is written over one sheet's play, the others and the album stay a
   set_time_limit(2m)
   (victim, damaged) = each((Shift.morning, `"moves":[{"te`), (Shift.evening, `"clues":{}`))
   tab = open_muted()
-  for shift in Shift.all { tear_off_column(tab, shift) }
+  for shift in Shift.all { tear_first_column(tab, shift) }
   expect_only_it_starts_again(tab, victim, damaged)
 }
 
@@ -167,6 +167,7 @@ test "a cleared sheet keeps its receipt behind a year of other sheets" {
   }
 }
 
+// That's as many as the first release kept.
 test "an old save's 60 sheets open as they were left, and a fresh sheet outlasts its old copy" {
   set_time_limit(3m)
   tab = open_tab("/")
@@ -210,7 +211,7 @@ test "an old copy replaces no later play, even if it's saved again or that play 
 test "an old save that can't be read is left as it is, and later play is kept" {
   tab = open_muted()
   tab.store(:local, "sheets", `{"sheets":[{"na`)
-  tear_off_column(tab, :morning)
+  tear_first_column(tab, :morning)
   tab.reload()
   expect tab.texts(css(".tag")) == ["Sell ALE"]
     and tab.stored(:local, "sheets") == `{"sheets":[{"na`
@@ -218,7 +219,7 @@ test "an old save that can't be read is left as it is, and later play is kept" {
 
 test "two tabs that tear different sheets both keep both tears" {
   (one, other) = (open_tab("/"), open_tab("/"))
-  tear_off_jam(one)
+  tear_round_jam(one)
   other.click("Noon")
   tear_noon(other)
   for tab in [one, other] {
@@ -235,10 +236,10 @@ test "with no room, play goes on and the page says so, until it has all been sav
   set_time_limit(2m)
   tab = open_muted()
   store_old_save(tab, [("2027-03-01 morning", "\{{jam_torn}}")])
-  tear_off_column(tab, :evening)
+  tear_first_column(tab, :evening)
   expect not tab.is_visible(not_saved)
   tab.set_storage_full(true)
-  tear_off_column(tab, :noon)
+  tear_first_column(tab, :noon)
   tab.click("Morning")
   tab.click(css(".sell"))
   tab.click("Noon")
@@ -306,7 +307,7 @@ test "one damaged entry takes no other out of the album, and its stamp returns w
   expect issues_collected(tab) == "4 of 24 issues"
 }
 
-type Step = show_tear | ask | tear_off | sell | pencil | tear_off_column
+type Step = show_tear | ask | tear_off | sell | pencil | tear_first_column
 type Errand = reload | other_sheet | other_day
 
 fn take_step(tab: BrowserTab, step: Step, seat: Int) {
@@ -319,7 +320,7 @@ fn take_step(tab: BrowserTab, step: Step, seat: Int) {
       for key in ["right", "p"] { tab.press_in(css("#board"), key) }
       return
     }
-    :tear_off_column => return tear_off_column(tab, :morning)
+    :tear_first_column => return tear_first_column(tab, :morning)
   }
 
   if tab.count(press) == 1 { tab.click(press) }

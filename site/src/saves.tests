@@ -8,7 +8,7 @@ import ./progress { counter_after }
 // With so few tabs and sheets, drawn steps often meet at one.
 type Tab = left | right
 type Name = intact_old | torn_old | new
-type Act = tear_off_pear | tear_the_rest | sell_pear | mark | show_tear | take_fresh_sheet
+type Act = tear_round_pear | tear_the_rest | sell_pear | mark | show_tear | take_fresh_sheet
 
 type Step =
   | play(Tab, Name, Act)
@@ -20,7 +20,7 @@ type Step =
 fn change_for(act: Act, seen: Progress) -> Change {
   counter = counter_after(seen.moves, orchard())
   match act {
-    :tear_off_pear => :play(:tear(path(2, 0, "DDLL")))
+    :tear_round_pear => :play(:tear(path(2, 0, "DDLL")))
     :tear_the_rest => :play(:tear(path(2, 2, "D")))
     :sell_pear => :play(:sell(1, cell(0, 0), "PEAR"))
     :mark => :mark(Mark { customer: 2, stamp: cell(3, 2) }, counter)

@@ -28,8 +28,8 @@ test "the model finds the morning's two ways" {
     == ["JAM OMEN PALER", "JAM PEAR LEMON"]
 }
 
-// Tears off some word or other, and perhaps sells it.
-fn tear_off_a_word(edit counter: Counter, issue: Issue, edit rng: Rng) {
+// Tears round some word or other, and perhaps sells it.
+fn tear_round_a_word(edit counter: Counter, issue: Issue, edit rng: Rng) {
   found = Set.of(lots.on(counter, issue).map(lot => lot.stamps))
   var tears = counter.pieces.flat_map(piece => piece.tears(counter.sheet.max_turns))
   rng.shuffle(edit tears)
@@ -73,7 +73,8 @@ fn scribble(puzzle: Puzzle, counter: Counter, edit rng: Rng) -> (List<Mark>, Lis
   (marks, wishes)
 }
 
-// How well a way meets the ticket's second and third preferences.
+// How well a way meets the preferences that come after the pencil plan: the clues that it keeps,
+// whether it uses the sheet's own pieces, and its words on theme.
 fn rank(
   way: Map<Int, Group>,
   wishes: [Wish],
@@ -150,7 +151,7 @@ test "the search agrees with trying every tear, on what can be cleared and which
 
     for round in 0..20 {
       var counter = copy start
-      for _ in 0..round % 3 { tear_off_a_word(edit counter, puzzle.issue, edit rng) }
+      for _ in 0..round % 3 { tear_round_a_word(edit counter, puzzle.issue, edit rng) }
 
       answers.add(expect_same_as_model(puzzle, counter, edit model, edit rng))
     }

@@ -5,7 +5,7 @@ import ./helpers { path, puzzle_on }
 import ./grid { Corner }
 import ./player {
   advice, check_work, clear_morning, letters, mark_for, miss_the_save_of, open_sheet, receipt,
-  remarks, saved, tear, tear_off_jam,
+  remarks, saved, tear, tear_round_jam,
 }
 import ./progress { counter_after }
 import ./puzzle { Shift }
@@ -86,7 +86,7 @@ test "the button spoils a sheet without a word, and is there again on a fresh on
 test "an offer to sell another piece doesn't hide the button" {
   set_time_limit(2m)
   tab = open_sheet(:morning)
-  tear_off_jam(tab)
+  tear_round_jam(tab)
   mark_for(tab, 0, ale)
   expect tab.texts(css(".seat-0 .sell")) == ["Sell JAM"]
   tab.click(css(".seat-0 .tear-off", text: "Tear off ALE"))
@@ -147,7 +147,7 @@ test "a word that one tear can't free has no button, until another tear has made
   mark_for(tab, 1, [(0, 1), (1, 1), (2, 1), (0, 2)])
   expect remarks(tab)[1] == "PEAR would do!" and advice(tab) == "Dr. Okafor: “PEAR would do!”"
   expect buttons(tab) == [] and tab.has_text(css(".customer.seat-1"), "Takes more than one tear")
-  tear_off_jam(tab)
+  tear_round_jam(tab)
   expect tab.count(css(".out-of-reach")) == 0
   tab.click("Tear off PEAR")
   expect_torn_by(tab, :morning, [path(1, 3, "URRR"), path(0, 1, "RRRD")])
@@ -182,7 +182,7 @@ test "a tab that has missed another's play tears off the marked stamps or nothin
   match missed {
     "rubbed out" => mark_for(other, 0, ale[..1])
     "parted" => tear(other, [(0, 2), (4, 2)])
-    else => tear_off_jam(other)
+    else => tear_round_jam(other)
   }
 
   miss_the_save_of(tab, other)
@@ -199,7 +199,7 @@ test "a double click sells nothing, even where a second offer takes the button's
   set_time_limit(2m)
   tab = open_sheet(:morning)
   tab.resize(320, 900)
-  tear_off_jam(tab)
+  tear_round_jam(tab)
   mark_for(tab, 0, ale)
   button = tab.bounding_box(css(".tear-off"))
   tab.double_click("Tear off ALE")

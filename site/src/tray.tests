@@ -1,5 +1,5 @@
 import test_tabs { css, open_tab, wait }
-import ./player { advice, letters, point_at, remarks, take_fresh_sheet, tap_stamps, tear_off_jam }
+import ./player { advice, letters, point_at, remarks, take_fresh_sheet, tap_stamps, tear_round_jam }
 
 with test_tabs
 
@@ -33,7 +33,7 @@ test "a stroke marks stamps until the order is full, and a stroke from a mark ru
 test "marks outlast a reload and a fresh sheet, and a served customer's pencil is put away" {
   tab = open_tab("/")
   tap_stamps(tab, [(1, 2), (2, 2), (3, 2)])
-  tear_off_jam(tab)
+  tear_round_jam(tab)
   tab.click(css(".sell"))
   expect tab.is_disabled("Pencil for Mrs. Pemberly, 3 letters")
   tap_stamps(tab, [(0, 0), (2, 2)])
