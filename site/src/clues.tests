@@ -1,9 +1,9 @@
+// The customers' light bulbs and their clues, on the page.
 import test_tabs { BrowserTab, css, in_row, open_tab }
 import ./helpers
 import ./player {
-  advice, check_work, clear_by_hints, clear_morning, clock_on, key_of, letters, mark_for,
-  miss_the_save_of, open_sheet, pairs, receipt, red_line, remarks, saved, sheet_letters,
-  sold_letters, take_fresh_sheet, tap, tear, tear_round_jam, tear_round_lemon,
+  check_work, clear_by_hints, clear_morning, clock_on, key_of, letters, mark_for, open_sheet, pairs,
+  receipt, remarks, saved, sheet_letters, sold_letters, tear,
 }
 import ./progress { counter_after }
 import ./puzzle { Puzzle }
@@ -19,108 +19,6 @@ test "a customer gives a first letter, then the word, and then marks its stamps"
   tab.click("Ask Miss Tanaka for the stamps")
   expect letters(tab, "seat-2") == "LENMO" and remarks(tab)[2] == "LEMON would do!"
   expect tab.is_enabled("Ask Dr. Okafor for the first letter")
-}
-
-test "the shown tear is drawn on the sheet until the pieces change" {
-  tab = open_tab("/")
-  tab.click("Show a tear")
-  expect red_line(tab) == "144,404 144,284 244,284 344,284 444,284"
-  expect advice(tab) == "Try tearing along the red line." and tab.is_disabled("Show a tear")
-  tear_round_jam(tab)
-  expect tab.count(css(".suggestion")) == 0 and tab.is_enabled("Show a tear")
-}
-
-test "each sheet keeps its own red line through other sheets, other days and reloads" {
-  set_time_limit(2m)
-  morning = "144,404 144,284 244,284 344,284 444,284"
-  noon = "344,524 344,404 344,284 244,284 244,164 244,44"
-  tab = open_tab("/")
-  tab.click("Show a tear")
-  tab.click("Noon")
-  expect red_line(tab) is none
-  tab.click("Show a tear")
-  expect red_line(tab) == noon
-  tab.click("Morning")
-  expect red_line(tab) == morning and tab.is_disabled("Show a tear")
-  tab.click("Day before")
-  expect red_line(tab) is none
-  tab.click("Day after")
-  expect red_line(tab) == morning and tab.is_disabled("Show a tear")
-  tab.reload()
-  expect red_line(tab) == morning and tab.is_disabled("Show a tear")
-  tab.click("Noon")
-  expect red_line(tab) == noon and tab.is_disabled("Show a tear")
-  tab.click("Morning")
-  clear_morning(tab)
-  expect receipt(tab)[1] == "1 hint"
-}
-
-test "a red line that has been torn along doesn't come back on a fresh sheet" {
-  tab = open_tab("/")
-  tab.click("Show a tear")
-  tear_round_jam(tab)
-  take_fresh_sheet(tab)
-  expect red_line(tab) is none and tab.is_enabled("Show a tear")
-  tab.reload()
-  expect red_line(tab) is none and tab.is_enabled("Show a tear")
-}
-
-test "a sale takes the red line away, and that same tear is free to see again" {
-  set_time_limit(2m)
-  tab = open_tab("/")
-  tear_round_jam(tab)
-  tab.click("Show a tear")
-  line = red_line(tab)
-  tab.click(css(".sell"))
-  tab.reload()
-  expect red_line(tab) is none
-  tab.click("Show a tear")
-  expect line is not none and red_line(tab) == line
-  tear_round_lemon(tab)
-  for seat in 1..3 { tab.click(css(".seat-{seat} .sell")) }
-  expect receipt(tab)[1] == "1 hint"
-}
-
-test "a tab that has missed another's shown tear catches up, and doesn't pay for it again" {
-  (tab, other) = (open_tab("/"), open_tab("/", browser: "other"))
-  other.click("Show a tear")
-  miss_the_save_of(tab, other)
-  tab.click("Show a tear")
-  key = key_of(:morning)
-  expect red_line(tab) == red_line(other) and tab.stored(:local, key) == other.stored(:local, key)
-}
-
-test "a sheet whose moves no longer fit comes back without their red line" {
-  tab = open_tab("/")
-  tear_round_jam(tab)
-  tab.click("Show a tear")
-  key = key_of(:morning)
-  tab.store(:local, key, tab.stored(:local, key)?.replace(`{"x":1,"y":3}`, `{"x":7,"y":3}`))
-  expect tab.count(css(".tag")) == 0 and red_line(tab) is none and tab.is_enabled("Show a tear")
-}
-
-test "every hint gives the check's answer on a spoiled sheet, and that counts once" {
-  set_time_limit(2m)
-  spoiled = "Tear 1 spoiled this sheet."
-  tab = open_tab("/")
-  tear(tab, [(1, 0), (1, 3)])
-  expect letters(tab, "useless") == "" and not tab.has_text(css("body"), "spoiled")
-  tab.click("Fresh sheet")
-  tab.click("Cancel")
-  tab.click(css(".sell"))
-  tab.click("Show a tear")
-  expect advice(tab) == spoiled and tab.count(css(".suggestion")) == 0
-  tap(tab, 1.5, 0.5)
-  expect advice(tab) != spoiled
-  for _ in 0..3 { tab.click("Ask Dr. Okafor for the first letter") }
-  expect advice(tab) == spoiled and tab.is_focused(css("#advice"))
-  expect tab.texts(css(".seat-1 .wish")) == [""] and letters(tab, "marked") == "E"
-  expect check_work(tab) == spoiled
-  tab.reload()
-  expect not tab.has_text(css("body"), "spoiled") and check_work(tab) == spoiled
-  tab.click("Fresh sheet")
-  clear_morning(tab)
-  expect receipt(tab)[..2] == ["2 sheets", "1 hint"]
 }
 
 test "a clue outlasts the tear that rules it out, until the next hint follows another way" {
@@ -187,40 +85,17 @@ test "a clue that left with its customer, who bought another word, is free to he
   expect saved(tab, :evening, date: "2027-01-05").hint_count() == 2
 }
 
-const omen = [(1, 0), (2, 0), (3, 0), (3, 1)]
-
 test "hints follow a pencil plan that works, even if that withdraws a clue" {
   set_time_limit(2m)
   tab = open_tab("/")
   for _ in 0..2 { tab.click(css(".seat-2 .clue button")) }
-  mark_for(tab, 1, omen)
+  mark_for(tab, 1, [(1, 0), (2, 0), (3, 0), (3, 1)])
   expect check_work(tab) == "This sheet can still be cleared. Your pencil plan works."
   expect tab.texts(css(".seat-2 .wish")) == ["LEMON"]
   tab.click(css(".seat-2 .clue button"))
   expect tab.texts(css(".seat-2 .wish")) == ["P…"]
   clear_by_hints(tab)
   expect sold_letters(tab) == "JAMOMENPALER"
-}
-
-test "a shown tear stays through a clue that it agrees with, and goes with one that it doesn't" {
-  set_time_limit(2m)
-  tab = open_tab("/")
-  tear_round_jam(tab)
-  tab.click("Show a tear")
-  for _ in 0..3 { tab.click(css(".seat-2 .clue button")) }
-  expect tab.count(css(".suggestion")) == 1 and tab.is_disabled("Show a tear")
-
-  // These rub out four of LEMON's marks, and then mark those stamps for OMEN.
-  mark_for(tab, 1, omen)
-  mark_for(tab, 1, omen)
-  tab.reload()
-  expect tab.count(css(".suggestion")) == 1 and tab.is_enabled("Show a tear")
-  expect letters(tab, "seat-2") == "L" and tab.texts(css(".seat-2 .wish")) == ["LEMON"]
-  tab.click(css(".seat-1 .clue button"))
-  expect tab.texts(css(".wish")) == ["O…", ""] and letters(tab, "marked") == "ENMO"
-  expect tab.count(css(".suggestion")) == 0
-  tab.reload()
-  expect tab.count(css(".suggestion")) == 0
 }
 
 test "an earlier release's save opens with its clues and its count" {

@@ -29,6 +29,13 @@ pub fn open_sheet(shift: Shift) -> BrowserTab {
   tab
 }
 
+// A test that makes no sound and uses no pointer needs no Chromium.
+pub fn open_muted() -> BrowserTab {
+  tab = open_tab("/")
+  tab.click("Turn sound off")
+  tab
+}
+
 // A place on an untorn sheet, in the board's own units.
 pub fn on_board(x: F64, y: F64) -> (F64, F64) { (44.0 + 100.0 * x, 44.0 + 120.0 * y) }
 
@@ -171,3 +178,5 @@ pub fn store_progress(tab: BrowserTab, shift: Shift, progress: Progress, date: S
 pub fn miss_the_save_of(tab: BrowserTab, other: BrowserTab) {
   tab.store(:local, key_of(:morning), other.stored(:local, key_of(:morning)), is_heard: false)
 }
+
+pub const not_saved = "Your play isn't being saved. This browser's storage is full, or turned off."

@@ -1,12 +1,12 @@
-// What the page keeps from one visit to the next.
+// What the page keeps of each sheet from one visit to the next.
 import json
 import random
 import test_tabs { BrowserTab, css, open_tab }
 import time { Date }
 import ./helpers { path }
 import ./player {
-  clear_by_hints, clear_morning, key_of, letters, receipt, red_line, sold_letters, take_fresh_sheet,
-  tear, tear_round_jam, today,
+  clear_morning, key_of, letters, not_saved, open_muted, receipt, red_line, sold_letters,
+  take_fresh_sheet, tear, tear_round_jam, today,
 }
 import ./puzzle { Shift }
 
@@ -81,13 +81,6 @@ test "an old save that has one damaged sheet keeps the other" {
   expect tab.texts(css(".tag")) == ["Sell JAM"]
   tab.click("Noon")
   expect tab.is_disabled("Fresh sheet")
-}
-
-// A test that makes no sound and uses no pointer needs no Chromium.
-fn open_muted() -> BrowserTab {
-  tab = open_tab("/")
-  tab.click("Turn sound off")
-  tab
 }
 
 // Any untorn sheet can be torn straight down, one stamp from its left.
@@ -230,8 +223,6 @@ test "two tabs that tear different sheets both keep both tears" {
   }
 }
 
-const not_saved = "Your play isn't being saved. This browser's storage is full, or turned off."
-
 test "with no room, play goes on and the page says so, until it has all been saved" {
   set_time_limit(2m)
   tab = open_muted()
@@ -258,53 +249,6 @@ test "with no room, play goes on and the page says so, until it has all been sav
   expect tab.is_enabled("Fresh sheet") == finds_room
   tab.click("Evening")
   expect tab.is_enabled("Fresh sheet")
-}
-
-test "one warning stands for the album too, and its stamp is saved once there's room" {
-  tab = open_tab("/")
-  tab.set_storage_full(true)
-  clear_morning(tab)
-  expect tab.texts(css("[role=alert]")) == [not_saved]
-  tab.set_storage_full(false)
-  tab.click("Noon")
-  tab.click("Show a tear")
-  expect tab.count(css("[role=alert]")) == 0
-  expect tab.stored(:local, "album")
-    == `{"entries":[{"date":"2027-03-01","shift":"morning","issue":"orchard"}]}`
-}
-
-test "a cleared sheet whose stamp was never saved earns it when it's next opened" {
-  tab = open_tab("/")
-  clear_morning(tab)
-  tab.store(:local, "album", none, is_heard: false)
-  tab.reload()
-  expect tab.count(css("[role=tab] svg")) == 1 and tab.stored(:local, "album") is not none
-}
-
-fn issues_collected(tab: BrowserTab) -> Text {
-  tab.click("Album")
-  tally = tab.texts(css(".tally")).join("")
-  tab.click("Close")
-  tally.cut('.').0
-}
-
-test "one damaged entry takes no other out of the album, and its stamp returns with its sheet" {
-  set_time_limit(3m)
-  tab = open_muted()
-  clear_morning(tab)
-  tab.click("Noon")
-  clear_by_hints(tab)
-  tab.click("Day before")
-  clear_by_hints(tab)
-  tab.click("Day after")
-  tab.store(:local, "album", tab.stored(:local, "album")?.replace("farm", "farQ"), is_heard: false)
-  tab.reload()
-  expect issues_collected(tab) == "2 of 24 issues"
-  clear_by_hints(tab)
-  tab.reload()
-  expect issues_collected(tab) == "3 of 24 issues"
-  tab.click("Day before")
-  expect issues_collected(tab) == "4 of 24 issues"
 }
 
 type Step = show_tear | ask | tear_off | sell | pencil | tear_first_column

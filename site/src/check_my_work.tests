@@ -2,7 +2,7 @@
 import test_tabs { css, open_tab, role }
 import ./player {
   advice, check_work, clear_morning, letters, mark_for, miss_the_save_of, open_sheet, points_of,
-  receipt, remarks, take_fresh_sheet, tear, tear_round_jam,
+  receipt, remarks, take_fresh_sheet, tap, tear, tear_round_jam,
 }
 
 with test_tabs
@@ -116,4 +116,28 @@ test "the button and its longest answer fit a small phone, and don't move the sh
   button = tab.bounding_box(role(:button, "Check my work"))
   expect button.x >= 0.0 and button.x + button.width <= F64(width)
   expect not tab.overflows_horizontally(css("html"))
+}
+
+test "every hint gives the check's answer on a spoiled sheet, and that counts once" {
+  set_time_limit(2m)
+  spoiled = "Tear 1 spoiled this sheet."
+  tab = open_tab("/")
+  tear(tab, [(1, 0), (1, 3)])
+  expect letters(tab, "useless") == "" and not tab.has_text(css("body"), "spoiled")
+  tab.click("Fresh sheet")
+  tab.click("Cancel")
+  tab.click(css(".sell"))
+  tab.click("Show a tear")
+  expect advice(tab) == spoiled and tab.count(css(".suggestion")) == 0
+  tap(tab, 1.5, 0.5)
+  expect advice(tab) != spoiled
+  for _ in 0..3 { tab.click("Ask Dr. Okafor for the first letter") }
+  expect advice(tab) == spoiled and tab.is_focused(css("#advice"))
+  expect tab.texts(css(".seat-1 .wish")) == [""] and letters(tab, "marked") == "E"
+  expect check_work(tab) == spoiled
+  tab.reload()
+  expect not tab.has_text(css("body"), "spoiled") and check_work(tab) == spoiled
+  tab.click("Fresh sheet")
+  clear_morning(tab)
+  expect receipt(tab)[..2] == ["2 sheets", "1 hint"]
 }
