@@ -114,3 +114,17 @@ test "one damaged entry takes no other out of the album, and its stamp returns w
   tab.click("Day before")
   expect issues_collected(tab) == "4 of 24 issues"
 }
+
+test "an album that's cut short starts again without a warning, and each stamp returns with its sheet" {
+  set_time_limit(2m)
+  tab = open_tab("/")
+  clear_morning(tab)
+  tab.click("Day before")
+  clear_by_hints(tab)
+  whole = tab.stored(:local, "album") else panic("no album is saved")
+  tab.store(:local, "album", whole[..whole.size - 10], is_heard: false)
+  tab.reload()
+  expect tab.count(css("[role=alert]")) == 0 and issues_collected(tab) == "1 of 24 issues"
+  tab.click("Day before")
+  expect issues_collected(tab) == "2 of 24 issues"
+}

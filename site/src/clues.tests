@@ -122,3 +122,11 @@ test "a sheet with thousands of arrangements gives each kind of hint, and its ow
   tab.click("Show a tear")
   expect tab.count(css(".suggestion")) == 1
 }
+
+test "a save whose wishes don't fit the queue goes by the clues that were paid for" {
+  tab = open_tab("/")
+  wish = `{"word":"ALE","stamps":273,"told":"word"}`
+  wishes = List.filled(each(1, 4), wish).join(",")
+  tab.store(:local, key_of(:morning), "\{\"clues\":[1],\"wishes\":[{wishes}]}")
+  expect tab.texts(css(".wish")) == ["", "P…", ""]
+}

@@ -1,7 +1,9 @@
 import random
 import test_tabs { css, open_blank_tab, open_tab }
 import ./piece { Piece }
-import ./player { advice, drag, letters, on_board, pairs, point_at, tap, tear }
+import ./player {
+  advice, drag, letters, on_board, pairs, point_at, sold_letters, tap, tear, tear_round_jam,
+}
 
 with test_tabs
 
@@ -139,4 +141,24 @@ test "a tear may come out on the side that it went in, and the manual says so" {
   expect letters(tab, "useless") == "LENMARPOEJMA" and tab.is_enabled("Fresh sheet")
   tab.click("How to play")
   expect tab.has_text(css(".booklet"), "it may come out on the side that it went in")
+}
+
+test "a tap on a piece that's for sale only drops an unfinished tear, but one on its tag sells too" {
+  set_time_limit(2m)
+  tab = open_tab("/")
+  tear_round_jam(tab)
+  tap(tab, 0.0, 1.0)
+  expect tab.count(css(".trace")) == 1
+  tap(tab, 1.55, 2.4)
+  expect tab.count(css(".trace")) == 0 and tab.is_visible("0 of 3 served")
+  tap(tab, 0.0, 1.0)
+  expect tab.count(css(".trace")) == 1
+  tab.click(css(".tag", text: "Sell JAM"))
+  expect tab.count(css(".trace")) == 0 and sold_letters(tab) == "JAM"
+}
+
+test "a drag says when the pieces that it would make are useless" {
+  tab = open_tab("/")
+  drag(tab, [(0, 1), (1, 1), (1, 0)])
+  expect advice(tab) == "This makes a useless piece of 1 and a useless piece of 11."
 }

@@ -1,5 +1,5 @@
 import test_tabs { BrowserTab, css, open_tab, role }
-import ./player { advice, letters, sold_letters }
+import ./player { advice, letters, open_sheet, points_of, sold_letters }
 
 with test_tabs
 
@@ -56,4 +56,28 @@ test "either of two words that one customer would buy can be sold from the keybo
   word = each("ALE", "JAM")
   tab.press_in(role(:button, "Sell {word}"), "enter")
   expect sold_letters(tab) == word
+}
+
+test "Space tears as Enter does, Ctrl+P marks nothing, and only a left click sells" {
+  tab = open_with_cursor()
+  expect tab.texts(css("#whereabouts")) == ["1 across, 0 down, beside L, E"]
+  press_all(tab, "ctrl+p")
+  expect letters(tab, "marked") == ""
+  press_all(tab, "space down down down space")
+  tag = css(".tag", text: "Sell ALE")
+  tab.right_click(tag)
+  expect tab.is_visible("0 of 3 served")
+  tab.click(tag)
+  expect sold_letters(tab) == "ALE"
+}
+
+test "a tear can't run into itself, and Enter then leaves it unfinished" {
+  tab = open_sheet(:evening)
+  tab.focus(css("#board"))
+  press_all(tab, "down enter down down right up left")
+  expect advice(tab) == "A tear can't run into itself."
+  traced = points_of(tab, css(".thread"))
+  press_all(tab, "enter")
+  expect tab.is_disabled("Fresh sheet")
+  expect traced.size == 5 and points_of(tab, css(".thread")) == traced
 }

@@ -1,12 +1,12 @@
 // What the page keeps of each sheet from one visit to the next.
 import json
 import random
-import test_tabs { BrowserTab, css, open_tab }
+import test_tabs { BrowserTab, css, in_row, open_tab }
 import time { Date }
 import ./helpers { path }
 import ./player {
-  clear_morning, key_of, letters, not_saved, open_muted, receipt, red_line, sold_letters,
-  take_fresh_sheet, tear, tear_round_jam, today,
+  check_work, clear_morning, key_of, letters, not_saved, open_muted, receipt, red_line,
+  sold_letters, take_fresh_sheet, tear, tear_along_red_line, tear_round_jam, today,
 }
 import ./puzzle { Shift }
 
@@ -294,4 +294,40 @@ test "after any play, a sheet's hints are the same when the player comes back to
 
     expect hints_on_show(tab) == before
   }
+}
+
+// Players have texts like this one, so leave it as it is.
+const hinted_morning = [
+  `{"moves":[{"tear":[{"x":1,"y":3},{"x":1,"y":2},{"x":2,"y":2},{"x":3,"y":2},{"x":4,"y":2}]},`,
+  `{"sell":[0,{"column":1,"row":2},"JAM"]}],"clues":[2,2],"tears_shown":1,"checks":1,`,
+  `"known":"can_be_cleared","wishes":[{"word":"JAM","stamps":3584,"told":"nothing"},`,
+  `{"word":"PEAR","stamps":368,"told":"nothing"},{"word":"LEMON","stamps":143,"told":"word"}],`,
+  `"shown_tear":{"path":[{"x":3,"y":2},{"x":3,"y":1},{"x":2,"y":1},{"x":1,"y":1},{"x":0,"y":1}],`,
+  `"plan":[],"is_drawn":false}}`,
+].join("")
+
+test "a sheet with every kind of hint is saved as it always has been" {
+  set_time_limit(2m)
+  tab = open_tab("/")
+  tear_round_jam(tab)
+  for _ in 0..2 { tab.click(css(".seat-2 .clue button")) }
+  for control in ["Show a tear", "Sell JAM", "Check my work"] { tab.click(control) }
+  expect tab.stored(:local, key_of(:morning)) == hinted_morning
+}
+
+test "a sheet that was saved with every kind of hint opens with them all paid for" {
+  set_time_limit(2m)
+  tab = open_tab("/")
+  tab.store(:local, key_of(:morning), hinted_morning)
+  tab.reload()
+  expect tab.is_visible("1 of 3 served") and red_line(tab) is none
+  expect tab.texts(in_row("Miss Tanaka", css(".wish"))) == ["LEMON"]
+  expect check_work(tab) == "This sheet can still be cleared."
+  tab.click("Show a tear")
+
+  // That's by (3,2), (3,1) and (0,1), on a piece that has drifted up and left by 8.
+  expect red_line(tab) == "336,276 336,156 236,156 136,156 36,156"
+  tear_along_red_line(tab)
+  for word in ["PEAR", "LEMON"] { tab.click("Sell {word}") }
+  expect receipt(tab)[1] == "4 hints"
 }

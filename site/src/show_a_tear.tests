@@ -1,8 +1,8 @@
 // "Show a tear" and its red line, on the page.
 import test_tabs { css, open_tab }
 import ./player {
-  advice, clear_morning, key_of, letters, mark_for, miss_the_save_of, receipt, red_line,
-  take_fresh_sheet, tear_round_jam, tear_round_lemon,
+  advice, check_work, clear_morning, key_of, letters, mark_for, miss_the_save_of, receipt, red_line,
+  take_fresh_sheet, tear, tear_round_jam, tear_round_lemon,
 }
 
 with test_tabs
@@ -106,4 +106,30 @@ test "a shown tear stays through a clue that it agrees with, and goes with one t
   expect tab.count(css(".suggestion")) == 0
   tab.reload()
   expect tab.count(css(".suggestion")) == 0
+}
+
+test "the line under the sheet tells of the latest hint, and of the red line after a reload" {
+  set_time_limit(2m)
+  (answer, of_the_line) = ("This sheet can still be cleared.", "Try tearing along the red line.")
+  tab = open_tab("/")
+  expect check_work(tab) == answer
+  tab.click("Show a tear")
+  line = red_line(tab)
+  expect advice(tab) == of_the_line and line is not none
+  expect check_work(tab) == answer and red_line(tab) == line
+  tab.reload()
+  expect advice(tab) == of_the_line
+  clear_morning(tab)
+  expect receipt(tab)[1] == "2 hints"
+}
+
+test "there's no tear to show once every piece is for sale, even on a spoiled sheet" {
+  set_time_limit(2m)
+  tab = open_tab("/")
+  tear(tab, [(1, 0), (1, 3)])
+  tear(tab, [(1, 2), (4, 2)])
+  tear(tab, [(1, 1), (4, 1)])
+  expect tab.texts(css(".tag")).sorted() == ["Sell ALE", "Sell JAM", "Sell MEN", "Sell PRO"]
+  expect letters(tab, "useless") == "" and tab.is_disabled("Show a tear")
+  expect check_work(tab) == "Tear 1 spoiled this sheet."
 }
