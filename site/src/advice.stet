@@ -17,7 +17,7 @@ pub fn now() -> Text {
   }
 
   if clues.answer is some(answer) { return answer.text() }
-  if clues.shown_tear is not none { return "Try tearing along the red line." }
+  if clues.red_line is not none { return "Try tearing along the red line." }
   if game.prospects.has(:useless) {
     return "A gray piece would leave stamps over. Take a fresh sheet to serve everyone."
   }

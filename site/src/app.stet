@@ -35,7 +35,7 @@ claim never uses wants_fresh_sheet except [FreshSheetButton]
 // A sheet is never thrown away without asking, unless the page shows that it's spoiled.
 claim before Drawer.apply(_, _, _, change) {
   if change is :take_fresh_sheet(given_up) {
-    prospects.is_spoiled(given_up, _) returned true
+    prospects.has_gray_piece(given_up, _) returned true
       or clues.says_spoiled(given_up) returned true
       or dialog.confirm returned true
   }
@@ -134,7 +134,7 @@ view FreshSheetButton() {
 
 // There's no need to ask if the player can see that the sheet is spoiled.
 fn wants_fresh_sheet(counter: Counter) -> Bool {
-  prospects.is_spoiled(counter, game.puzzle.issue)
+  prospects.has_gray_piece(counter, game.puzzle.issue)
     or clues.says_spoiled(counter)
     or await dialog.confirm(
       "Take a fresh sheet?",

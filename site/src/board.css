@@ -52,7 +52,7 @@
 
 .start:hover { r: 11px; }
 
-.suggestion {
+.red-line {
   fill: none;
   stroke: #e0231a;
   stroke-width: 8;
@@ -62,7 +62,7 @@
   animation: march 0.8s linear infinite;
 }
 
-/* It's solid, still and violet, so that it can't be taken for a suggestion. */
+/* It's solid, still and violet, so that it can't be taken for the red line. */
 .spoiler { fill: none; stroke-linecap: round; stroke-linejoin: round; pointer-events: none; }
 .spoiler .edging { stroke: white; stroke-width: 17; }
 .spoiler .line { stroke: #5b21a8; stroke-width: 11; }

@@ -39,13 +39,13 @@ pub view Board() {
     on.pointercancel={hand.pointer_cancel(event)}
   >
     for sale in game.counter.sales key sale.customer { <Shadow sale={sale}/> }
-    <g class="stamps" key={(game.date, game.shift, game.progress.sheets_spoiled)}>
+    <g class="stamps" key={(game.date, game.shift, game.progress.copies_given_up)}>
       for cell in game.counter.sheet.whole().cells key (cell.column, cell.row) {
         <PlacedStamp cell={cell}/>
       }
     </g>
-    if clues.shown_tear is some(path) {
-      <polyline class="suggestion" points={points(game.layout.route(path, game.counter))}/>
+    if clues.red_line is some(path) {
+      <polyline class="red-line" points={points(game.layout.route(path, game.counter))}/>
     }
     if clues.answer is some(:spoiled_by(_, path)) { <SpoilingTear path={path}/> }
     for offer in game.offers key (offer.piece.cells[0].column, offer.piece.cells[0].row) {

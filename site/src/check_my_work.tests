@@ -48,7 +48,7 @@ test "the tear that spoiled the sheet is numbered and drawn, and then a fresh sh
   tear(tab, [(1, 4), (4, 4), (4, 5)])
   expect tab.texts(css(".tag")).sorted() == ["Sell ROW", "Sell TEASE"]
     and letters(tab, "useless") == ""
-  expect check_work(tab) == "Tear 2 spoiled this sheet." and tab.count(css(".suggestion")) == 0
+  expect check_work(tab) == "Tear 2 spoiled this sheet." and tab.count(css(".red-line")) == 0
 
   // The pieces have drifted, so each point is taken to its nearest corner.
   corners = points_of(tab, css(".spoiler .line")).map(point => {
@@ -128,7 +128,7 @@ test "every hint gives the check's answer on a spoiled sheet, and that counts on
   tab.click("Cancel")
   tab.click(css(".sell"))
   tab.click("Show a tear")
-  expect advice(tab) == spoiled and tab.count(css(".suggestion")) == 0
+  expect advice(tab) == spoiled and tab.count(css(".red-line")) == 0
   tap(tab, 1.5, 0.5)
   expect advice(tab) != spoiled
   for _ in 0..3 { tab.click("Ask Dr. Okafor for the first letter") }

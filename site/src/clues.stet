@@ -9,7 +9,7 @@ import ./pencil { Mark }
 import ./search
 
 // A line that isn't a tear of these pieces, which only damaged storage could hold, is left out.
-pub live shown_tear: List<Corner>? = if game.progress.red_line() is some(path)
+pub live red_line: List<Corner>? = if game.progress.red_line() is some(path)
     and game.counter.fault_in(path) is none {
   path
 } else {
@@ -17,8 +17,8 @@ pub live shown_tear: List<Corner>? = if game.progress.red_line() is some(path)
 }
 
 // A new pencil plan may call for another tear than the one that's drawn.
-live has_its_tear = @shown_tear is not none
-  and game.progress.shown_tear?.plan == search.plan_in(game.marks, game.counter)
+live has_its_tear = @red_line is not none
+  and game.progress.last_red_line?.plan == search.plan_in(game.marks, game.counter)
 
 // An answer is about these pieces and marks, and goes when they change.
 data Checked { answer: Answer, counter: Counter, marks: List<Mark> }

@@ -120,7 +120,7 @@ test "a sheet with thousands of arrangements gives each kind of hint, and its ow
   expect tab.texts(css(".seat-5 .wish"))
     == [helpers.puzzle_on("2027-01-23", :evening).answers[5].word]
   tab.click("Show a tear")
-  expect tab.count(css(".suggestion")) == 1
+  expect tab.count(css(".red-line")) == 1
 }
 
 test "a save whose wishes don't fit the queue goes by the clues that were paid for" {

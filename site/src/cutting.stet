@@ -1,4 +1,4 @@
-// Plans how a blank sheet is to be torn, before any letter is printed on it.
+// Works out how a blank sheet is to be torn, before any letter is printed on it.
 import random { Rng }
 import ./grid { Corner, turn_count }
 import ./piece { Piece }

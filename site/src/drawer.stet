@@ -2,7 +2,7 @@
 import json
 import ./counter { Counter }
 import ./old_save { OldSave }
-import ./progress { Change, Progress, has_effect, shown }
+import ./progress { Change, Progress, has_effect, counter_left_by }
 import ./sheet { Sheet }
 
 // `text` is what storage last had for the sheet, and `saved` is how that would open.
@@ -21,7 +21,9 @@ pub fn Drawer.find(self, name: Str) -> Progress { @folder(name).now }
 pub fn Drawer.unsaved(self) -> List<Text> { @folders.keys().filter(it => @folder(it).is_unsaved()) }
 
 // What the player sees of the sheet that's filed under this name.
-spec fn Drawer.counter(self, name: Str, sheet: Sheet) -> Counter { shown(@find(name).moves, sheet) }
+spec fn Drawer.counter(self, name: Str, sheet: Sheet) -> Counter {
+  counter_left_by(@find(name).moves, sheet)
+}
 
 // No other sheet changes, however many there are.
 spec fn keeps_the_others(before: Drawer, after: Drawer, name: Str) -> Bool {

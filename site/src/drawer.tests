@@ -1,6 +1,6 @@
 import ./helpers { cell, orchard, orchard_answers, path, tear_hint, way_through_orchard }
 import ./pencil { Mark }
-import ./progress { ShownTear, counter_after }
+import ./progress { RedLine, counter_after }
 import ./wishes { Wish }
 
 test "each sheet in a drawer keeps its own play, however many others there are" {
@@ -32,9 +32,9 @@ test "pencils and hints are saved beside the moves, and outlast a fresh sheet" {
   var wishes = orchard_answers().map(answer => Wish.for_sale(answer, sheet))
   wishes[1].told = :letter
   notes = Progress { marks: [second], clues: [1], tears_shown: 1, checks: 1, wishes }
-  shown_tear = ShownTear { path: path(2, 2, "RUR"), plan: [] }
+  last_red_line = RedLine { path: path(2, 2, "RUR"), plan: [] }
   expect drawer.find("today")
-    == Progress { ..notes, moves: [:tear(path(2, 0, "DDLL"))], shown_tear }
+    == Progress { ..notes, moves: [:tear(path(2, 0, "DDLL"))], last_red_line }
   expect drawer.apply("today", sheet, :take_fresh_sheet(torn))
-  expect drawer.find("today") == Progress { ..notes, sheets_spoiled: 1 }
+  expect drawer.find("today") == Progress { ..notes, copies_given_up: 1 }
 }

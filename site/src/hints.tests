@@ -69,7 +69,7 @@ test "nobody hopes for a word that someone else has bought" {
 }
 
 // Makes one of the tears that keep every answer whole, or sells an answer to anyone who'd take it.
-fn Play.stay_on_plan(edit self, choice: Int) {
+fn Play.keep_to_the_answers(edit self, choice: Int) {
   counter = @counter()
   tears = counter.pieces.flat_map(piece => piece.tears(@puzzle.sheet.max_turns))
   candidates = tears
@@ -104,7 +104,7 @@ test "old clues show as they did, and the hints lead on from any good start, who
   puzzle = puzzle_on("2027-{(3 + day / 28).zero_pad(2)}-{(1 + day % 28).zero_pad(2)}", shift)
   clues = puzzle.answers.flat_map(it => List.filled(asked[it.customer] % 4, it.customer))
   var play = Play { puzzle, progress: Progress { clues } }
-  for choice in start[..puzzle.answers.size + day % 4] { play.stay_on_plan(choice) }
+  for choice in start[..puzzle.answers.size + day % 4] { play.keep_to_the_answers(choice) }
 
   for customer in play.counter().waiting() {
     (wish, earlier) = (play.wishes()[customer], earlier_wish(customer, puzzle, play.counter()))

@@ -114,7 +114,7 @@ pub fn clear_morning(tab: BrowserTab) {
 }
 
 pub fn tear_along_red_line(tab: BrowserTab) {
-  for at, point in points_of(tab, css(".suggestion")) {
+  for at, point in points_of(tab, css(".red-line")) {
     tab.point_at(css("#board"), point.x, point.y)
     if at == 0 { tab.pointer_down() }
   }
@@ -135,11 +135,7 @@ pub fn clear_by_hints(tab: BrowserTab) {
 }
 
 pub fn red_line(tab: BrowserTab) -> Text? {
-  if tab.count(css(".suggestion")) == 0 {
-    none
-  } else {
-    tab.attribute(css(".suggestion"), "points")
-  }
+  if tab.count(css(".red-line")) == 0 { none } else { tab.attribute(css(".red-line"), "points") }
 }
 
 // Returns the answer.

@@ -230,7 +230,7 @@ test "a tap on the dot where the red line starts begins a tear, and sells nothin
   tear_by_touch(tab, [(3, 4), (3, 3), (0, 3)])
   tear_by_touch(tab, [(4, 4), (5, 4), (5, 0)])
   tab.tap("Show a tear")
-  (line, start) = (red_line(tab), points_of(tab, css(".suggestion"))[0])
+  (line, start) = (red_line(tab), points_of(tab, css(".red-line"))[0])
   expect start.distance_to(Point { x: 544.0, y: 404.0 }) < 40.0
   tap_at(tab, start)
   expect tab.texts(css(".tag")).sorted() == ["Sell BAG", "Sell PARCEL", "Sell SACK"]

@@ -14,9 +14,9 @@ import ./wishes { Told, Wish, pass_on }
 // What a check has told the player that still stands, and so is free to hear again.
 pub type Known = nothing | can_be_cleared | spoiled
 
-// A tear that's been paid for, with the pencil plan that it took into account. A sale takes it off
-// the sheet, but it's kept so that seeing it again is free.
-pub data ShownTear { path: List<Corner>, plan: List<Planned>, is_drawn: Bool = true }
+// The line that "Show a tear" drew, with the pencil plan that it took into account. A sale takes it
+// off the sheet, but it's kept so that seeing it again is free.
+pub data RedLine { path: List<Corner>, plan: List<Planned>, is_drawn: Bool = true }
 
 // `clues` has a customer's number for each clue that was paid for. `wishes` are from the way that a
 // hint last followed, when this copy had had `sales_at_last_hint` sales. Earlier releases saved
@@ -26,17 +26,19 @@ pub data Progress {
   marks: List<Mark> = [],
   clues: List<Int> = [],
   tears_shown: Size = 0,
-  sheets_spoiled: Size = 0,
+  copies_given_up: Size = 0,
   checks: Size = 0,
   known: Known = :nothing,
   wishes: List<Wish> = [],
   sales_at_last_hint: Size = 0,
-  shown_tear: ShownTear? = none,
+  last_red_line: RedLine? = none,
 }
 
 pub Progress is Json {
   is_saved = true
   omits_defaults = true
+  copies_given_up as "sheets_spoiled"
+  last_red_line as "shown_tear"
 }
 
 // All that a player can do to a sheet. A mark or a check comes with the counter that it was made
@@ -130,18 +132,23 @@ spec fn agree_with(wishes: [Wish], way: Way) -> Bool {
 }
 
 // Moves that don't fit the sheet, which only damaged storage could hold, leave it untorn.
-pub spec fn shown(moves: [Move], sheet: Sheet) -> Counter {
+pub spec fn counter_left_by(moves: [Move], sheet: Sheet) -> Counter {
   played(sheet, moves) else Counter(sheet)
 }
 
 pub fn counter_after(moves: [Move], sheet: Sheet) -> Counter {
-  claim result == shown(moves, sheet)
+  claim result == counter_left_by(moves, sheet)
 
   replay(sheet, moves) else Counter(sheet)
 }
 
 pub fn Progress.apply(edit self, change: Change, sheet: Sheet) -> Bool {
-  claim has_effect(change, result, shown(old @moves, sheet), shown(@moves, sheet))
+  claim has_effect(
+    change,
+    result,
+    counter_left_by(old @moves, sheet),
+    counter_left_by(@moves, sheet),
+  )
   claim result or self == old self
 
   // Nothing lowers the count of hints, and only a hint raises it, by one at most.
@@ -158,7 +165,7 @@ pub fn Progress.apply(edit self, change: Change, sheet: Sheet) -> Bool {
 
   // Stamps are torn off exactly when they're that customer's marks, and one tear can free them.
   claim if change is :tear_off(customer, seen) {
-    result == can_tear_off(customer, seen, old @marks, shown(old @moves, sheet))
+    result == can_tear_off(customer, seen, old @marks, counter_left_by(old @moves, sheet))
   }
 
   // After a clue or a tear, each waiting customer wishes for just what its way sells them.
@@ -205,17 +212,17 @@ fn Progress.make(edit self, change: Change, sheet: Sheet) -> Bool {
 
 // Adds the move if it's legal.
 fn Progress.play(edit self, move: Move, sheet: Sheet) -> Bool {
-  spec before = shown(old @moves, sheet)
+  spec before = counter_left_by(old @moves, sheet)
   claim result == before.allows(move)
-  claim shown(@moves, sheet) == (before.after(move) else before)
+  claim counter_left_by(@moves, sheet) == (before.after(move) else before)
   claim result or self == old self
 
   if counter_after(@moves, sheet).after(move) is none { return false }
   if replay(sheet, @moves) is none { @start_again() }
   @moves.push(move)
   match move {
-    :tear(_) => @shown_tear = none
-    :sell(_, _, _) => if edit @shown_tear is some(it) { it.is_drawn = false }
+    :tear(_) => @last_red_line = none
+    :sell(_, _, _) => if edit @last_red_line is some(it) { it.is_drawn = false }
   }
 
   true
@@ -234,7 +241,7 @@ fn Progress.tear_off(edit self, customer: Int, seen: [Cell], sheet: Sheet) -> Bo
 fn Progress.take_fresh_sheet(edit self, given_up: Counter, sheet: Sheet) -> Bool {
   if given_up != counter_after(@moves, sheet) or given_up.is_cleared() { return false }
   if @moves.is_empty() { return true }
-  @sheets_spoiled += 1
+  @copies_given_up += 1
   @start_again()
   true
 }
@@ -243,7 +250,7 @@ fn Progress.start_again(edit self) {
   @moves.clear()
   @known = :nothing
   @sales_at_last_hint = 0
-  @shown_tear = none
+  @last_red_line = none
 }
 
 fn Progress.check(edit self, seen: Counter, is_spoiled: Bool, sheet: Sheet) -> Bool {
@@ -257,12 +264,12 @@ fn Progress.check(edit self, seen: Counter, is_spoiled: Bool, sheet: Sheet) -> B
 pub fn Progress.hint_count(self) -> Int { @clues.size + @tears_shown + @checks }
 
 pub fn Progress.red_line(self) -> List<Corner>? {
-  if @shown_tear is some(it) and it.is_drawn { it.path } else { none }
+  if @last_red_line is some(it) and it.is_drawn { it.path } else { none }
 }
 
-// Whether the shown tear would cut a piece that the way sells.
+// Whether the last red line would cut a piece that the way sells.
 fn Progress.would_cut(self, way: Way) -> Bool {
-  @shown_tear is some(it) and way.end.sales.any(sale => cuts(it.path, sale.piece.cells))
+  @last_red_line is some(it) and way.end.sales.any(sale => cuts(it.path, sale.piece.cells))
 }
 
 // Until a hint has followed some way, each customer wishes for their own answer. That's what every
@@ -310,11 +317,11 @@ fn Progress.show_tear(edit self, way: Way, answers: [Sale], sheet: Sheet) -> Boo
   (path, plan) = (way.first_tear(), plan_in(@marks, way.start))
 
   // Who bought a piece can tip the choice of a way, so a sale alone may bring another tear.
-  is_paid_for = @shown_tear is some(it)
+  is_paid_for = @last_red_line is some(it)
     and not it.is_drawn
     and (path == it.path or plan.all(order => it.plan.has(order)))
   if not is_paid_for { @tears_shown += 1 }
-  @shown_tear = path.map(corners => ShownTear { path: corners, plan })
+  @last_red_line = path.map(corners => RedLine { path: corners, plan })
   true
 }
 
@@ -340,7 +347,7 @@ fn Progress.ask(edit self, customer: Int, way: Way, answers: [Sale], sheet: Shee
   }
 
   // A tear that agrees with this way suits the pencil plan as it now stands.
-  if @would_cut(way) { @shown_tear = none }
-  if edit @shown_tear is some(it) { it.plan = plan_in(@marks, way.start) }
+  if @would_cut(way) { @last_red_line = none }
+  if edit @last_red_line is some(it) { it.plan = plan_in(@marks, way.start) }
   true
 }

@@ -48,8 +48,8 @@ pub fn of(piece: Piece, counter: Counter, issue: Issue) -> Prospect {
   if can_divide { :divisible } else { :useless }
 }
 
-// Whether some piece is gray.
-pub fn is_spoiled(counter: Counter, issue: Issue) -> Bool {
+// A gray piece spoils a sheet, but a sheet can be spoiled without one.
+pub fn has_gray_piece(counter: Counter, issue: Issue) -> Bool {
   claim if result { is_past_clearing(counter) }
 
   counter.pieces.any(piece => of(piece, counter, issue) == :useless)

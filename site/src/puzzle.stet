@@ -33,9 +33,9 @@ pub type Puzzle {
   pub readonly tears: List<List<Corner>>,
   pub readonly answers: List<Sale>,
 }
-  claim is_plan(@sheet, @tears, @answers)
+  claim is_made_from(@sheet, @tears, @answers)
 
-spec fn is_plan(sheet: Sheet, tears: [List<Corner>], answers: [Sale]) -> Bool {
+spec fn is_made_from(sheet: Sheet, tears: [List<Corner>], answers: [Sale]) -> Bool {
   // There's an answer for each customer, in the queue's order, and it fills their order.
   answers.size == sheet.orders.size
     and (every at, answer in answers {
@@ -54,9 +54,9 @@ spec fn is_plan(sheet: Sheet, tears: [List<Corner>], answers: [Sale]) -> Bool {
     and sold.is_cleared()
 }
 
-// Tries a plan, by playing it through the rules.
+// Tries the tears and the answers, by playing them through the rules.
 fn clears(sheet: Sheet, tears: [List<Corner>], answers: [Sale]) -> Bool {
-  claim if result { is_plan(sheet, tears, answers) }
+  claim if result { is_made_from(sheet, tears, answers) }
 
   torn = replay(sheet, tearing(tears)) else return false
   sold = replay(sheet, tearing(tears) + selling(answers)) else return false
@@ -98,8 +98,8 @@ fn issue_numbered(number: Int) -> Issue {
 // The sheet is torn up while it's blank, and then a word is scattered over each piece.
 fn make(date: Date, shift: Shift, issue: Issue, orders: [Int], edit rng: Rng) -> Puzzle {
   blank = Piece.whole(shift.columns, shift.rows)
-  plan = cutting.cut(blank, orders, shift.max_turns, edit rng) else panic("the queue can't be cut")
-  answers = choose_words(issue, plan, edit rng)
+  cut = cutting.cut(blank, orders, shift.max_turns, edit rng) else panic("the queue can't be cut")
+  answers = choose_words(issue, cut, edit rng)
   letters = print_letters(shift, answers, edit rng)
   sheet = Sheet {
     columns: shift.columns,
@@ -109,15 +109,15 @@ fn make(date: Date, shift: Shift, issue: Issue, orders: [Int], edit rng: Rng) ->
     max_turns: shift.max_turns,
   }
 
-  if not clears(sheet, plan.tears, answers) { panic("the plan doesn't fill the orders") }
-  Puzzle { date, shift, issue, sheet, tears: plan.tears, answers }
+  if not clears(sheet, cut.tears, answers) { panic("the answers don't fill the orders") }
+  Puzzle { date, shift, issue, sheet, tears: cut.tears, answers }
 }
 
 // Customers queue with the shortest order first, so the pieces are dealt out in that order.
-fn choose_words(issue: Issue, plan: Cutting, edit rng: Rng) -> List<Sale> {
+fn choose_words(issue: Issue, cut: Cutting, edit rng: Rng) -> List<Sale> {
   var unused = issue.words(), answers = List<Sale>()
   rng.shuffle(edit unused)
-  for customer, piece in plan.pieces.sorted_by(piece => piece.size()) {
+  for customer, piece in cut.pieces.sorted_by(piece => piece.size()) {
     at = unused.find_where(word => word.size == piece.size()) else panic("the issue is too short")
     answers.push(Sale { customer, piece, word: unused.remove(at) })
   }

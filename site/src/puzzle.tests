@@ -4,7 +4,8 @@ import ./helpers { drawn, path }
 
 fn day(text: Str) -> Date { Date.parse(text) else panic("that isn't a date") }
 
-// A Puzzle can't be made unless its plan clears the sheet, so these only have to make some.
+// A Puzzle can't be made unless its tears and answers clear the sheet, so these only have to make
+// some.
 test "every queue of every shift can be cut from its sheet, in every issue" {
   set_time_limit(2m)
   shift = each(Shift.all)
@@ -26,7 +27,7 @@ test "no order is as long as two others" {
   }
 }
 
-test "a plan is refused unless its answers are the torn pieces, in the queue's order" {
+test "answers are refused unless they're the torn pieces, in the queue's order" {
   puzzle = Puzzle.daily(day("2027-03-01"), :morning)
   (sheet, tears) = (puzzle.sheet, puzzle.tears)
   [jam, pear, lemon] = puzzle.answers else panic("there are three")

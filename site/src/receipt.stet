@@ -4,7 +4,7 @@ import widgets/toasts
 import ./game
 import ./stamp { IssueStamp }
 
-live sheets_used = (game.progress.sheets_spoiled + 1).with_noun("sheet", "sheets")
+live sheets_used = (game.progress.copies_given_up + 1).with_noun("sheet", "sheets")
 live hints_taken = game.progress.hint_count().with_noun("hint", "hints")
 live special_count = game.counter.sales.count(sale => game.puzzle.issue.words().has(sale.word))
 

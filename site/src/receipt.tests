@@ -7,7 +7,7 @@ import ./sheet { Sheet }
 
 with test_tabs
 
-test "the receipt counts spoiled sheets and hints, and can be copied" {
+test "the receipt counts sheets and hints, and can be copied" {
   tab = open_tab("/")
   for _ in 0..2 {
     tear(tab, [(2, 0), (2, 3)])

@@ -13,7 +13,7 @@ test "the shown tear is drawn on the sheet until the pieces change" {
   expect red_line(tab) == "144,404 144,284 244,284 344,284 444,284"
   expect advice(tab) == "Try tearing along the red line." and tab.is_disabled("Show a tear")
   tear_round_jam(tab)
-  expect tab.count(css(".suggestion")) == 0 and tab.is_enabled("Show a tear")
+  expect tab.count(css(".red-line")) == 0 and tab.is_enabled("Show a tear")
 }
 
 test "each sheet keeps its own red line through other sheets, other days and reloads" {
@@ -93,19 +93,19 @@ test "a shown tear stays through a clue that it agrees with, and goes with one t
   tear_round_jam(tab)
   tab.click("Show a tear")
   for _ in 0..3 { tab.click(css(".seat-2 .clue button")) }
-  expect tab.count(css(".suggestion")) == 1 and tab.is_disabled("Show a tear")
+  expect tab.count(css(".red-line")) == 1 and tab.is_disabled("Show a tear")
 
   // These rub out four of LEMON's marks, and then mark those stamps for OMEN.
   mark_for(tab, 1, omen)
   mark_for(tab, 1, omen)
   tab.reload()
-  expect tab.count(css(".suggestion")) == 1 and tab.is_enabled("Show a tear")
+  expect tab.count(css(".red-line")) == 1 and tab.is_enabled("Show a tear")
   expect letters(tab, "seat-2") == "L" and tab.texts(css(".seat-2 .wish")) == ["LEMON"]
   tab.click(css(".seat-1 .clue button"))
   expect tab.texts(css(".wish")) == ["O…", ""] and letters(tab, "marked") == "ENMO"
-  expect tab.count(css(".suggestion")) == 0
+  expect tab.count(css(".red-line")) == 0
   tab.reload()
-  expect tab.count(css(".suggestion")) == 0
+  expect tab.count(css(".red-line")) == 0
 }
 
 test "the line under the sheet tells of the latest hint, and of the red line after a reload" {
