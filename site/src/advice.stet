@@ -1,5 +1,5 @@
 // The line under the sheet, which says what's happening and what to do next.
-import ./clues
+import ./check_my_work
 import ./draft { Draft }
 import ./game
 import ./hand
@@ -8,6 +8,7 @@ import ./people { Person }
 import ./piece { Piece }
 import ./prospects
 import ./remark { Remark }
+import ./show_a_tear
 
 pub fn now() -> Text {
   if hand.draft is some(draft) { return about_draft(draft) }
@@ -16,8 +17,8 @@ pub fn now() -> Text {
     return "That order is full. Pick another pencil, or tap a marked stamp to rub it out."
   }
 
-  if clues.answer is some(answer) { return answer.text() }
-  if clues.red_line is not none { return "Try tearing along the red line." }
+  if check_my_work.answer is some(answer) { return answer.text() }
+  if show_a_tear.red_line is not none { return "Try tearing along the red line." }
   if game.prospects.has(:useless) {
     return "A gray piece would leave stamps over. Take a fresh sheet to serve everyone."
   }

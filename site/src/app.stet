@@ -5,7 +5,7 @@ import widgets/toasts
 import widgets/tooltips
 import ./advice
 import ./board { Board }
-import ./clues { CheckButton, TearHintButton }
+import ./check_my_work { CheckButton }
 import ./counter { Counter }
 import ./drawer { Drawer }
 import ./game
@@ -18,6 +18,7 @@ import ./puzzle { Shift }
 import ./queue { Queue }
 import ./receipt { Receipt }
 import ./saves
+import ./show_a_tear { ShowTearButton }
 import ./sound
 import ./tray { Tray }
 
@@ -36,7 +37,7 @@ claim never uses wants_fresh_sheet except [FreshSheetButton]
 claim before Drawer.apply(_, _, _, change) {
   if change is :take_fresh_sheet(given_up) {
     prospects.has_gray_piece(given_up, _) returned true
-      or clues.says_spoiled(given_up) returned true
+      or check_my_work.says_spoiled(given_up) returned true
       or dialog.confirm returned true
   }
 }
@@ -92,7 +93,7 @@ view Blotter() {
     <footer>
       <p id="advice" role="status" tabindex="-1">{advice.now()}</p>
       <CheckButton/>
-      <TearHintButton/>
+      <ShowTearButton/>
       <FreshSheetButton/>
     </footer>
   </section>
@@ -135,7 +136,7 @@ view FreshSheetButton() {
 // There's no need to ask if the player can see that the sheet is spoiled.
 fn wants_fresh_sheet(counter: Counter) -> Bool {
   prospects.has_gray_piece(counter, game.puzzle.issue)
-    or clues.says_spoiled(counter)
+    or check_my_work.says_spoiled(counter)
     or await dialog.confirm(
       "Take a fresh sheet?",
       detail: "You'll get an untorn copy of this one, and everyone will queue again.",

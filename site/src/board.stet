@@ -1,5 +1,5 @@
 // The pieces of the sheet, and the tear that's being traced on them.
-import ./clues
+import ./check_my_work
 import ./counter { Sale }
 import ./draft { Draft, starts_of }
 import ./game
@@ -10,6 +10,7 @@ import ./layout { Point }
 import ./pencil
 import ./piece { Piece }
 import ./prospects { Offer }
+import ./show_a_tear
 import ./stamp { Stamp }
 
 // While a finished draft waits to be let go, its smaller half is lifted.
@@ -44,10 +45,10 @@ pub view Board() {
         <PlacedStamp cell={cell}/>
       }
     </g>
-    if clues.red_line is some(path) {
+    if show_a_tear.red_line is some(path) {
       <polyline class="red-line" points={points(game.layout.route(path, game.counter))}/>
     }
-    if clues.answer is some(:spoiled_by(_, path)) { <SpoilingTear path={path}/> }
+    if check_my_work.answer is some(:spoiled_by(_, path)) { <SpoilingTear path={path}/> }
     for offer in game.offers key (offer.piece.cells[0].column, offer.piece.cells[0].row) {
       <PriceTag offer={offer}/>
     }

@@ -1,5 +1,6 @@
 // The customers' light bulbs and their clues, on the page.
 import test_tabs { BrowserTab, css, in_row, open_tab }
+import ./grid { Corner }
 import ./helpers
 import ./player {
   check_work, clear_by_hints, clear_morning, clock_on, key_of, letters, mark_for, open_sheet, pairs,
@@ -7,6 +8,7 @@ import ./player {
 }
 import ./progress { counter_after }
 import ./puzzle { Puzzle }
+import ./search
 
 with test_tabs
 

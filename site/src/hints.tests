@@ -1,7 +1,7 @@
 // The hints as a whole, without a page.
 import json
 import random { Rng }
-import ./check
+import ./check_answer
 import ./counter { Counter, Move, Sale }
 import ./grid { Cell }
 import ./helpers { cell, path, puzzle_on }
@@ -216,7 +216,7 @@ test "in any play, clues agree and are only lost by asking, and the hints clear 
         play.ask(customer, choice.way)
         continue
       } else {
-        expect check.blame(play.puzzle, play.progress.moves) is :spoiled_by(_, _)
+        expect check_answer.blame(play.puzzle, play.progress.moves) is :spoiled_by(_, _)
         play.change(:take_fresh_sheet(play.counter()))
       }
     }

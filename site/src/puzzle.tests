@@ -19,7 +19,7 @@ test "every queue of every shift can be cut from its sheet, in every issue" {
   }
 }
 
-// check.stet relies on this, to blame a tear for each spoiled sheet and never a sale.
+// check_answer.stet relies on this, to blame a tear for each spoiled sheet and never a sale.
 test "no order is as long as two others" {
   for orders in each(Shift.all).queues() {
     [shortest, next, .., longest] = orders.sorted() else panic("a queue has three orders or more")
