@@ -8,8 +8,8 @@ test "each sheet in a drawer keeps its own play, however many others there are" 
   others = List.filled_by(each(1, 1000), number => "other {number}")
   var drawer = Drawer()
   for name in [Text("twice")] + others + ["twice"] { expect drawer.apply(name, orchard(), hint) }
-  expect drawer.find("twice").tears_shown == 2
-  expect others.all(name => drawer.find(name).tears_shown == 1)
+  expect drawer.find("twice").red_lines_paid_for == 2
+  expect others.all(name => drawer.find(name).red_lines_paid_for == 1)
 }
 
 test "pencils and hints are saved beside the moves, and outlast a fresh sheet" {
@@ -31,7 +31,14 @@ test "pencils and hints are saved beside the moves, and outlast a fresh sheet" {
   for change in changes { expect drawer.apply("today", sheet, change) }
   var wishes = orchard_answers().map(answer => Wish.for_sale(answer, sheet))
   wishes[1].told = :letter
-  notes = Progress { marks: [second], clues: [1], tears_shown: 1, checks: 1, wishes }
+  notes = Progress {
+    marks: [second],
+    clues_paid_for: [1],
+    red_lines_paid_for: 1,
+    checks_paid_for: 1,
+    wishes_at_last_hint: wishes,
+  }
+
   last_red_line = RedLine { path: path(2, 2, "RUR"), plan: [] }
   expect drawer.find("today")
     == Progress { ..notes, moves: [:tear(path(2, 0, "DDLL"))], last_red_line }

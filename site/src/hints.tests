@@ -103,7 +103,7 @@ test "old clues show as they did, and the hints lead on from any good start, who
   set_time_limit(2m)
   puzzle = puzzle_on("2027-{(3 + day / 28).zero_pad(2)}-{(1 + day % 28).zero_pad(2)}", shift)
   clues = puzzle.answers.flat_map(it => List.filled(asked[it.customer] % 4, it.customer))
-  var play = Play { puzzle, progress: Progress { clues } }
+  var play = Play { puzzle, progress: Progress { clues_paid_for: clues } }
   for choice in start[..puzzle.answers.size + day % 4] { play.keep_to_the_answers(choice) }
 
   for customer in play.counter().waiting() {

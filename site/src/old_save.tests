@@ -9,8 +9,8 @@ fn expect_others_kept(damaged: Str, at: Int) {
   var sheets: List<Text> = [filed("first", `{"clues":[1]}`), filed("last", `{"tears_shown":2}`)]
   sheets.insert(at, damaged)
   read = OldSave.from_text("\{\"sheets\":[{sheets.join(",")}]}") else panic("it's well formed")
-  expect read.find("first") == Progress { clues: [1] }
-  expect read.find("last") == Progress { tears_shown: 2 }
+  expect read.find("first") == Progress { clues_paid_for: [1] }
+  expect read.find("last") == Progress { red_lines_paid_for: 2 }
 }
 
 test "whatever JSON is in one sheet's place, the others are kept" (damage: Damage) {

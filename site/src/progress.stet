@@ -3,13 +3,14 @@
 import json { Json }
 import ./counter { Counter, Move, Sale, played, replay }
 import ./grid { Cell, Corner }
+import ./old_save
 import ./outline
 import ./pencil { Mark }
 import ./search { Planned, plan_in }
 import ./sheet { Sheet }
 import ./stamp_set
 import ./way { Way, cuts }
-import ./wishes { Told, Wish, pass_on }
+import ./wishes { Told, Wish }
 
 // What a check has told the player that still stands, and so is free to hear again.
 pub type Known = nothing | can_be_cleared | spoiled
@@ -18,26 +19,35 @@ pub type Known = nothing | can_be_cleared | spoiled
 // off the sheet, but it's kept so that seeing it again is free.
 pub data RedLine { path: List<Corner>, plan: List<Planned>, is_drawn: Bool = true }
 
-// `clues` has a customer's number for each clue that was paid for. `wishes` are from the way that a
-// hint last followed, when this copy had had `sales_at_last_hint` sales. Earlier releases saved
-// none.
+// The fields are saved in this order.
 pub data Progress {
   moves: List<Move> = [],
   marks: List<Mark> = [],
-  clues: List<Int> = [],
-  tears_shown: Size = 0,
+
+  // This is only the bill, with the number of the customer who gave each clue. What the clues say
+  // is in the wishes.
+  clues_paid_for: List<Int> = [],
+  red_lines_paid_for: Size = 0,
   copies_given_up: Size = 0,
-  checks: Size = 0,
+  checks_paid_for: Size = 0,
   known: Known = :nothing,
-  wishes: List<Wish> = [],
+
+  // The wishes as the last clue or red line left them, and how many sales this copy had had by
+  // then.
+  wishes_at_last_hint: List<Wish> = [],
   sales_at_last_hint: Size = 0,
   last_red_line: RedLine? = none,
 }
 
+// Players' saves have the names on the right.
 pub Progress is Json {
   is_saved = true
   omits_defaults = true
+  clues_paid_for as "clues"
+  red_lines_paid_for as "tears_shown"
   copies_given_up as "sheets_spoiled"
+  checks_paid_for as "checks"
+  wishes_at_last_hint as "wishes"
   last_red_line as "shown_tear"
 }
 
@@ -158,7 +168,7 @@ pub fn Progress.apply(edit self, change: Change, sheet: Sheet) -> Bool {
   // Only asking for a clue or a tear changes the saved clues. No tear, sale, check or fresh sheet
   // changes a mark either.
   claim change is :ask(_, _, _) | :show_tear(_, _)
-    or @wishes == old @wishes and @clues == old @clues
+    or @wishes_at_last_hint == old @wishes_at_last_hint and @clues_paid_for == old @clues_paid_for
   claim if change is :play(_) | :tear_off(_, _) | :check(_, _) | :take_fresh_sheet(_) {
     @marks == old @marks
   }
@@ -170,7 +180,7 @@ pub fn Progress.apply(edit self, change: Change, sheet: Sheet) -> Bool {
 
   // After a clue or a tear, each waiting customer wishes for just what its way sells them.
   claim if result and change is :ask(_, way, answers) | :show_tear(way, answers) {
-    @wishes.size == answers.size and agree_with(@wishes, way)
+    @wishes_at_last_hint.size == answers.size and agree_with(@wishes_at_last_hint, way)
   }
 
   // A red line is drawn only by asking for a tear. It stays until the pieces change, or a clue
@@ -256,12 +266,14 @@ fn Progress.start_again(edit self) {
 fn Progress.check(edit self, seen: Counter, is_spoiled: Bool, sheet: Sheet) -> Bool {
   if seen != counter_after(@moves, sheet) { return false }
   told: Known = if is_spoiled { :spoiled } else { :can_be_cleared }
-  if @known != told { @checks += 1 }
+  if @known != told { @checks_paid_for += 1 }
   @known = told
   true
 }
 
-pub fn Progress.hint_count(self) -> Int { @clues.size + @tears_shown + @checks }
+pub fn Progress.hint_count(self) -> Int {
+  @clues_paid_for.size + @red_lines_paid_for + @checks_paid_for
+}
 
 pub fn Progress.red_line(self) -> List<Corner>? {
   if @last_red_line is some(it) and it.is_drawn { it.path } else { none }
@@ -272,24 +284,18 @@ fn Progress.would_cut(self, way: Way) -> Bool {
   @last_red_line is some(it) and way.end.sales.any(sale => cuts(it.path, sale.piece.cells))
 }
 
-// Until a hint has followed some way, each customer wishes for their own answer. That's what every
-// clue in an earlier release's save is about.
+// What each customer hopes for now, and how much of it they've told.
 pub fn Progress.wishes_on(self, counter: Counter, answers: [Sale]) -> List<Wish> {
-  var held = if @wishes.size == answers.size {
-    @wishes
-  } else {
-    answers.map(answer => Wish {
-      ..Wish.for_sale(answer, counter.sheet),
-      told: Told.after(@clues.count(it => it == answer.customer)),
-    })
-  }
-
-  for at, sale in counter.sales {
-    if at < @sales_at_last_hint { continue }
-    pass_on(edit held, sale, counter.sales[..at].map(it => it.customer), counter.sheet)
-  }
-
+  var held =
+    @saved_wishes(answers.size) else old_save.wishes_from(@clues_paid_for, answers, counter.sheet)
+  wishes.catch_up(edit held, counter, @sales_at_last_hint)
   held
+}
+
+// There are none until a hint has saved some. A list that doesn't fit the queue is damaged, and
+// counts as none.
+fn Progress.saved_wishes(self, customers: Int) -> List<Wish>? {
+  if @wishes_at_last_hint.size == customers { @wishes_at_last_hint } else { none }
 }
 
 // Withdraws each clue that the way doesn't keep. A served customer's stays out of sight, as their
@@ -297,7 +303,7 @@ pub fn Progress.wishes_on(self, counter: Counter, answers: [Sale]) -> List<Wish>
 fn Progress.follow(edit self, way: Way, answers: [Sale]) {
   sheet = way.start.sheet
   held = @wishes_on(way.start, answers)
-  @wishes = List.filled_by(held.size, customer => if way.start.is_waiting(customer) {
+  @wishes_at_last_hint = List.filled_by(held.size, customer => if way.start.is_waiting(customer) {
     held[customer].led_to(way.sale_to(customer), sheet)
   } else {
     held[customer]
@@ -305,7 +311,7 @@ fn Progress.follow(edit self, way: Way, answers: [Sale]) {
 
   @sales_at_last_hint = way.start.sales.size
   for customer, wish in held {
-    if wish.told == :stamps and @wishes[customer].told == :nothing {
+    if wish.told == :stamps and @wishes_at_last_hint[customer].told == :nothing {
       pencil.withdraw(edit @marks, customer, stamp_set.cells_in(wish.stamps, sheet))
     }
   }
@@ -320,7 +326,7 @@ fn Progress.show_tear(edit self, way: Way, answers: [Sale], sheet: Sheet) -> Boo
   is_paid_for = @last_red_line is some(it)
     and not it.is_drawn
     and (path == it.path or plan.all(order => it.plan.has(order)))
-  if not is_paid_for { @tears_shown += 1 }
+  if not is_paid_for { @red_lines_paid_for += 1 }
   @last_red_line = path.map(corners => RedLine { path: corners, plan })
   true
 }
@@ -333,13 +339,13 @@ fn Progress.ask(edit self, customer: Int, way: Way, answers: [Sale], sheet: Shee
   }
 
   @follow(way, answers)
-  had_told = @wishes[customer].told
-  wish = Wish { ..@wishes[customer], told: Told.after(Int(had_told) + 1) }
-  if had_told != :stamps and not wish.repeats_a_clue(@wishes, way.start.sales, sheet) {
-    @clues.push(customer)
+  had_told = @wishes_at_last_hint[customer].told
+  wish = Wish { ..@wishes_at_last_hint[customer], told: Told.after(Int(had_told) + 1) }
+  if had_told != :stamps and not wish.repeats_a_clue(@wishes_at_last_hint, way.start.sales, sheet) {
+    @clues_paid_for.push(customer)
   }
 
-  @wishes[customer].told = wish.told
+  @wishes_at_last_hint[customer].told = wish.told
   if wish.told == :stamps {
     piece = way.sale_to(customer).piece
     @marks.retain(mark => mark.customer != customer and not piece.has(mark.stamp))

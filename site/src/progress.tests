@@ -11,7 +11,11 @@ test "an illegal move isn't kept, and saved moves that don't fit are dropped" {
 const pear = [cell(0, 0), cell(1, 0), cell(0, 1), cell(1, 1)]
 
 fn pear_in_pencil() -> Progress {
-  Progress { marks: pear.map(stamp => Mark { customer: 1, stamp }), clues: [1], checks: 1 }
+  Progress {
+    marks: pear.map(stamp => Mark { customer: 1, stamp }),
+    clues_paid_for: [1],
+    checks_paid_for: 1,
+  }
 }
 
 test "tearing off marked stamps is saved just as the same tear by hand is" {

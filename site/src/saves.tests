@@ -31,7 +31,7 @@ fn change_for(act: Act, seen: Progress) -> Change {
 
 const old_copies = OldSave {
   sheets: [
-    Filed { name: "intact_old", progress: Progress { clues: [0] } },
+    Filed { name: "intact_old", progress: Progress { clues_paid_for: [0] } },
     Filed { name: "torn_old", progress: Progress { moves: [:tear(path(2, 0, "DDLL"))] } },
   ],
 }
@@ -136,7 +136,7 @@ test "a year of other sheets are all kept, and a move reads and writes only its 
   sheets = Drawer()
   for number in 0..=1095 {
     read(edit sheets, "{number}", OldSave {})
-    expect sheets.find("{number}") == Progress { ..hinted, tears_shown: number % 3 + 1 }
+    expect sheets.find("{number}") == Progress { ..hinted, red_lines_paid_for: number % 3 + 1 }
   }
 
   (reads, writes) = (Storage.get.calls.size, Storage.set.calls.size)

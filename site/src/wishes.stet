@@ -1,6 +1,6 @@
 // What each customer hopes for, and how much of it they've given away. A list of wishes has one for
 // each customer, in the queue's order.
-import ./counter { Sale }
+import ./counter { Counter, Sale }
 import ./sheet { Sheet }
 import ./stamp_set { StampSet }
 
@@ -44,9 +44,17 @@ pub fn Wish.led_to(self, sale: Sale, sheet: Sheet) -> Wish {
 
 fn Wish.is_met_by(self, sold: Wish) -> Bool { @stamps == sold.stamps or @word == sold.word }
 
+// Passes the wishes on through each of the counter's sales, but for the first `sales_seen`.
+pub fn catch_up(edit wishes: List<Wish>, counter: Counter, sales_seen: Int) {
+  for at, sale in counter.sales {
+    if at < sales_seen { continue }
+    pass_on(edit wishes, sale, counter.sales[..at].map(it => it.customer), counter.sheet)
+  }
+}
+
 // Someone whose wish is sold to another customer takes over that buyer's, with its clues. `served`
 // are those who had left before this sale.
-pub fn pass_on(edit wishes: List<Wish>, sale: Sale, served: [Int], sheet: Sheet) {
+fn pass_on(edit wishes: List<Wish>, sale: Sale, served: [Int], sheet: Sheet) {
   spec bought = Wish.for_sale(sale, sheet)
   spec was_wished_for = any customer, wish in old wishes {
     not served.has(customer) and wish.is_met_by(bought)
