@@ -3,6 +3,7 @@
 import json { Json }
 import ./counter { Counter, Move, Sale, played, replay }
 import ./grid { Cell, Corner }
+import ./hint_prices
 import ./old_save
 import ./outline
 import ./pencil { Mark }
@@ -10,7 +11,7 @@ import ./search { Planned, plan_in }
 import ./sheet { Sheet }
 import ./stamp_set
 import ./way { Way, cuts }
-import ./wishes { Told, Wish }
+import ./wishes { Wish }
 
 // What a check has told the player that still stands, and so is free to hear again.
 pub type Known = nothing | can_be_cleared | spoiled
@@ -197,11 +198,7 @@ pub fn Progress.apply(edit self, change: Change, sheet: Sheet) -> Bool {
 
   (moves, marks) = (@moves, @marks)
   if not @make(change, sheet) { return false }
-  if @known == :can_be_cleared
-      and (@moves != moves or not pencil.look_alike(@marks, marks, counter_after(moves, sheet))) {
-    @known = :nothing
-  }
-
+  @known = hint_prices.still_known(self, moves, marks, sheet)
   true
 }
 
@@ -266,7 +263,7 @@ fn Progress.start_again(edit self) {
 fn Progress.check(edit self, seen: Counter, is_spoiled: Bool, sheet: Sheet) -> Bool {
   if seen != counter_after(@moves, sheet) { return false }
   told: Known = if is_spoiled { :spoiled } else { :can_be_cleared }
-  if @known != told { @checks_paid_for += 1 }
+  if not hint_prices.is_check_free(self, told) { @checks_paid_for += 1 }
   @known = told
   true
 }
@@ -321,31 +318,24 @@ fn Progress.show_tear(edit self, way: Way, answers: [Sale], sheet: Sheet) -> Boo
   if way.start != counter_after(@moves, sheet) { return false }
   @follow(way, answers)
   (path, plan) = (way.first_tear(), plan_in(@marks, way.start))
-
-  // Who bought a piece can tip the choice of a way, so a sale alone may bring another tear.
-  is_paid_for = @last_red_line is some(it)
-    and not it.is_drawn
-    and (path == it.path or plan.all(order => it.plan.has(order)))
-  if not is_paid_for { @red_lines_paid_for += 1 }
+  if not hint_prices.is_red_line_free(self, path, plan) { @red_lines_paid_for += 1 }
   @last_red_line = path.map(corners => RedLine { path: corners, plan })
   true
 }
 
-// Takes a customer's next clue. The last one can be had again for nothing, in case its marks have
-// been rubbed out. So can one that a sale has put out of sight.
+// Takes a customer's next clue.
 fn Progress.ask(edit self, customer: Int, way: Way, answers: [Sale], sheet: Sheet) -> Bool {
   if way.start != counter_after(@moves, sheet) or not way.start.is_waiting(customer) {
     return false
   }
 
   @follow(way, answers)
-  had_told = @wishes_at_last_hint[customer].told
-  wish = Wish { ..@wishes_at_last_hint[customer], told: Told.after(Int(had_told) + 1) }
-  if had_told != :stamps and not wish.repeats_a_clue(@wishes_at_last_hint, way.start.sales, sheet) {
+  if not hint_prices.is_next_clue_free(@wishes_at_last_hint, customer, way.start) {
     @clues_paid_for.push(customer)
   }
 
-  @wishes_at_last_hint[customer].told = wish.told
+  edit wish = @wishes_at_last_hint[customer]
+  wish = wish.with_next_clue()
   if wish.told == :stamps {
     piece = way.sale_to(customer).piece
     @marks.retain(mark => mark.customer != customer and not piece.has(mark.stamp))

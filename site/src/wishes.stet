@@ -20,6 +20,8 @@ pub spec fn Wish.is_for(self, sale: Sale, sheet: Sheet) -> Bool {
   @word == sale.word and @stamps == stamp_set.of(sale.piece.cells, sheet)
 }
 
+pub fn Wish.with_next_clue(self) -> Wish { Wish { ..self, told: Told.after(Int(@told) + 1) } }
+
 // Whether a clue has been given, and would still be true if the customer had these stamps as this
 // word.
 pub fn Wish.is_kept_by(self, word: Str, stamps: StampSet) -> Bool {
@@ -87,15 +89,4 @@ fn pass_on(edit wishes: List<Wish>, sale: Sale, served: [Int], sheet: Sheet) {
   }) else return
 
   wishes.swap(owner, sale.customer)
-}
-
-// Whether this wish's latest clue was already given by a customer who then bought something else.
-pub fn Wish.repeats_a_clue(self, wishes: [Wish], sales: [Sale], sheet: Sheet) -> Bool {
-  sales.any(sale => {
-    (gone, bought) = (wishes[sale.customer], Wish.for_sale(sale, sheet))
-    Int(gone.told) >= Int(@told)
-      and gone.word.size == @word.size
-      and gone.is_kept_by(@word, @stamps)
-      and not gone.is_kept_by(bought.word, bought.stamps)
-  })
 }
