@@ -1,8 +1,9 @@
 // The sheets that this tab has opened, with any play on them that's still to be saved.
 import json
+import ./changes { Change, has_effect }
 import ./counter { Counter }
 import ./old_save { OldSave }
-import ./progress { Change, Progress, has_effect, counter_left_by }
+import ./progress { Progress, counter_left_by }
 import ./sheet { Sheet }
 
 // `text` is what storage last had for the sheet, and `saved` is how that would open.
@@ -47,7 +48,7 @@ pub fn Drawer.apply(edit self, name: Str, sheet: Sheet, change: Change) -> Bool 
   claim keeps_the_others(old self, self, name)
 
   var folder = @folder(name)
-  is_accepted = folder.now.apply(change, sheet)
+  is_accepted = changes.apply(edit folder.now, change, sheet)
   @folders[name] = folder
   proof counter.follows_itself(before)
   is_accepted

@@ -3,13 +3,14 @@ import locale
 import storage
 import time { Date }
 import ./album { Album }
+import ./changes { Change }
 import ./counter { Counter }
 import ./drawer { Drawer }
 import ./grid { Cell, Corner }
 import ./layout { Layout }
 import ./old_save { OldSave }
 import ./pencil { Mark }
-import ./progress { Change, counter_after }
+import ./progress { counter_after }
 import ./prospects { Offer }
 import ./puzzle { Puzzle, Shift }
 import ./saves

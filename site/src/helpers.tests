@@ -1,9 +1,9 @@
 import time { Date }
+import ./changes { Change }
 import ./counter { Counter, Sale }
 import ./grid { Cell, Corner, Direction }
 import ./layout { Point }
 import ./piece { Piece }
-import ./progress { Change }
 import ./puzzle { Puzzle, Shift }
 import ./sheet { Sheet }
 import ./way { Part, Way }

@@ -10,8 +10,8 @@ import ./wishes { Wish }
 // A check is free if it tells the player only what they know already.
 pub fn is_check_free(progress: Progress, told: Known) -> Bool { progress.known == told }
 
-// What they still know once a change has been made. That a copy is spoiled holds for as long as it's
-// played, but that it can be cleared holds only until its pieces or marks change.
+// What they still know once a change has been made. That a copy is spoiled holds for as long as
+// it's played, but that it can be cleared holds only until its pieces or marks change.
 pub fn still_known(
   progress: Progress,
   moves_before: [Move],
@@ -24,8 +24,8 @@ pub fn still_known(
   if looks_the_same { :can_be_cleared } else { :nothing }
 }
 
-// A red line is free if a sale took the last one away, and nothing has been torn since. Who bought a
-// piece can tip the choice of a way, so it needn't be the same line, unless the pencil plan has
+// A red line is free if a sale took the last one away, and nothing has been torn since. Who bought
+// a piece can tip the choice of a way, so it needn't be the same line, unless the pencil plan has
 // gained an order.
 pub fn is_red_line_free(progress: Progress, path: List<Corner>?, plan: [Planned]) -> Bool {
   progress.last_red_line is some(last)

@@ -1,6 +1,7 @@
 // The hints as a whole, without a page.
 import json
 import random { Rng }
+import ./changes { Change }
 import ./check_answer
 import ./counter { Counter, Move, Sale }
 import ./grid { Cell }
@@ -10,7 +11,7 @@ import ./model
 import ./outline
 import ./pencil { Mark }
 import ./prospects
-import ./progress { Change, Progress, counter_after }
+import ./progress { Progress, counter_after }
 import ./puzzle { Puzzle, Shift }
 import ./search { Choice }
 import ./wishes { Wish }
@@ -27,13 +28,15 @@ fn Play.choice(self) -> Choice? {
   search.choose(@puzzle, @counter(), @progress.marks, @wishes())
 }
 
-fn Play.make(edit self, move: Move) { expect @progress.apply(:play(move), @puzzle.sheet) }
+fn Play.make(edit self, move: Move) {
+  expect changes.apply(edit @progress, :play(move), @puzzle.sheet)
+}
 
 // Makes each tear that's shown, and then sells each customer what they wish for.
 fn Play.follow_hints(edit self) {
   loop {
     choice = @choice() else panic("the hints spoiled the sheet")
-    expect @progress.apply(:show_tear(choice.way, @puzzle.answers), @puzzle.sheet)
+    expect changes.apply(edit @progress, :show_tear(choice.way, @puzzle.answers), @puzzle.sheet)
     @make(:tear(choice.way.first_tear() else break))
   }
 
@@ -116,7 +119,9 @@ test "old clues show as they did, and the hints lead on from any good start, who
   expect play.counter().is_cleared()
 }
 
-fn Play.change(edit self, change: Change) { _ = @progress.apply(change, @puzzle.sheet) }
+fn Play.change(edit self, change: Change) {
+  _ = changes.apply(edit @progress, change, @puzzle.sheet)
+}
 
 // A tear of the chosen way, or one that tears off some other word.
 fn Play.tear_something(edit self, edit rng: Rng) {
@@ -165,7 +170,7 @@ fn Play.clues(self) -> List<Text> {
 // it may go.
 fn Play.ask(edit self, customer: Int, way: Way) {
   (before, count) = (@wishes(), @progress.hint_count())
-  expect @progress.apply(:ask(customer, way, @puzzle.answers), @puzzle.sheet)
+  expect changes.apply(edit @progress, :ask(customer, way, @puzzle.answers), @puzzle.sheet)
   for waiting in @counter().waiting() {
     (earlier, wish, sale) = (before[waiting], @wishes()[waiting], way.sale_to(waiting))
     expect wish.word == sale.word and is_same_group(wish, sale, @puzzle)

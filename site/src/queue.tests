@@ -1,4 +1,5 @@
 import test_tabs { css, open_tab, wait }
+import ./changes
 import ./counter { Counter }
 import ./helpers { puzzle_on }
 import ./player {
@@ -93,7 +94,7 @@ test "each piece that's for sale has a tag to tap, and a button for the keyboard
     }) else break
 
     counter.tear(path)
-    expect played.apply(:play(:tear(path)), puzzle.sheet)
+    expect changes.apply(edit played, :play(:tear(path)), puzzle.sheet)
   }
 
   tab = open_tab("/")

@@ -1,4 +1,5 @@
 import test_tabs { css, open_tab }
+import ./changes
 import ./counter { Move }
 import ./helpers { cell, orchard, path }
 import ./player { clear_by_hints, clear_morning, open_title, receipt, store_progress, tear }
@@ -59,7 +60,7 @@ test "a word that's off the theme clears a sheet too, and the receipt says so" {
   ]
   sheet = Sheet { ..orchard(), letters: "LENMARPOEJMA".bytes }
   var played = Progress {}
-  for move in moves { expect played.apply(:play(move), sheet) }
+  for move in moves { expect changes.apply(edit played, :play(move), sheet) }
 
   store_progress(tab, :morning, played)
   tab.click(css(".sell"))

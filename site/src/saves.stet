@@ -1,9 +1,10 @@
 // Each sheet is saved under a key of its own. So neither a save nor damage can reach another, and
 // nothing here takes longer as more are played.
 import json
+import ./changes { Change }
 import ./drawer { Drawer }
 import ./old_save { OldSave }
-import ./progress { Change, Progress }
+import ./progress { Progress }
 import ./sheet { Sheet }
 
 pub const prefix = "sheet/"

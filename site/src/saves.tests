@@ -63,7 +63,7 @@ fn Model.look(edit self, tab: Tab, name: Name) {
 fn Model.play(edit self, tab: Tab, name: Name, change: Change, is_full: Bool) -> Bool {
   for any_name in Name.all { @look(tab, any_name) }
   var progress = @seen(tab, name)
-  is_accepted = progress.apply(change, orchard())
+  is_accepted = changes.apply(edit progress, change, orchard())
   if progress != @after_reload(name) {
     @waiting[(tab, name)] = Waiting { from: @kept[name], progress }
   }
@@ -126,7 +126,7 @@ test "a year of other sheets are all kept, and a move reads and writes only its 
     with Storage = FakeStorage.new() {
   hint = tear_hint(Counter(orchard()))
   var sheets = Drawer(), hinted = Progress {}
-  expect hinted.apply(hint, orchard())
+  expect changes.apply(edit hinted, hint, orchard())
   for number in 0..=1095 {
     for _ in 0..=number % 3 {
       expect play(edit sheets, "{number}", orchard(), hint, OldSave {})
