@@ -42,15 +42,15 @@
 .starts { animation: appear 0.25s 0.3s backwards; }
 .starts.dimmed { opacity: 0.6; }
 
+/* A dot's sizes come from layout.stet, since a tag's place depends on them. */
 .start {
   fill: var(--gold);
   stroke: var(--baize);
-  stroke-width: 2;
   cursor: crosshair;
   transition: r 0.12s;
 }
 
-.start:hover { r: 11px; }
+.start:hover { r: var(--swollen-radius); }
 
 .red-line {
   fill: none;

@@ -52,7 +52,13 @@ pub view Board() {
     for offer in game.offers key (offer.piece.cells[0].column, offer.piece.cells[0].row) {
       <PriceTag offer={offer}/>
     }
-    <g class="starts" class.dimmed={hand.draft is not none} key={game.moves.size}>
+    <g
+      class="starts"
+      class.dimmed={hand.draft is not none}
+      key={game.moves.size}
+      stroke-width={layout.dot_outline}
+      style.--swollen-radius="{layout.swollen_dot_radius}px"
+    >
       for at, piece in game.counter.pieces key at {
         if game.prospects[at] is not :sellable(_) { <Starts piece={piece}/> }
       }
@@ -144,7 +150,7 @@ view SpoilingTear(path: [Corner]) {
 view Starts(piece: Piece) {
   for at, start in starts_of(piece) key at {
     place = game.layout.corner_on(piece, start.corner)
-    <circle class="start" cx={place.x} cy={place.y} r="7"/>
+    <circle class="start" cx={place.x} cy={place.y} r={layout.dot_radius}/>
   }
 }
 

@@ -11,14 +11,20 @@ pub const margin = 44.0
 const max_drift = 26.0
 const widest_gap = 16.0
 
-// A tag lies below a stamp's letter, and further from the stamp's edges than a gold dot reaches.
-// No stamp covers another, so no tag can cover a dot or another tag.
-const tag_inset = 9.0
+// A gold dot swells under the mouse. Half of its outline lies beyond its radius.
+pub const dot_radius = 7.0
+pub const swollen_dot_radius = 11.0
+pub const dot_outline = 2.0
+
+// A tag lies below a stamp's letter, and just further from the stamp's edges than a gold dot
+// reaches. No stamp covers another, so no tag can cover a dot or another tag.
+const tag_clearance = 1.0
+const tag_inset = dot_radius + dot_outline / 2.0 + tag_clearance
 pub const tag_width = stamp_width - 2.0 * tag_inset
 pub const tag_height = 35.0
 
-// A dot swells under the mouse, and may then reach this far over a tag.
-const tag_rim = 3.0
+// A swollen dot may reach this far over a tag.
+const tag_rim = swollen_dot_radius + dot_outline / 2.0 - tag_inset
 
 pub data Point { x: F64 = 0.0, y: F64 = 0.0 }
 pub Point is vector
