@@ -5,10 +5,7 @@ import ./layout { Layout, Point, stamp_height, stamp_width }
 import ./piece { Fault, Piece }
 
 // A press counts as being on a corner if it's this near.
-const reach = 40.0
-
-// It's right on a gold dot if it's this near.
-pub const dot_reach = 16.0
+pub const corner_reach = 40.0
 
 // The pointer has to lead the tip by this much of a stamp to draw it on. A turn takes more, so that
 // an unsteady hand doesn't use one up.
@@ -38,24 +35,6 @@ pub fn starts_of(piece: Piece) -> List<Start> {
 pub fn Draft.at(corner: Corner, counter: Counter) -> Draft? {
   can_start = counter.pieces.any(piece => starts_of(piece).any(start => start.corner == corner))
   if can_start { Draft { path: [corner] } } else { none }
-}
-
-// A dot lies on its own piece, which may have drifted far from the others that have its corner.
-pub fn dot_at(point: Point, counter: Counter, layout: Layout) -> Corner? {
-  for piece in counter.pieces {
-    corner = grid.all_corners()
-        .first_where(it => layout.corner_on(piece, it).distance_to(point) <= dot_reach)
-      else continue
-    if starts_of(piece).any(start => start.corner == corner) { return corner }
-  }
-
-  none
-}
-
-pub fn Draft.near(point: Point, counter: Counter, layout: Layout) -> Draft? {
-  corner = dot_at(point, counter, layout)
-    else grid.all_corners().first_where(it => layout.corner_between(it).distance_to(point) <= reach)
-  Draft.at(try corner, counter)
 }
 
 pub fn Draft.tip(self) -> Corner { @path[@path.size - 1] }
@@ -92,20 +71,19 @@ pub fn Draft.follow(edit self, pointer: Point, counter: Counter, layout: Layout)
   none
 }
 
-// Takes the tip to a tapped corner, if that's on the path or in a straight line from its tip.
-pub fn Draft.jump(edit self, point: Point, counter: Counter, layout: Layout) -> Bool {
+// The draft with its tip at a tapped corner, if that's on the path or in a straight line from its
+// tip.
+pub fn Draft.taken_to(take self, point: Point, counter: Counter, layout: Layout) -> Draft? {
   @back_up_to(point, counter, layout)
-  if @tip_place(counter, layout).distance_to(point) <= reach { return true }
+  if @tip_place(counter, layout).distance_to(point) <= corner_reach { return self }
   for direction in Direction.all {
     var longer = copy self
     while longer.step(direction, counter) is none {
-      if longer.tip_place(counter, layout).distance_to(point) > reach { continue }
-      self = longer
-      return true
+      if longer.tip_place(counter, layout).distance_to(point) <= corner_reach { return longer }
     }
   }
 
-  false
+  none
 }
 
 fn Draft.tip_place(self, counter: Counter, layout: Layout) -> Point {
@@ -113,7 +91,7 @@ fn Draft.tip_place(self, counter: Counter, layout: Layout) -> Point {
 }
 
 fn Draft.back_up_to(edit self, point: Point, counter: Counter, layout: Layout) {
-  at = layout.route(@path, counter).find_where(place => place.distance_to(point) <= reach)
+  at = layout.route(@path, counter).find_where(place => place.distance_to(point) <= corner_reach)
     else return
   @path.truncate(at + 1)
 }

@@ -1,24 +1,14 @@
-import ./helpers { orchard, path, puzzle_on, rim_of }
+import ./helpers { orchard, path, point }
 import ./sheet { Sheet }
-
-// A point on an untorn sheet, in stamps from its top left.
-fn point(x: F64, y: F64) -> Point { Point { x: 44.0 + 100.0 * x, y: 44.0 + 120.0 * y } }
+import ./target { start_near }
 
 fn dragged(points: [(F64, F64)]) -> (List<Corner>, Fault?) {
   counter = Counter(orchard())
   layout = Layout(counter)
-  var draft = Draft.near(point(points[0].0, points[0].1), counter, layout) else panic("no start")
+  var draft = start_near(point(points[0].0, points[0].1), counter, layout) else panic("no start")
   var obstacle: Fault? = none
   for (x, y) in points { obstacle = draft.follow(point(x, y), counter, layout) }
   (draft.path, obstacle)
-}
-
-test "a tear starts where perforations meet the edge, and nowhere else" {
-  counter = Counter(orchard())
-  expect starts_of(counter.pieces[0]).size == 10
-  expect Draft.near(point(2.2, -0.2), counter, Layout(counter))?.path == path(2, 0, "")
-  nowhere = each(point(0.0, 0.0), point(2.0, 1.0), point(1.5, 0.0), point(5.0, 1.0))
-  expect Draft.near(nowhere, counter, Layout(counter)) is none
 }
 
 test "the tip follows an unsteady pointer without turning" {
@@ -43,12 +33,13 @@ test "the tip stops at the edge, and at a turn too many" {
 test "a tap takes the tip along a straight line, and never round a corner" {
   counter = Counter(orchard())
   layout = Layout(counter)
-  var draft = Draft { path: path(2, 0, "") }
-  expect not draft.jump(point(0.0, 2.0), counter, layout)
-  expect not draft.jump(point(2.5, 1.5), counter, layout)
-  expect draft.jump(point(2.0, 2.0), counter, layout) and not draft.is_complete(counter)
-  expect draft.jump(point(0.0, 2.0), counter, layout) and draft.is_complete(counter)
-  expect draft.path == path(2, 0, "DDLL")
+  start = Draft { path: path(2, 0, "") }
+  expect start.taken_to(point(0.0, 2.0), counter, layout) is none
+  expect start.taken_to(point(2.5, 1.5), counter, layout) is none
+  halfway = start.taken_to(point(2.0, 2.0), counter, layout) else panic("it's straight down")
+  finished = halfway.taken_to(point(0.0, 2.0), counter, layout) else panic("it's straight across")
+  expect not halfway.is_complete(counter) and finished.is_complete(counter)
+  expect finished.path == path(2, 0, "DDLL")
 }
 
 test "wherever the pointer goes, the draft is the start of a legal tear" (moves: List<(u8, u8)>) {
@@ -73,31 +64,15 @@ test "on the largest sheet, however its pieces have drifted, every tear can be t
     wanted = tears[choice * tears.size / 256]
     layout = Layout(counter)
     places = layout.route(wanted, counter)
-    start = Draft.near(places[0], counter, layout) else panic("its dot can't be pressed")
+    start = start_near(places[0], counter, layout) else panic("its dot can't be pressed")
     var by_drag = copy start, by_taps = copy start
     for at in 1..wanted.size {
       if at < wanted.size - 1 and not grid.turns_at(wanted, at) { continue }
       expect by_drag.follow(places[at], counter, layout) is none
-      expect by_taps.jump(places[at], counter, layout)
+      by_taps = by_taps.taken_to(places[at], counter, layout) else panic("a tap missed its corner")
     }
 
     expect by_drag.path == wanted and by_taps.path == wanted
     counter.tear(wanted)
-  }
-}
-
-test "however far its piece has drifted, all of a dot starts its own tear" {
-  puzzle = puzzle_on("2027-12-{each(1..=31).zero_pad(2)}", :evening)
-  var counter = Counter(puzzle.sheet)
-  for corners in puzzle.tears {
-    counter.tear(corners)
-    layout = Layout(counter)
-    for piece in counter.pieces {
-      for start in starts_of(piece) {
-        for point in rim_of(layout.corner_on(piece, start.corner)) {
-          expect Draft.near(point, counter, layout)?.tip() == start.corner
-        }
-      }
-    }
   }
 }

@@ -86,8 +86,6 @@ pub fn open_shift(shift: Shift) {
   read_sheet()
 }
 
-pub fn offer_of(stamp: Cell) -> Offer? { @offers.first_where(offer => offer.piece.has(stamp)) }
-
 pub fn tear(path: [Corner]) {
   if change_progress(:play(:tear(path))) { sound.rip() }
 }

@@ -1,6 +1,6 @@
 // What the player's hand is doing on the blotter: tracing a tear, selling a piece or using a
 // pencil.
-import ./draft { Draft, dot_at, dot_reach }
+import ./draft { Draft }
 import ./game
 import ./grid { Cell, Corner, Direction }
 import ./layout { Point }
@@ -8,9 +8,7 @@ import ./pencil
 import ./piece { Fault }
 import ./prospects { Offer }
 import ./sound
-
-// This is a distance on the board, from the middle of a stamp.
-const pencil_reach = 48.0
+import ./target { Target }
 
 pub type Purpose = tearing | selling(Offer) | marking | rubbing_out
 
@@ -51,34 +49,38 @@ pub fn pointer_down(event: PointerEvent) {
   if event.button != 0 or @press is some(press) and press.pointer != event.id { return }
   @obstacle = none
   notice_full_order.stop()
-  @press = begin_at(point_of(event))
-    .map(purpose => Press { pointer: event.id, purpose, own_tear: tear_from_far_end() })
+  pressed = target.at(point_of(event), @draft, game.offers, game.counter, game.layout)
+  purpose = act_on(pressed)
+  @press =
+    purpose.map(it => Press { pointer: event.id, purpose: it, own_tear: tear_from_far_end() })
+}
+
+// Does what a press does as it lands. Returns what it's for until it lifts, if anything.
+fn act_on(pressed: Target) -> Purpose? {
+  match pressed {
+    :tag(offer) => :selling(offer)
+    :draft_corner(traced) | :start(traced) => {
+      @draft = traced
+      :tearing
+    }
+    // A drag may begin off the sheet, and sweep in.
+    :blotter => {
+      @draft = none
+      :tearing
+    }
+    // A press on a stamp drops an unfinished tear, and then does nothing else.
+    :for_sale(_) | :stamp(_) if @draft is not none => {
+      @draft = none
+      none
+    }
+    :for_sale(offer) => :selling(offer)
+    :stamp(stamp) => use_pencil(stamp)
+  }
 }
 
 fn tear_from_far_end() -> Draft? {
   finished = try @draft
   if finished.is_complete(game.counter) { Draft.at(finished.tip(), game.counter) } else { none }
-}
-
-fn begin_at(point: Point) -> Purpose? {
-  if game.offers.first_where(offer => game.layout.is_on_tag(point, offer.piece)) is some(tagged) {
-    return :selling(tagged)
-  }
-
-  if edit @draft is some(draft) and draft.jump(point, game.counter, game.layout) { return :tearing }
-  was_tracing = @draft is not none
-  @draft = Draft.near(point, game.counter, game.layout)
-  stamp = game.layout.stamp_at(point) else return :tearing
-  offer = game.offer_of(stamp)
-
-  // On a piece that's for sale, only a press right on a dot starts a tear.
-  if offer is not none and not is_on_dot(point) { @draft = none }
-  if @draft is not none { return :tearing }
-
-  // A press that drops a draft does nothing else.
-  if was_tracing { return none }
-  if offer is some(offered) { return :selling(offered) }
-  use_pencil(stamp)
 }
 
 // Marks a bare stamp. On one that's marked, it rubs the mark out and picks up the pencil that made
@@ -108,27 +110,16 @@ pub action notice_full_order() {
   await sleep(3s)
 }
 
-// The draft's own tip counts too, which is drawn between the pieces.
-fn is_on_dot(point: Point) -> Bool {
-  dot_at(point, game.counter, game.layout) is not none
-    or @draft is some(draft)
-      and game.layout.corner_between(draft.tip()).distance_to(point) <= dot_reach
-}
-
 pub fn pointer_move(event: PointerEvent) {
   point = point_of(event)
   match purpose_of(event) {
     some(:tearing) => drag_tear(point)
-    some(:marking) => if stamp_well_under(point) is some(stamp) { mark(stamp) }
-    some(:rubbing_out) => if stamp_well_under(point) is some(stamp) { game.rub_out(stamp) }
+    some(:marking) => if target.stamp_well_under(point, game.layout) is some(stamp) { mark(stamp) }
+    some(:rubbing_out) => if target.stamp_well_under(point, game.layout) is some(stamp) {
+      game.rub_out(stamp)
+    }
     else => return
   }
-}
-
-// A pencil stroke that only clips a stamp's corner leaves it alone.
-fn stamp_well_under(point: Point) -> Cell? {
-  stamp = try game.layout.stamp_at(point)
-  if game.layout.middle_of(stamp).distance_to(point) <= pencil_reach { stamp } else { none }
 }
 
 // A drag from a dot traces its own tear, and not the rest of one that was left unfinished.
@@ -149,8 +140,8 @@ fn drag_tear(point: Point) {
     return
   }
 
-  // A drag may begin off the sheet. Until it has gone in, it can still pick where to start.
-  if Draft.near(point, game.counter, game.layout) is some(nearer) { @draft = nearer }
+  // Until a drag has gone in, it can still pick where to start.
+  if target.start_near(point, game.counter, game.layout) is some(nearer) { @draft = nearer }
 }
 
 // A draft that hasn't reached an edge stays, so that it can be finished by taps. One that has been

@@ -49,6 +49,9 @@ pub fn orchard() -> Sheet {
 
 pub fn cell(column: Int, row: Int) -> Cell { Cell { column, row } }
 
+// A point on an untorn sheet, in stamps from its top left.
+pub fn point(x: F64, y: F64) -> Point { Point { x: 44.0 + 100.0 * x, y: 44.0 + 120.0 * y } }
+
 // Four points that are just inside the gold dot at this place.
 pub fn rim_of(dot: Point) -> List<Point> {
   [(-5.0, -5.0), (5.0, -5.0), (5.0, 5.0), (-5.0, 5.0)].map(((x, y)) => dot + Point { x, y })

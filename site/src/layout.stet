@@ -19,12 +19,9 @@ pub const dot_outline = 2.0
 // A tag lies below a stamp's letter, and just further from the stamp's edges than a gold dot
 // reaches. No stamp covers another, so no tag can cover a dot or another tag.
 const tag_clearance = 1.0
-const tag_inset = dot_radius + dot_outline / 2.0 + tag_clearance
+pub const tag_inset = dot_radius + dot_outline / 2.0 + tag_clearance
 pub const tag_width = stamp_width - 2.0 * tag_inset
 pub const tag_height = 35.0
-
-// A swollen dot may reach this far over a tag.
-const tag_rim = swollen_dot_radius + dot_outline / 2.0 - tag_inset
 
 pub data Point { x: F64 = 0.0, y: F64 = 0.0 }
 pub Point is vector
@@ -72,12 +69,6 @@ pub fn Layout.stamp_at(self, point: Point) -> Cell? {
 // The top left of the tag that a piece has while it's for sale.
 pub fn Layout.tag_on(self, piece: Piece) -> Point {
   @place_of(piece.middle()) + Point { x: tag_inset, y: stamp_height - tag_inset - tag_height }
-}
-
-// The rim counts as the stamp under it.
-pub fn Layout.is_on_tag(self, point: Point, piece: Piece) -> Bool {
-  offset = point - @tag_on(piece)
-  tag_rim < offset.x < tag_width - tag_rim and tag_rim < offset.y < tag_height - tag_rim
 }
 
 // Where a corner is on one piece.
