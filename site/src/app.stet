@@ -17,13 +17,19 @@ import ./prospects
 import ./puzzle { Shift }
 import ./queue { Queue }
 import ./receipt { Receipt }
+import ./saved_album
 import ./saves
 import ./show_a_tear { ShowTearButton }
 import ./sound
 import ./tray { Tray }
 
 // Progress and the album each have one way into storage, whichever handler asks.
-claim never uses Storage.set except [saves.write, game.add_to_album, sound.toggle]
+claim never uses Storage.set except [
+  saves.write,
+  saved_album.add,
+  saved_album.try_again,
+  sound.toggle,
+]
 
 // No handler but the "Fresh sheet" button's ever takes a fresh sheet, and it gives up the counter
 // that it asked about.

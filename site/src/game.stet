@@ -1,27 +1,21 @@
 // The sheet that's being played, and all that the player has done to it.
 import locale
-import storage
 import time { Date }
-import ./album { Album }
 import ./changes { Change }
 import ./counter { Counter }
-import ./drawer { Drawer }
 import ./grid { Cell, Corner }
 import ./layout { Layout }
-import ./old_save { OldSave }
 import ./pencil { Mark }
 import ./progress { counter_after }
 import ./prospects { Offer }
 import ./puzzle { Puzzle, Shift }
-import ./saves
+import ./saved_album
+import ./saved_play { saved_play }
 import ./search { Choice }
 import ./sound
 import ./way { Way }
 
-const album_key = "album"
-
-live saved_album = storage.slot(album_key, Album(), from_text: Album.from_text, shows_notice: false)
-pub live album = @saved_album.value
+pub live album = saved_album.album
 
 pub var today = local_today()
 pub var date = @today
@@ -29,17 +23,11 @@ pub var shift: Shift = @album.next_shift(@date) else :morning
 var picked_pencil = 0
 
 live sheet_name = "{@date} {@shift.name}"
-
-live old_slot =
-  storage.slot("sheets", OldSave {}, from_text: OldSave.from_text, on.outside_change: read_sheet())
-
-live other_tabs = storage.watch(saves.prefix, on.outside_change: read_sheet())
-var sheets = first_drawer()
-
-pub live has_unsaved_play = not @sheets.unsaved().is_empty() or @saved_album.has_failed
+live saved = saved_play(@sheet_name)
+pub live has_unsaved_play = @saved.is_unsaved
 
 pub live puzzle = Puzzle.daily(@date, @shift)
-pub live progress = @sheets.find(@sheet_name)
+pub live progress = @saved.progress
 pub live moves = @progress.moves
 pub live counter = counter_after(@moves, @puzzle.sheet)
 pub live layout = Layout(@counter)
@@ -64,7 +52,7 @@ tested claim if @counter.is_cleared() { @album.has(@date, @shift) }
 task award_stamp {
   restart on @counter, @album
 
-  if @counter.is_cleared() and not @album.has(@date, @shift) { add_to_album() }
+  if @counter.is_cleared() and not @album.has(@date, @shift) { saved_album.add(@puzzle, @counter) }
 }
 
 // At midnight the new day opens, but the player stays on the sheet that they're playing.
@@ -83,7 +71,7 @@ pub fn go_by_days(days: Int) {
 pub fn open_shift(shift: Shift) {
   @shift = shift
   @picked_pencil = 0
-  read_sheet()
+  @saved.open(@sheet_name)
 }
 
 pub fn tear(path: [Corner]) {
@@ -100,17 +88,6 @@ pub fn sell(offer: Offer) {
   if @counter.is_cleared() { sound.fanfare() }
 }
 
-fn add_to_album() {
-  // A slot never saves over a damaged text that has half a character in it. That half is read as
-  // U+FFFD, so writing the text back mends it.
-  if Storage.get(:local, album_key) is some(text) and text.contains("\u{FFFD}") {
-    _ = Storage.set(:local, album_key, text)
-  }
-
-  (puzzle_played, counter_left) = (@puzzle, @counter)
-  @saved_album.change(it => it.add(puzzle_played, counter_left))
-}
-
 pub fn pick_pencil(customer: Int) { @picked_pencil = customer }
 
 // Returns false if the pencil's customer has enough stamps.
@@ -124,8 +101,7 @@ pub fn rub_out(stamp: Cell) { _ = change_progress(:rub_out(stamp)) }
 // The way that hints follow, or none if the sheet is spoiled. It's chosen for the latest save, even
 // if this tab had missed that.
 pub fn choose_way() -> Choice? {
-  @old_slot.read_again()
-  read_sheet()
+  @saved.catch_up()
   search.choose(@puzzle, @counter, @marks, @wishes)
 }
 
@@ -141,20 +117,7 @@ pub fn show_tear(way: Way) -> Bool { change_progress(:show_tear(way, @puzzle.ans
 // Returns false if the saved sheet is no longer the one that the player gave up on.
 pub fn take_fresh_sheet(given_up: Counter) -> Bool { change_progress(:take_fresh_sheet(given_up)) }
 
-fn change_progress(change: Change) -> Bool {
-  // There may be room by now for stamps that couldn't be saved.
-  if @saved_album.has_failed { add_to_album() }
-  @old_slot.read_again()
-  saves.play(edit @sheets, @sheet_name, @puzzle.sheet, change, @old_slot.value)
-}
-
-fn read_sheet() { saves.read(edit @sheets, @sheet_name, @old_slot.value) }
-
-fn first_drawer() -> Drawer {
-  var first = Drawer()
-  saves.read(edit first, @sheet_name, @old_slot.value)
-  first
-}
+fn change_progress(change: Change) -> Bool { @saved.apply(change, @puzzle.sheet) }
 
 fn local_today() -> Date {
   locale.local_date(Clock.now()) else panic("the clock is out of range")

@@ -3,6 +3,7 @@
 import json
 import ./changes { Change }
 import ./drawer { Drawer }
+import ./half_characters
 import ./old_save { OldSave }
 import ./progress { Progress }
 import ./sheet { Sheet }
@@ -39,7 +40,6 @@ pub fn play(
 }
 
 // Nothing is written if there's no room, or if another tab has saved the sheet since it was read.
-// `set_if_unchanged` won't do, as it never matches a damaged text that has half a character in it.
 fn write(sheets: Drawer, name: Str) {
   // It only ever writes this sheet's play under this sheet's key, and removes nothing.
   claim before Storage.set(_, key, text) {
@@ -47,6 +47,5 @@ fn write(sheets: Drawer, name: Str) {
   }
 
   folder = sheets.folder(name)
-  if Storage.get(:local, key_of(name)) != folder.text { return }
-  _ = Storage.set(:local, key_of(name), json.encode(folder.now))
+  half_characters.set_if_unchanged(key_of(name), folder.text, json.encode(folder.now))
 }
