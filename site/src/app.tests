@@ -1,6 +1,7 @@
 import test_tabs { css, open_blank_tab, open_tab }
 import ./player {
-  clear_morning, drag, receipt, sheet_letters, sold_letters, tear, tear_round_jam, tear_round_lemon,
+  clear_morning, clock_on, drag, receipt, remarks, sheet_letters, sold_letters, tear,
+  tear_round_jam, tear_round_lemon,
 }
 
 with test_tabs
@@ -134,4 +135,17 @@ test "clicking about at random never breaks the page" {
   tab = open_tab("/")
   tear_round_jam(tab)
   tab.run_random_steps(80)
+}
+
+test "the README's worked sheet clears just as it's shown" with Clock = clock_on("2027-01-09") {
+  set_time_limit(2m)
+  tab = open_tab("/")
+  for _ in 0..2 { tab.click("Day before") }
+  expect tab.has_text(css("#issue"), "Down on the Farm") and sheet_letters(tab) == "EEEHEOGPWATS"
+  expect remarks(tab) == [3, 4, 5].map(length => "A word of {length} letters, please.")
+  tear(tab, [(1, 0), (1, 3)])
+  expect tab.texts(css(".tag")) == ["Sell EWE"]
+  tear(tab, [(1, 1), (3, 1), (3, 3)])
+  for word in ["EWE", "GOAT", "SHEEP"] { tab.click(css(".tag", text: "Sell {word}")) }
+  expect tab.is_visible("Everyone is served!") and receipt(tab)[..2] == ["1 sheet", "0 hints"]
 }
